@@ -4,6 +4,8 @@ import unicode
 // What a glyph is, apart from its case and from whether its marks were typed separately.
 pub data Shape { base: Char, marks: List<Char> }
 
+pub fn Shape.count(self, mark: Char) -> Int { @marks.count(other => other == mark) }
+
 // `text` is exactly what was typed.
 pub data Glyph { text: Text, shape: Shape, is_capital: Bool }
 

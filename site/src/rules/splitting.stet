@@ -1,0 +1,113 @@
+// Splits a word into the letters of an alphabet.
+import ./alphabet { Alphabet }
+import ./glyphs { Glyph, Shape, glyphs_of, spelled }
+
+// A break at n falls between glyphs n - 1 and n. Breaks are kept beside the spelling and not in it,
+// so marking one can't change how a word is spelled.
+pub data Word { spelling: Text, breaks: List<Int> = [] }
+
+pub type Kind = letter(rank: Size) | glottal | space | undeclared
+
+// `start` is the number of glyphs that come before the piece.
+pub data Piece { start: Size, glyphs: List<Glyph>, kind: Kind }
+
+pub fn Piece.end(self) -> Int { @start + @glyphs.size }
+
+pub fn Piece.text(self) -> Text {
+  claim result.bytes == spelled(@glyphs)
+
+  var text = ""
+  for glyph in @glyphs { text.add(glyph.text) }
+
+  text
+}
+
+pub fn split(word: Word, alphabet: Alphabet) -> List<Piece> {
+  // The pieces rejoin into exactly the original spelling, so no character is ever dropped.
+  claim spelled(result.flat_map(piece => piece.glyphs)) == word.spelling.bytes
+  claim is_split(result, glyphs_of(word.spelling), word.breaks, alphabet)
+
+  glyphs = glyphs_of(word.spelling)
+  var pieces = List<Piece>(), start = 0
+  while start < glyphs.size {
+    piece = piece_at(glyphs, start, word.breaks, alphabet)
+    start = piece.end()
+    pieces.push(piece)
+  }
+
+  pieces
+}
+
+// Each piece starts where the one before it ended, and is the right piece for that place.
+pub spec fn is_split(pieces: [Piece], glyphs: [Glyph], breaks: [Int], alphabet: Alphabet) -> Bool {
+  every i in 0..pieces.size {
+    pieces[i].start == (if i == 0 { 0 } else { pieces[i - 1].end() })
+      and is_right(pieces[i], glyphs, breaks, alphabet)
+  }
+}
+
+pub spec fn is_right(piece: Piece, glyphs: [Glyph], breaks: [Int], alphabet: Alphabet) -> Bool {
+  // No piece reaches across a break.
+  is_unbroken = every at in breaks { at <= piece.start or at >= piece.end() }
+
+  // If any declared letter fits here, the piece is a letter, and is at least as long.
+  is_longest = every rank in 0..alphabet.letters.size {
+    if fits(rank, glyphs, piece.start, breaks, alphabet) {
+      piece.kind is :letter(_) and alphabet.letters[rank].size <= piece.glyphs.size
+    }
+  }
+
+  // A piece is only called a letter if that's what is written, and all else has to be accounted
+  // for.
+  is_named_truly = match piece.kind {
+    :letter(rank) => rank < alphabet.letters.size
+      and alphabet.is_written(rank, glyphs, piece.start)
+      and piece.glyphs.size == alphabet.letters[rank].size
+    else => piece.glyphs.size == 1 and piece.kind == kind_of_other(piece.glyphs[0].shape, alphabet)
+  }
+
+  is_unbroken and is_longest and is_named_truly
+}
+
+fn piece_at(glyphs: [Glyph], start: Size, breaks: [Int], alphabet: Alphabet) -> Piece {
+  require start < glyphs.size
+  claim result.start == start and start < result.end() <= glyphs.size
+  claim result.glyphs == glyphs[start..result.end()]
+  claim is_right(result, glyphs, breaks, alphabet)
+
+  if longest_letter(glyphs, start, breaks, alphabet) is some(rank) {
+    end = start + alphabet.letters[rank].size
+    return Piece { start, glyphs: glyphs[start..end], kind: :letter(rank) }
+  }
+
+  Piece { start, glyphs: [glyphs[start]], kind: kind_of_other(glyphs[start].shape, alphabet) }
+}
+
+pub fn longest_letter(glyphs: [Glyph], start: Size, breaks: [Int], alphabet: Alphabet) -> Size? {
+  var longest: Size? = none
+  for rank, letter in alphabet.letters {
+    if not fits(rank, glyphs, start, breaks, alphabet) { continue }
+    if longest is some(best) and length(letter) <= length(alphabet.letters[best]) { continue }
+    longest = rank
+  }
+
+  longest
+}
+
+// Of two letters with as many glyphs, the one with more marks is the longer.
+fn length(letter: [Shape]) -> (Int, Int) { (letter.size, letter.sum(shape => shape.marks.size)) }
+
+pub fn fits(rank: Size, glyphs: [Glyph], start: Size, breaks: [Int], alphabet: Alphabet) -> Bool {
+  alphabet.is_written(rank, glyphs, start)
+    and not breaks.any(at => start < at < start + alphabet.letters[rank].size)
+}
+
+// Says what a glyph is when it begins no letter.
+pub fn kind_of_other(shape: Shape, alphabet: Alphabet) -> Kind {
+  spec is_declared = alphabet.convention.glottal_signs.has(shape.base) or shape.base is ' ' | '-'
+  claim (result == :undeclared) == (not is_declared or shape.marks.size > 0)
+
+  if not shape.marks.is_empty() { return :undeclared }
+  if alphabet.convention.glottal_signs.has(shape.base) { return :glottal }
+  if shape.base is ' ' | '-' { :space } else { :undeclared }
+}

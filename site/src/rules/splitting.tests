@@ -1,0 +1,59 @@
+import ./convention { Convention }
+
+fn pieces_of(spelling: Str, breaks: List<Int> = []) -> List<Piece> {
+  letters: List<Text> = [
+    "a", "aa", "ch", "g", "h", "k'", "n", "ñ", "ng", "s", "sh", "tsh", "t", "ts",
+  ]
+  split(Word { spelling, breaks }, Alphabet(Convention { letters }))
+}
+
+fn cut(spelling: Str, breaks: List<Int> = []) -> Text {
+  pieces_of(spelling, breaks: breaks)
+    .map(piece => if piece.kind == :undeclared { "[{piece.text()}]" } else { piece.text() })
+    .join(".")
+}
+
+test "the longest letter is taken, wherever it stands in the alphabet" {
+  expect cut("tshatsatang") == "tsh.a.ts.a.t.a.ng"
+  expect cut("aaa") == "aa.a"
+  expect cut("") == ""
+}
+
+test "a break parts a letter, and the longest that still fits is taken" {
+  expect cut("tsha", breaks: [1]) == "t.sh.a"
+  expect cut("tsha", breaks: [2]) == "ts.h.a"
+  expect cut("tsha", breaks: [2, 1]) == "t.s.h.a"
+  expect cut("tsha", breaks: [0, 3, 4, 99, -1]) == "tsh.a"
+}
+
+test "capitals and accents don't hide a letter, and stay as they were typed" {
+  expect cut("TSãáNg") == "TS.ãá.Ng"
+  expect cut("a\u{303}\u{301}a") == "a\u{303}\u{301}a"
+}
+
+test "a letter's own mark isn't an accent" {
+  expect pieces_of("n\u{303}").map(piece => piece.kind) == [Kind.letter(7)]
+  expect cut("ñg") == "ñ.g"
+  expect cut("ñ\u{303}") == "[ñ\u{303}]"
+}
+
+test "of two letters on one base, the one with more marks is taken" {
+  alphabet = Alphabet(Convention { letters: ["a", "ã\u{301}"] })
+  expect split(Word { spelling: "ã\u{301}" }, alphabet)[0].kind == :letter(1)
+}
+
+test "any way of writing the glottal stop will do, in a letter or alone" {
+  expect pieces_of("k’ʼ-Ꞌ ").map(piece => piece.kind)
+    == [Kind.letter(5), :glottal, :space, :glottal, :space]
+}
+
+test "what isn't declared is kept and flagged" {
+  expect cut("cachâ7") == "[c].a.ch.[â].[7]"
+  expect cut("aâ") == "a.[â]"
+  expect cut("a\u{200b}a") == "a.[\u{200b}].a"
+  expect cut("\u{301}'\u{301}") == "[\u{301}].['\u{301}]"
+}
+
+test "any word splits by any alphabet without a panic" (word: Word, convention: Convention) {
+  expect split(word, Alphabet(convention)).map(piece => piece.text()).join("") == word.spelling
+}
