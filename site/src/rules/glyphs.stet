@@ -6,6 +6,8 @@ pub data Shape { base: Char, marks: List<Char> }
 
 pub fn Shape.count(self, mark: Char) -> Int { @marks.count(other => other == mark) }
 
+pub fn Shape.codes(self) -> List<Int> { ([@base] + @marks).map(character => Int(character)) }
+
 // `text` is exactly what was typed.
 pub data Glyph { text: Text, shape: Shape, is_capital: Bool }
 

@@ -1,0 +1,142 @@
+// Gives each piece of a word a weight in each pass. The lighter of two weights comes first.
+import ./alphabet { Alphabet }
+import ./convention { Convention }
+import ./splitting { Piece, Word, split }
+
+pub type Pass = letters | nasal | tone | glottal | capitals
+
+// Weights are compared number by number, as lists are.
+pub type Weight = List<Int>
+
+// A word's weights, pass by pass. Both the list and the stepper go by this and nothing else.
+pub type SortKey = List<List<Weight>>
+
+// `piece` is a position among the word's pieces.
+pub data Weighed { piece: Size, weight: Weight }
+
+// A word as one convention reads it.
+pub data Reading { pieces: List<Piece>, sort_key: SortKey }
+
+pub fn read_word(word: Word, alphabet: Alphabet) -> Reading {
+  claim result.sort_key.size == passes(alphabet.convention).size
+  claim result.sort_key[0] == weights(result.pieces, :letters, alphabet)
+
+  pieces = split(word, alphabet)
+  sort_key = passes(alphabet.convention).map(pass => weights(pieces, pass, alphabet))
+  Reading { pieces, sort_key }
+}
+
+pub fn passes(convention: Convention) -> List<Pass> {
+  // Letters are always compared first and capitals last, with the marks in between.
+  claim result.first() == Pass.letters and result.last() == Pass.capitals
+  claim result.has(:nasal) == (convention.nasal == :tie_break)
+  claim result.has(:tone) == (convention.tone == :tie_break)
+  claim result.has(:glottal) == (convention.glottal == :tie_break)
+
+  var found: List<Pass> = [:letters]
+  has_tone = convention.tone == :tie_break
+  if has_tone and convention.mark_order == :tone_first { found.push(:tone) }
+  if convention.nasal == :tie_break { found.push(:nasal) }
+  if has_tone and convention.mark_order == :nasal_first { found.push(:tone) }
+  if convention.glottal == :tie_break { found.push(:glottal) }
+  found.push(:capitals)
+  found
+}
+
+fn weights(pieces: [Piece], pass: Pass, alphabet: Alphabet) -> List<Weight> {
+  weigh(pieces, pass, alphabet).map(weighed => weighed.weight)
+}
+
+// The pieces that count in a pass, in the order that it reads them.
+pub fn weigh(pieces: [Piece], pass: Pass, alphabet: Alphabet) -> List<Weighed> {
+  // No convention passes over a letter, or a character that isn't declared.
+  claim every position, piece in pieces {
+    if piece.kind is :letter(_) | :undeclared {
+      any found in result { found.piece == position }
+    }
+  }
+
+  var found = List<Weighed>()
+  for position, piece in pieces {
+    if counts(piece, pass, alphabet.convention) {
+      found.push(Weighed { piece: position, weight: weight_of(piece, pass, alphabet) })
+    }
+  }
+
+  if is_backward(pass, alphabet.convention) { found.reversed() } else { found }
+}
+
+pub fn is_backward(pass: Pass, convention: Convention) -> Bool {
+  pass is :nasal | :tone and convention.direction == :from_end
+}
+
+pub fn counts(piece: Piece, pass: Pass, convention: Convention) -> Bool {
+  match piece.kind {
+    :letter(_) | :undeclared => true
+    :glottal => pass == :glottal or convention.glottal is :first_letter | :last_letter
+    :space => convention.spaces == :before_letters
+  }
+}
+
+fn weight_of(piece: Piece, pass: Pass, alphabet: Alphabet) -> Weight {
+  // The first pass sees nothing of a letter but its rank, unless marks are to make letters.
+  claim if pass == :letters and piece.kind is :letter(rank) {
+    result == [2, rank]
+      or alphabet.convention.nasal == :own_letter
+      or alphabet.convention.tone == :own_letter
+  }
+
+  convention = alphabet.convention
+  match pass {
+    :letters => letter_weight(piece, alphabet)
+    :nasal => mark_weight(piece, convention.nasal_marks, alphabet)
+    :tone => mark_weight(piece, convention.tone_marks, alphabet)
+    :glottal => [if piece.kind == :glottal { 1 } else { 0 }]
+    :capitals => {
+      capitals_lead = convention.capitals == :capital_first
+      piece.glyphs.map(glyph => if glyph.is_capital == capitals_lead { 0 } else { 1 })
+    }
+  }
+}
+
+// The first number puts spaces before the alphabet, and whatever isn't declared after it.
+fn letter_weight(piece: Piece, alphabet: Alphabet) -> Weight {
+  convention = alphabet.convention
+  match piece.kind {
+    :space => [0]
+    :glottal => if convention.glottal == :first_letter { [1] } else { [3] }
+    :letter(rank) => [2, rank]
+      + own_letter_marks(convention).flat_map(marks => mark_weight(piece, marks, alphabet))
+    :undeclared => [4] + piece.glyphs.flat_map(glyph => glyph.shape.codes())
+  }
+}
+
+// The kinds of mark that make a letter of their own, the weightier kind first.
+pub fn own_letter_marks(convention: Convention) -> List<List<Char>> {
+  var kinds = List<List<Char>>()
+  if convention.nasal == :own_letter { kinds.push(convention.nasal_marks) }
+  if convention.tone == :own_letter { kinds.push(convention.tone_marks) }
+  if convention.mark_order == :tone_first { kinds.reversed() } else { kinds }
+}
+
+// Each glyph's marks end with a 0, so no mark is lighter than any, and aá differs from áa.
+fn mark_weight(piece: Piece, declared: [Char], alphabet: Alphabet) -> Weight {
+  var weight = List<Int>()
+  for marks in accents(piece, alphabet) {
+    for mark in marks {
+      if declared.find(mark) is some(rank) { weight.push(rank + 1) }
+    }
+
+    weight.push(0)
+  }
+
+  weight
+}
+
+// The marks on each of a letter's glyphs, apart from those that belong to the letter itself.
+pub fn accents(piece: Piece, alphabet: Alphabet) -> List<List<Char>> {
+  :letter(rank) = piece.kind else return []
+  List.filled_by(piece.glyphs.size, at => {
+    piece.glyphs[at].shape.marks.filter(mark => not alphabet.letters[rank][at].marks.has(mark))
+  })
+}

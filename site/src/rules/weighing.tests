@@ -1,0 +1,80 @@
+const usual = Convention { letters: ["a", "aa", "c", "ch", "h", "i", "ɨ", "n", "ñ", "p", "u"] }
+
+// Whether each word comes strictly before the next.
+fn ascends(words: Str, convention: Convention) -> Bool {
+  keys = words.split_text(", ").list().map(word => key_of(word, convention))
+  every at in 1..keys.size { keys[at - 1] < keys[at] }
+}
+
+fn key_of(spelling: Str, convention: Convention) -> SortKey {
+  read_word(Word { spelling }, Alphabet(convention)).sort_key
+}
+
+test "letters go in the committee's order, and not the computer's" {
+  expect ascends("au, aa, cu, cha, ha, iu, ɨa, nu, ña", usual)
+}
+
+test "marks and capitals only count when the letters tie" {
+  expect ascends("pa, Pa, pá, Pá, pà, pã, pã\u{301}, paca, pi", usual)
+}
+
+test "it matters which half of a long letter has the mark" {
+  expect ascends("aa, aá, aà, áa, áá, àa", usual)
+}
+
+test "a tone and a nasal mark may be typed in either order" {
+  expect key_of("a\u{303}\u{301}", usual) == key_of("a\u{301}\u{303}", usual)
+}
+
+test "tone can be weighed before nasality" {
+  expect ascends("pa, pã, pá, pã\u{301}", Convention { ..usual, mark_order: :tone_first })
+}
+
+test "marks can be read from either end" {
+  expect ascends("papa, papá, pápa, pápá", usual)
+  expect ascends("papa, pápa, papá, pápá", Convention { ..usual, direction: :from_end })
+  expect ascends("papA, Papa, pi", Convention { ..usual, direction: :from_end })
+}
+
+test "a marked letter can be a letter of its own, just after the plain one" {
+  expect ascends("pa, pá, pau, pã, pãa, pi", Convention { ..usual, nasal: :own_letter })
+  expect ascends("pa, pã, pau, pá, páu, pà, pi", Convention { ..usual, tone: :own_letter })
+  both = Convention { ..usual, nasal: :own_letter, tone: :own_letter }
+  expect ascends("pau, páu, pã", both)
+  expect ascends("pau, pãu, pá", Convention { ..both, mark_order: :tone_first })
+}
+
+test "marks can be ignored" {
+  expect key_of("pá", Convention { ..usual, tone: :ignored })
+    == key_of("pa", Convention { ..usual, tone: :ignored })
+  expect ascends("pã, Pa, pá, ñu", Convention {
+    ..usual,
+    letters: ["a", "p", "ñ", "u"],
+    nasal: :ignored,
+  })
+}
+
+test "the glottal stop can count in four ways" {
+  expect ascends("pa, pa'u, paca, pau", Convention { ..usual, glottal: :first_letter })
+  expect ascends("pa, pau, pa'a, pi", Convention { ..usual, glottal: :last_letter })
+  expect ascends("pai, pai', pa'i, pái, pau", Convention { ..usual, glottal: :tie_break })
+  ignoring = Convention { ..usual, glottal: :ignored }
+  expect key_of("pa’i", ignoring) == key_of("pai", ignoring)
+}
+
+test "a glottal stop that is in the alphabet keeps that place" {
+  expect ascends("a, ’, i", Convention { letters: ["a", "'", "i"], glottal: :ignored })
+}
+
+test "capitals can come first" {
+  expect ascends("CHa, Cha, cha, Chá", Convention { ..usual, capitals: :capital_first })
+}
+
+test "spaces and hyphens come before every letter, or are passed over" {
+  expect ascends("pa i, pa-u, pa'a, paca", Convention { ..usual, glottal: :first_letter })
+  expect ascends("paca, pa i, pa-u", Convention { ..usual, spaces: :ignored })
+}
+
+test "what isn't declared still counts, after everything that is" {
+  expect ascends("p, pu, p', p7, pâ, pä, px", Convention { ..usual, glottal: :last_letter })
+}
