@@ -1,0 +1,100 @@
+// A committee's work: its words, the convention that it has agreed, and the one that it's trying.
+import json { Json }
+
+import ./convention { Convention }
+import ./notation { Line }
+import ./splitting { Word }
+
+pub type Version = agreed | trial
+
+// Marking a break can move a word, so breaks are tried and then agreed, like the convention.
+pub data Entry {
+  id: Int,
+  spelling: Text,
+  meaning: Text = "",
+  agreed_breaks: List<Int> = [],
+  trial_breaks: List<Int> = [],
+}
+
+pub Entry is Json
+
+pub fn Entry.word(self, version: Version) -> Word {
+  Word {
+    spelling: @spelling,
+    breaks: if version == :agreed { @agreed_breaks } else { @trial_breaks },
+  }
+}
+
+fn entry_of(id: Int, line: Line) -> Entry {
+  Entry {
+    id,
+    spelling: line.word.spelling,
+    meaning: line.meaning,
+    agreed_breaks: line.word.breaks,
+    trial_breaks: line.word.breaks,
+  }
+}
+
+// The entries are in the order that they were entered, which is also that of their ids.
+pub data Dictionary { entries: List<Entry>, agreed: Convention, trial: Convention, next_id: Int }
+
+pub Dictionary is Json
+
+pub fn Dictionary.new(convention: Convention) -> Dictionary {
+  Dictionary { entries: [], agreed: convention, trial: convention, next_id: 0 }
+}
+
+pub fn Dictionary.convention(self, version: Version) -> Convention {
+  if version == :agreed { @agreed } else { @trial }
+}
+
+pub fn Dictionary.is_on_trial(self) -> Bool {
+  @agreed != @trial or @entries.any(entry => entry.agreed_breaks != entry.trial_breaks)
+}
+
+pub fn Dictionary.adopt(edit self) {
+  @agreed = @trial
+  for edit entry in @entries { entry.agreed_breaks = entry.trial_breaks }
+}
+
+pub fn Dictionary.abandon(edit self) {
+  @trial = @agreed
+  for edit entry in @entries { entry.trial_breaks = entry.agreed_breaks }
+}
+
+// Returns how many were added. A line is left out if that spelling already has that meaning.
+pub fn Dictionary.add(edit self, lines: [Line]) -> ignorable Int {
+  var known = Set.of(@entries.map(entry => (entry.spelling, entry.meaning)))
+  var added = 0
+  for line in lines {
+    if known.has((line.word.spelling, line.meaning)) { continue }
+    known.add((line.word.spelling, line.meaning))
+    @entries.push(entry_of(@next_id, line))
+    @next_id += 1
+    added += 1
+  }
+
+  added
+}
+
+pub fn Dictionary.rewrite(edit self, id: Int, line: Line) {
+  edit entry = @entries.first_where(it => it.id == id) else return
+  if entry.spelling == line.word.spelling {
+    entry.meaning = line.meaning
+    entry.trial_breaks = line.word.breaks
+  } else {
+    // The agreed breaks were places in the old spelling, so they go with it.
+    entry = entry_of(id, line)
+  }
+}
+
+pub fn Dictionary.remove(edit self, id: Int) { @entries.retain(entry => entry.id != id) }
+
+pub fn Dictionary.toggle_break(edit self, id: Int, at: Int) {
+  edit entry = @entries.first_where(it => it.id == id) else return
+  entry.trial_breaks = toggled(entry.trial_breaks, at)
+}
+
+pub fn toggled(breaks: [Int], at: Int) -> List<Int> {
+  if breaks.has(at) { breaks.filter(other => other != at) } else { (breaks + [at]).sorted() }
+}

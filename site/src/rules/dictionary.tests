@@ -1,0 +1,33 @@
+import ./notation { parse_lines }
+
+fn dictionary_of(text: Str) -> Dictionary {
+  var dictionary = Dictionary(Convention {})
+  dictionary.add(parse_lines(text))
+  dictionary
+}
+
+test "a list that's added twice isn't doubled, but a word can have two meanings" {
+  var dictionary = dictionary_of("pa = sun\npa = sun")
+  expect dictionary.add(parse_lines("pa = sun\npa = day")) == 1
+  expect dictionary.entries.map(entry => "{entry.id} {entry.meaning}") == ["0 sun", "1 day"]
+}
+
+test "a break is on trial until it's adopted or abandoned" {
+  var dictionary = dictionary_of("tsat|sa")
+  dictionary.toggle_break(0, 1)
+  expect dictionary.is_on_trial() and dictionary.entries[0].trial_breaks == [1, 4]
+  dictionary.abandon()
+  expect dictionary == dictionary_of("tsat|sa")
+  dictionary.toggle_break(0, 4)
+  dictionary.adopt()
+  expect dictionary == dictionary_of("tsatsa")
+}
+
+test "a new meaning leaves the agreed breaks, and a new spelling replaces them" {
+  var dictionary = dictionary_of("pat|sa")
+  dictionary.rewrite(0, parse_lines("patsa = path")[0])
+  expect dictionary.entries
+    == [Entry { id: 0, spelling: "patsa", meaning: "path", agreed_breaks: [3] }]
+  dictionary.rewrite(0, parse_lines("t|sa")[0])
+  expect dictionary == dictionary_of("t|sa")
+}

@@ -1,0 +1,58 @@
+// Reads and writes words as plain text, where a bar marks a break, as in pat|sa.
+import unicode
+
+import ./glyphs { Glyph, glyphs_of }
+import ./splitting { Word }
+
+pub const break_sign = "|"
+
+pub data Line { word: Word, meaning: Text }
+
+pub fn parse_word(text: Str) -> Word {
+  glyphs = glyphs_of(unicode.trim(text))
+  var word = Word { spelling: "" }
+  for at, glyph in glyphs {
+    if is_break(glyphs, at) {
+      word.breaks.push(at - word.breaks.size)
+    } else {
+      word.spelling.add(glyph.text)
+    }
+  }
+
+  word
+}
+
+// A bar that doesn't stand between two other glyphs stays in the spelling, and so gets flagged.
+fn is_break(glyphs: [Glyph], at: Size) -> Bool {
+  0 < at < glyphs.size - 1
+    and glyphs[at].text == break_sign
+    and glyphs[at - 1].text != break_sign
+    and glyphs[at + 1].text != break_sign
+}
+
+pub fn write_word(word: Word) -> Text {
+  var text = ""
+  for at, glyph in glyphs_of(word.spelling) {
+    if word.breaks.has(at) { text.add(break_sign) }
+    text.add(glyph.text)
+  }
+
+  text
+}
+
+// A line has a word, and may have its meaning after " = ", or after a tab as a spreadsheet pastes
+// it.
+pub fn parse_lines(text: Str) -> List<Line> {
+  text.replace("\r", "\n").lines().filter_map(parse_line)
+}
+
+fn parse_line(typed: Str) -> Line? {
+  line = unicode.trim(typed)
+  if line.is_empty() { return none }
+  (word, meaning) = line.cut_text(if line.has('\t') { "\t" } else { " = " })
+  Line { word: parse_word(word), meaning: unicode.trim(meaning else "") }
+}
+
+pub fn write_lines(lines: [Line]) -> Text {
+  lines.map(line => "{write_word(line.word)}\t{line.meaning}\n").join("")
+}
