@@ -1,0 +1,46 @@
+// An invented language, made so that every choice moves some word. It is no community's own.
+import ./convention { Convention }
+import ./dictionary { Dictionary }
+import ./notation { parse_lines }
+
+const letters = "a ch e h i ɨ k m n ñ ng o p r s sh t ts u w y"
+
+const words = """
+  tsãngài = to paddle upstream
+  tsãngái = kingfisher
+  aka'i = palm fibre
+  akai = ouch!
+  akari = armoured catfish
+  a'u = sloth
+  chɨri = cricket
+  hẽta = to smell
+  heti = sweet potato
+  iwa = fruit
+  Ɨra = the Honey River
+  ɨra = honey
+  kafé = coffee
+  máru = fish trap
+  marú = evening
+  mãru = grandmother
+  nuka = clay
+  ñami = night
+  ngawa = canoe
+  pat|sa = footpath
+  patsi = pepper
+  patu = duck
+  pêru = firefly
+  shapi = comb
+  suri = palm grub
+  tuki = toucan
+  wasi = house
+  wasi yura = house post
+  wasima = neighbour
+  yura = tree trunk
+  """
+
+pub fn sample() -> Dictionary {
+  var dictionary =
+    Dictionary(Convention { letters: letters.words().list().map(letter => Text(letter)) })
+  dictionary.add(parse_lines(words))
+  dictionary
+}
