@@ -1,0 +1,79 @@
+// What the page calls passes, marks and pieces.
+import unicode
+
+import ../rules/alphabet { Alphabet }
+import ../rules/glyphs { is_mark }
+import ../rules/splitting { Piece }
+import ../rules/weighing { Pass, accents, own_letter_marks }
+
+pub table pass_name(pass: Pass) -> Str {
+  :letters  => "Letters"
+  :nasal    => "Nasal marks"
+  :tone     => "Tone marks"
+  :glottal  => "Glottal stops"
+  :capitals => "Capitals"
+}
+
+pub fn mark_name(mark: Char) -> Text {
+  match mark {
+    '\u{300}' => "grave"
+    '\u{301}' => "acute"
+    '\u{302}' => "circumflex"
+    '\u{303}' => "tilde"
+    '\u{304}' => "macron"
+    '\u{308}' => "two dots"
+    '\u{30c}' => "caron"
+    '\u{323}' => "dot below"
+    '\u{328}' => "ogonek"
+    '\u{331}' => "line below"
+    else => "◌{mark}"
+  }
+}
+
+// Shows a character that would otherwise be invisible, or would land on its neighbour.
+pub fn visible(text: Str) -> Text {
+  first = text.chars.list().first() else return ""
+  if text == " " { return "␣" }
+  if not unicode.is_printable(first) or unicode.is_default_ignorable(first) {
+    return "U+{Int(first).hex(4).upper_ascii()}"
+  }
+
+  if is_mark(first) { "◌{text}" } else { text }
+}
+
+// Says in a word or two what a pass sees in a piece.
+pub fn caption(piece: Piece, pass: Pass, alphabet: Alphabet) -> Text {
+  match pass {
+    :letters => letter_caption(piece, alphabet)
+    :nasal => marks_caption(piece, alphabet.convention.nasal_marks, alphabet) else "none"
+    :tone => marks_caption(piece, alphabet.convention.tone_marks, alphabet) else "none"
+    :glottal => if piece.kind == :glottal { "glottal stop" } else { "no stop" }
+    :capitals => case_caption(piece)
+  }
+}
+
+fn letter_caption(piece: Piece, alphabet: Alphabet) -> Text {
+  match piece.kind {
+    :letter(rank) => {
+      marks = own_letter_marks(alphabet.convention).flat_map(kind => kind)
+      added = marks_caption(piece, marks, alphabet).map(names => " + {names}")
+      "letter {rank + 1}{added else ""}"
+    }
+    :glottal => "glottal stop"
+    :space => if piece.text() == "-" { "hyphen" } else { "space" }
+    :undeclared => "undeclared"
+  }
+}
+
+// A long letter's glyphs are named in turn, since it matters which of them has the mark.
+fn marks_caption(piece: Piece, declared: [Char], alphabet: Alphabet) -> Text? {
+  found = accents(piece, alphabet).map(marks => marks.filter(mark => declared.has(mark)))
+  if found.all(marks => marks.is_empty()) { return none }
+  names = found.map(marks => marks.map(mark_name).join(" + "))
+  names.map(name => if name.is_empty() { "none" } else { name }).join(", ")
+}
+
+fn case_caption(piece: Piece) -> Text {
+  if piece.glyphs.all(glyph => not glyph.is_capital) { return "small" }
+  piece.glyphs.map(glyph => if glyph.is_capital { "capital" } else { "small" }).join(", ")
+}

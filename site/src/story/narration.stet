@@ -1,0 +1,105 @@
+// Says in plain sentences what happens in each frame.
+import ../rules/comparing { Step }
+import ../rules/convention { Convention }
+import ../rules/glyphs { glyphs_of }
+import ../rules/splitting { Kind, Piece, fits, longest_letter }
+import ../rules/weighing { Pass, is_backward }
+import ./names { caption, pass_name, visible }
+import ./walk { Frame, Side, Walk }
+
+pub fn narrate(walk: Walk, frame: Frame) -> Text {
+  match frame {
+    :cut(piece) => {
+      sentences = Side.all.filter_map(side => about_cut(walk, side, piece))
+      if sentences.first() == sentences.last() { sentences[0] } else { sentences.join(" ") }
+    }
+    :weigh(step) => match step.order {
+      :tie => about_tie(walk, step)
+      :first => about_decision(walk, step, :first, :second)
+      :second => about_decision(walk, step, :second, :first)
+    }
+  }
+}
+
+fn quoted(piece: Piece) -> Text { "“{visible(piece.text())}”" }
+
+fn about_cut(walk: Walk, side: Side, position: Size) -> Text? {
+  piece = try walk.reading(side).pieces.get(position)
+  match piece.kind {
+    :letter(rank) => about_letter(walk, side, piece, rank)
+    :glottal => "{quoted(piece)} is a glottal stop."
+    :space => "{quoted(piece)} is a {caption(piece, :letters, walk.alphabet)}."
+    :undeclared => "{quoted(piece)} isn't declared, so it is kept and flagged."
+  }
+}
+
+fn about_letter(walk: Walk, side: Side, piece: Piece, rank: Size) -> Text {
+  word = walk.word(side)
+  glyphs = glyphs_of(word.spelling)
+  letters = walk.alphabet.convention.letters
+  if longest_letter(glyphs, piece.start, [], walk.alphabet) is some(longer) and longer != rank {
+    return "“{letters[longer]}” would fit, but a break is marked, so {quoted(piece)} is taken."
+  }
+
+  for rival, name in letters {
+    if rival != rank and fits(rival, glyphs, piece.start, word.breaks, walk.alphabet) {
+      return "“{name}” would fit, but {quoted(piece)} is longer, so it is taken as one letter."
+    }
+  }
+
+  if piece.text() != letters[rank] { return "{quoted(piece)} is a form of “{letters[rank]}”." }
+  "{quoted(piece)} is one letter."
+}
+
+fn about_tie(walk: Walk, step: Step) -> Text {
+  pass = walk.passes[step.pass]
+  first = walk.piece(:first, step) else return about_end_of_pass(walk, step)
+  second = walk.piece(:second, step) else panic("a word that has ended only ties with another")
+  if first.text() == second.text() { return "Both words have {quoted(first)} here. Keep going." }
+  "{quoted(first)} and {quoted(second)} count the same when {subject(pass)} are compared. Keep going."
+}
+
+fn subject(pass: Pass) -> Text { pass_name(pass).lower_ascii() }
+
+fn about_end_of_pass(walk: Walk, step: Step) -> Text {
+  next = walk.passes.get(step.pass + 1)
+    else return "Every pass ties, so this convention can't tell the words apart. "
+      + "The list keeps such words in the order that they were entered."
+
+  "The {subject(walk.passes[step.pass])} tie all the way, so now the {subject(next)} are weighed."
+}
+
+fn about_decision(walk: Walk, step: Step, winner: Side, loser: Side) -> Text {
+  pass = walk.passes[step.pass]
+  late = walk.piece(loser, step) else panic("a word that has ended never comes second")
+  early = walk.piece(winner, step)
+    else return "“{walk.word(winner).spelling}” has ended, and “{walk.word(loser).spelling}” "
+      + "goes on with {quoted(late)}. The word that ends first comes first."
+
+  "{quoted(early)} ({caption(early, pass, walk.alphabet)}) comes before "
+    + "{quoted(late)} ({caption(late, pass, walk.alphabet)})"
+    + reason(pass, early.kind, late.kind, walk.alphabet.convention)
+}
+
+fn reason(pass: Pass, early: Kind, late: Kind, convention: Convention) -> Text {
+  match pass {
+    :letters => letter_reason(early, late)
+    :nasal | :tone if is_backward(pass, convention) => ", reading the {subject(pass)} from the end."
+    :nasal | :tone => " in the order of the {subject(pass)}."
+    :glottal => ", since the glottal stop breaks ties."
+    :capitals if convention.capitals == :small_first => ", since small letters go first."
+    :capitals => ", since capitals go first."
+  }
+}
+
+fn letter_reason(early: Kind, late: Kind) -> Text {
+  match (early, late) {
+    (:undeclared, _) => ", only by their Unicode numbers. Declare them to choose their order."
+    (_, :undeclared) => ", since whatever isn't declared goes last."
+    (:space, _) => ", since spaces and hyphens go before everything."
+    (:glottal, _) => ", since the glottal stop is the first letter."
+    (_, :glottal) => ", since the glottal stop is the last letter."
+    _ if early == late => ", since these marks make a letter of their own."
+    else => " in the alphabet."
+  }
+}
