@@ -1,0 +1,72 @@
+// The order that a pass goes by, with the places of the two pieces that it's weighing.
+import ../rules/comparing { Step }
+import ../rules/convention { Convention }
+import ../rules/splitting { Kind }
+import ../rules/weighing { Pass, Weight }
+import ./names { mark_name }
+import ./walk { Frame, Side, Walk }
+
+pub data Rung { label: Text, has_first: Bool, has_second: Bool }
+
+pub fn rungs(walk: Walk, frame: Frame) -> List<Rung> {
+  convention = walk.alphabet.convention
+  match frame {
+    :cut(at) =>
+      letter_rungs(Side.all.map(side => walk.reading(side).pieces.get(at)?.kind), convention)
+    :weigh(step) if walk.passes[step.pass] == :letters =>
+      letter_rungs(Side.all.map(side => walk.piece(side, step)?.kind), convention)
+    :weigh(step) => tie_break_rungs(walk, step)
+  }
+}
+
+fn letter_rungs(found: [Kind?], convention: Convention) -> List<Rung> {
+  var kinds = List<(Kind, Text)>()
+  if convention.spaces == :before_letters and found.has(Kind.space) { kinds.push((:space, "␣")) }
+  if convention.glottal == :first_letter { kinds.push((:glottal, "ʼ")) }
+  for rank, letter in convention.letters { kinds.push((:letter(rank), letter)) }
+
+  if convention.glottal == :last_letter { kinds.push((:glottal, "ʼ")) }
+  if found.has(Kind.undeclared) { kinds.push((:undeclared, "undeclared")) }
+  kinds.map(((kind, label)) => Rung {
+    label,
+    has_first: found[0] == kind,
+    has_second: found[1] == kind,
+  })
+}
+
+// In these passes, each number of a weight is a position on the ruler.
+fn tie_break_rungs(walk: Walk, step: Step) -> List<Rung> {
+  weights = Side.all.map(side => weight_at(walk, side, step))
+  at = telling_position(weights[0], weights[1])
+  labels = tie_break_labels(walk.passes[step.pass], walk.alphabet.convention)
+  List.filled_by(labels.size, rank => Rung {
+    label: labels[rank],
+    has_first: weights[0].get(at) == rank,
+    has_second: weights[1].get(at) == rank,
+  })
+}
+
+fn weight_at(walk: Walk, side: Side, step: Step) -> Weight {
+  walk.reading(side).sort_key[step.pass].get(step.position) else []
+}
+
+// Where two weights differ or, if they tie, where they first have a mark.
+fn telling_position(first: Weight, second: Weight) -> Int {
+  for at, number in first {
+    if second.get(at) != number { return at }
+  }
+
+  first.find_where(number => number > 0) else 0
+}
+
+fn tie_break_labels(pass: Pass, convention: Convention) -> List<Text> {
+  unmarked: List<Text> = ["none"]
+  match pass {
+    :letters => panic("letters have a ruler of their own")
+    :nasal => unmarked + convention.nasal_marks.map(mark_name)
+    :tone => unmarked + convention.tone_marks.map(mark_name)
+    :glottal => ["no stop", "glottal stop"]
+    :capitals if convention.capitals == :small_first => ["small", "capital"]
+    :capitals => ["capital", "small"]
+  }
+}

@@ -1,0 +1,24 @@
+import ./examples { usual, walk_of }
+
+fn ruled(first: Str, second: Str, convention: Convention = usual) -> Text {
+  walk = walk_of(first, second, convention: convention)
+  rungs(walk, :weigh(walk.last_step())).map(rung_text).join(" ")
+}
+
+fn rung_text(rung: Rung) -> Text {
+  "{rung.label}{if rung.has_first { "¹" } else { "" }}{if rung.has_second { "²" } else { "" }}"
+}
+
+expect ruled("tsa", "aa") == "a aa² i s t ts¹"
+expect ruled("a t", "ax") == "␣¹ a aa i s t ts undeclared²"
+
+expect ruled("'", "i", convention: Convention { ..usual, glottal: :last_letter })
+  == "a aa i² s t ts ʼ¹"
+
+expect ruled("aà", "aá") == "none acute² grave¹"
+expect ruled("a", "ã") == "none¹ tilde²"
+expect ruled("a", "a'") == "no stop glottal stop²"
+expect ruled("a", "A") == "small¹ capital²"
+
+expect ruled("a", "A", convention: Convention { ..usual, capitals: :capital_first })
+  == "capital² small¹"
