@@ -5,8 +5,8 @@ import ./sample { sample }
 
 test "the sample is in the order that was worked out by hand" {
   expect listing(sample()).map(row => row.entry.spelling).join(", ")
-    == "akai, aka'i, akari, a'u, chɨri, hẽta, heti, iwa, ɨra, Ɨra, kafé, marú, máru, mãru, nuka, "
-      + "ñami, ngawa, patsa, patu, patsi, pêru, suri, shapi, tuki, tsãngái, tsãngài, wasi, "
+    == "ai, a'i, akari, a'u, chɨri, hẽta, heti, iwa, ɨa, Ɨa, kafé, marú, máru, mãru, nuka, "
+      + "ñami, ngawa, patsa, patu, patsi, pêru, suri, shapi, tuki, tsãngá'i, tsãngài, wasi, "
       + "wasi yura, wasima, yura"
 }
 

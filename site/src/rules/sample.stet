@@ -7,17 +7,17 @@ const letters = "a ch e h i ɨ k m n ñ ng o p r s sh t ts u w y"
 
 const words = """
   tsãngài = to paddle upstream
-  tsãngái = kingfisher
-  aka'i = palm fibre
-  akai = ouch!
+  tsãngá'i = kingfisher
+  a'i = palm fibre
+  ai = ouch!
   akari = armoured catfish
   a'u = sloth
   chɨri = cricket
   hẽta = to smell
   heti = sweet potato
   iwa = fruit
-  Ɨra = the Honey River
-  ɨra = honey
+  Ɨa = the Honey River
+  ɨa = honey
   kafé = coffee
   máru = fish trap
   marú = evening

@@ -21,7 +21,7 @@ pub fn narrate(walk: Walk, frame: Frame) -> Text {
   }
 }
 
-fn quoted(piece: Piece) -> Text { "“{visible(piece.text())}”" }
+fn quoted(piece: Piece) -> Text { "‹{visible(piece.text())}›" }
 
 fn about_cut(walk: Walk, side: Side, position: Size) -> Text? {
   piece = try walk.reading(side).pieces.get(position)
@@ -38,16 +38,16 @@ fn about_letter(walk: Walk, side: Side, piece: Piece, rank: Size) -> Text {
   glyphs = glyphs_of(word.spelling)
   letters = walk.alphabet.convention.letters
   if longest_letter(glyphs, piece.start, [], walk.alphabet) is some(longer) and longer != rank {
-    return "“{letters[longer]}” would fit, but a break is marked, so {quoted(piece)} is taken."
+    return "‹{letters[longer]}› would fit, but a break is marked, so {quoted(piece)} is taken."
   }
 
   for rival, name in letters {
     if rival != rank and fits(rival, glyphs, piece.start, word.breaks, walk.alphabet) {
-      return "“{name}” would fit, but {quoted(piece)} is longer, so it is taken as one letter."
+      return "‹{name}› would fit, but {quoted(piece)} is longer, so it is taken as one letter."
     }
   }
 
-  if piece.text() != letters[rank] { return "{quoted(piece)} is a form of “{letters[rank]}”." }
+  if piece.text() != letters[rank] { return "{quoted(piece)} is a form of ‹{letters[rank]}›." }
   "{quoted(piece)} is one letter."
 }
 
@@ -73,7 +73,7 @@ fn about_decision(walk: Walk, step: Step, winner: Side, loser: Side) -> Text {
   pass = walk.passes[step.pass]
   late = walk.piece(loser, step) else panic("a word that has ended never comes second")
   early = walk.piece(winner, step)
-    else return "“{walk.word(winner).spelling}” has ended, and “{walk.word(loser).spelling}” "
+    else return "‹{walk.word(winner).spelling}› has ended, and ‹{walk.word(loser).spelling}› "
       + "goes on with {quoted(late)}. The word that ends first comes first."
 
   "{quoted(early)} ({caption(early, pass, walk.alphabet)}) comes before "

@@ -1,0 +1,11 @@
+// Reads back what the page shows.
+import test_tabs { BrowserTab, css }
+
+pub fn question(tab: BrowserTab) -> Text { tab.texts(css("#comparison h2")).join("") }
+
+pub fn narration(tab: BrowserTab) -> Text { tab.texts(css(".narration")).join("") }
+
+// The scissors inside a long letter read as a space. A real space is drawn as ␣.
+pub fn tiles(tab: BrowserTab, side: Str) -> Text {
+  tab.texts(css(".is-{side} .tile.word")).join(".").replace(" ", "")
+}

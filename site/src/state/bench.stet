@@ -1,0 +1,64 @@
+// The two words that are being compared, and how far their comparison has been stepped.
+import ../rules/dictionary { Version, toggled }
+import ../rules/notation { write_word }
+import ../rules/splitting { Word }
+import ../story/choosing { Pick, closest_pair }
+import ../story/walk { Frame, Side, Walk }
+import ./work
+
+const frame_time = 1.8s
+
+pub var picks = closest_pair(work.rows)
+pub var is_playing = false
+
+// None stands for the deciding moment, so the stepper follows that when the convention changes.
+var stepped_to: Int? = none
+
+pub live current_walk = walk_under(:trial)
+pub live frames: List<Frame> = @current_walk?.frames() else []
+pub live last_position = max(@frames.size - 1, 0)
+pub live position = min(@stepped_to else @last_position, @last_position)
+
+fn walk_under(version: Version) -> Walk? {
+  first = try @picks[0].word(work.dictionary.entries, version)
+  second = try @picks[1].word(work.dictionary.entries, version)
+  Walk(first, second, work.dictionary.convention(version))
+}
+
+pub fn choose(side: Side, pick: Pick) {
+  @picks[Int(side)] = pick
+  go_to_decision()
+}
+
+pub fn go_to_decision() {
+  @is_playing = false
+  @stepped_to = none
+}
+
+pub fn go_to(wanted: Int) {
+  @is_playing = false
+  @stepped_to = if wanted >= @last_position { none } else { max(wanted, 0) }
+}
+
+pub fn toggle_play() {
+  if not @is_playing and @position == @last_position { @stepped_to = 0 }
+  @is_playing = not @is_playing
+}
+
+task play {
+  run while @is_playing
+
+  loop {
+    await sleep(frame_time)
+    if @position + 1 >= @last_position { go_to_decision() } else { @stepped_to = @position + 1 }
+  }
+}
+
+pub fn toggle_break(side: Side, at: Int) {
+  pick = @picks[Int(side)]
+  if pick.entry(work.dictionary.entries) is some(entry) {
+    work.toggle_break(entry.id, at)
+  } else if pick.word([], :trial) is some(word) {
+    @picks[Int(side)] = :typed(write_word(Word { ..word, breaks: toggled(word.breaks, at) }))
+  }
+}

@@ -1,0 +1,22 @@
+// The committee's dictionary, which is kept in this browser.
+import storage
+
+import ../rules/dictionary { Dictionary }
+import ../rules/listing { listing }
+import ../rules/sample { sample }
+
+live saved = storage.slot("dictionary", sample(), area: :unsent)
+
+pub live dictionary: Dictionary = @saved.value
+pub live rows = listing(@dictionary)
+
+// Every change goes through here.
+fn change(make_change: fn(edit Dictionary)) {
+  @saved.read_again()
+  var changed = copy @dictionary
+  make_change(edit changed)
+  if changed == @dictionary { return }
+  @saved.set(changed)
+}
+
+pub fn toggle_break(id: Int, at: Int) { change(it => it.toggle_break(id, at)) }

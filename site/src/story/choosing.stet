@@ -1,0 +1,64 @@
+// Finds the words to compare.
+import text_search
+import unicode
+
+import ../rules/comparing { steps }
+import ../rules/dictionary { Entry, Version }
+import ../rules/listing { Row }
+import ../rules/notation { parse_word }
+import ../rules/splitting { Word }
+
+const most_suggestions = 50
+
+pub type Pick = listed(id: Int) | typed(text: Text)
+
+// A typed word that is in the list stands for that entry, breaks and all. Otherwise the steps
+// could put it somewhere that the list doesn't.
+pub fn Pick.entry(self, entries: [Entry]) -> Entry? {
+  match self {
+    :listed(id) => entries.first_where(entry => entry.id == id)
+    :typed(text) => {
+      word = parse_word(text)
+      wanted = unicode.nfc(word.spelling)
+      entries.first_where(
+        entry => unicode.nfc(entry.spelling) == wanted
+          and (word.breaks.is_empty() or word.breaks == entry.trial_breaks)
+      )
+    }
+  }
+}
+
+pub fn Pick.word(self, entries: [Entry], version: Version) -> Word? {
+  if @entry(entries) is some(entry) { return entry.word(version) }
+  :typed(text) = self else return none
+  word = parse_word(text)
+  if word.spelling.is_empty() { none } else { word }
+}
+
+pub fn suggestions(rows: [Row], typed: Str) -> List<Entry> {
+  wanted = parse_word(typed).spelling
+  var found = List<Entry>()
+  for row in rows {
+    if found.size == most_suggestions { break }
+    if text_search.contains("{row.entry.spelling} {row.entry.meaning}", wanted) {
+      found.push(row.entry)
+    }
+  }
+
+  found
+}
+
+// The neighbours that take the most steps to tell apart make the best first example.
+pub fn closest_pair(rows: [Row]) -> List<Pick> {
+  if rows.size < 2 { return [:typed(""), :typed("")] }
+  lengths = List.filled_by(
+    rows.size - 1,
+    at => steps(rows[at].reading.sort_key, rows[at + 1].reading.sort_key).size,
+  )
+  var best = 0
+  for at, length in lengths {
+    if length > lengths[best] { best = at }
+  }
+
+  [:listed(rows[best].entry.id), :listed(rows[best + 1].entry.id)]
+}

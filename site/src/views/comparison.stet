@@ -1,0 +1,39 @@
+import ../state/bench
+import ../story/narration { narrate }
+import ../story/walk { Side, Walk }
+import ./picker { Picker }
+import ./stage { Stage }
+
+pub view Comparison() {
+  <section id="comparison" class="panel" aria-label="Two words compared" tabindex="-1">
+    <h2>
+      if bench.current_walk is some(walk) { <Question walk={walk}/> } else { "Compare two words" }
+    </h2>
+    <div class="pickers">
+      for side in Side.all { <Picker side={side}/> }
+    </div>
+    if bench.current_walk is some(walk) and bench.frames.get(bench.position) is some(frame) {
+      <Stage walk={walk} frame={frame}/>
+      <p class="narration word" class.decided={bench.position == bench.last_position} role="status">
+        {narrate(walk, frame)}
+      </p>
+    } else {
+      <p class="empty">"Type or choose a word on each side to see which comes first, and why."</p>
+    }
+  </section>
+}
+
+view Question(walk: Walk) {
+  (early, late) = if walk.order() == :second {
+    (Side.second, Side.first)
+  } else {
+    (Side.first, Side.second)
+  }
+
+  is_tied = walk.order() == :tie
+
+  "Why "
+  <bdi class="is-{early.name}">{walk.word(early).spelling}</bdi>
+  if is_tied { " ties with " } else { " comes before " }
+  <bdi class="is-{late.name}">{walk.word(late).spelling}</bdi>
+}

@@ -1,0 +1,52 @@
+import test_tabs { css, open_tab, role }
+
+import ../looking { narration, question, tiles }
+
+with test_tabs
+
+test "the page opens on a pair that only its tone tells apart" {
+  tab = open_tab("/")
+  expect question(tab) == "Why tsãngá'i comes before tsãngài"
+  expect tiles(tab, "first") == "ts.ã.ng.á.'.i" and tiles(tab, "second") == "ts.ã.ng.à.i"
+  expect tab.texts(css(".sign")).join("") == "===▲ first"
+  expect tab.texts(css(".deciding .caption")) == ["acute", "grave"]
+  expect tab.texts(css(".ruler .has-first")) == ["acute"]
+  expect tab.texts(css(".ruler .has-second")) == ["grave"]
+  expect narration(tab) == "‹á› (acute) comes before ‹à› (grave) in the order of the tone marks."
+}
+
+test "a word can be found by its meaning, or typed" {
+  tab = open_tab("/")
+  tab.type("First word", "pepper")
+  tab.click(role(:option))
+  tab.type("Second word", "patwa")
+  expect tab.value("First word") == "patsi"
+  expect tab.texts(css(".picker .meaning")) == ["pepper", "not in the list as typed"]
+  expect question(tab) == "Why patwa comes before patsi"
+  expect tab.texts(css(".deciding .caption, .deciding .sign"))
+    == ["letter 18", "▼ first", "letter 17"]
+}
+
+test "a blank word asks for another, and a word ties with itself" {
+  tab = open_tab("/")
+  tab.type("First word", " ")
+  expect question(tab) == "Compare two words"
+  tab.type("First word", "tsãngài")
+  expect question(tab) == "Why tsãngài ties with tsãngài"
+}
+
+test "a listed word brings its break with it when it's typed" {
+  tab = open_tab("/")
+  tab.type("First word", "patsa")
+  expect tiles(tab, "first") == "p.a.t.s.a"
+  tab.click("Remove the break before s in the first word")
+  expect tiles(tab, "first") == "p.a.ts.a"
+}
+
+test "a break can be marked in a word that isn't listed" {
+  tab = open_tab("/")
+  tab.type("Second word", "asha")
+  tab.click("Mark a break before h in the second word")
+  expect tiles(tab, "second") == "a.s.h.a" and tab.value("Second word") == "as|ha"
+  expect question(tab) == "Why asha comes before tsãngá'i"
+}
