@@ -1,9 +1,27 @@
+import widgets/shortcuts
 import widgets/tooltips
 
+import ./state/bench
 import ./views/comparison { Comparison }
 
+type Command = back | next
+
+const commands: List<shortcuts.Command<Command>> = [
+  shortcuts.Command { id: Command.back, label: "One step back", keys: "left" },
+  shortcuts.Command { id: Command.next, label: "One step on", keys: "right" },
+]
+
+fn run_command(command: Command) {
+  match command {
+    :back => bench.step_by(-1)
+    :next => bench.step_by(1)
+  }
+}
+
 view Page() {
-  <div>
+  var listener = shortcuts.Listener()
+
+  <div on.keydown={if @listener.press(event, commands) is some(command) { run_command(command) }}>
     <header class="masthead">
       <hgroup>
         <h1>"Why This Word Comes First"</h1>

@@ -40,6 +40,8 @@ pub fn go_to(wanted: Int) {
   @stepped_to = if wanted >= @last_position { none } else { max(wanted, 0) }
 }
 
+pub fn step_by(steps: Int) { go_to(@position + steps) }
+
 pub fn toggle_play() {
   if not @is_playing and @position == @last_position { @stepped_to = 0 }
   @is_playing = not @is_playing

@@ -42,11 +42,6 @@ pub fn Walk.frames(self) -> List<Frame> {
   List.filled_by(cuts, piece => Frame.cut(piece)) + @taken.map(step => Frame.weigh(step))
 }
 
-// This is none while the words are being split.
-pub fn Walk.pass_of(self, frame: Frame) -> Pass? {
-  if frame is :weigh(step) { @passes[step.pass] } else { none }
-}
-
 // The piece that a step weighs, or none if that word has ended.
 pub fn Walk.piece(self, side: Side, step: Step) -> Piece? {
   pieces = @reading(side).pieces

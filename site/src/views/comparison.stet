@@ -3,6 +3,7 @@ import ../story/narration { narrate }
 import ../story/walk { Side, Walk }
 import ./picker { Picker }
 import ./stage { Stage }
+import ./timeline { StepButtons, Timeline }
 
 pub view Comparison() {
   <section id="comparison" class="panel" aria-label="Two words compared" tabindex="-1">
@@ -13,10 +14,12 @@ pub view Comparison() {
       for side in Side.all { <Picker side={side}/> }
     </div>
     if bench.current_walk is some(walk) and bench.frames.get(bench.position) is some(frame) {
+      <Timeline walk={walk}/>
       <Stage walk={walk} frame={frame}/>
       <p class="narration word" class.decided={bench.position == bench.last_position} role="status">
         {narrate(walk, frame)}
       </p>
+      <StepButtons/>
     } else {
       <p class="empty">"Type or choose a word on each side to see which comes first, and why."</p>
     }
