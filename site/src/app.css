@@ -15,7 +15,13 @@ hgroup { display: flex; flex-flow: row wrap; align-items: baseline; gap: 0 1rem 
 h1 { margin: 0; font-size: 1.55rem; letter-spacing: 0 }
 hgroup p { margin: 0; color: #bcd3c5 }
 
-main { display: grid; gap: 1rem; max-width: 90rem; margin-inline: auto; padding: 0.9rem 1.25rem 2rem }
+main { display: grid; grid-template-columns: minmax(0, 1fr); align-items: start; gap: 1rem; max-width: 90rem; margin-inline: auto; padding: 0.9rem 1.25rem 2rem }
+
+.bench { display: flex; flex-direction: column; gap: 1rem }
+
+@media screen and (min-width: 64rem) {
+  main { grid-template-columns: minmax(0, 1fr) clamp(25rem, 37vw, 32rem) }
+}
 
 @media (max-width: 40rem) {
   main { padding-inline: 0.5rem }

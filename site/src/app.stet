@@ -3,6 +3,7 @@ import widgets/tooltips
 
 import ./state/bench
 import ./views/comparison { Comparison }
+import ./views/word_list { WordList }
 
 type Command = back | next
 
@@ -29,7 +30,10 @@ view Page() {
       </hgroup>
     </header>
     <main>
-      <Comparison/>
+      <div class="bench">
+        <Comparison/>
+      </div>
+      <WordList/>
     </main>
     <tooltips.Tooltips/>
   </div>

@@ -9,3 +9,9 @@ pub fn narration(tab: BrowserTab) -> Text { tab.texts(css(".narration")).join(""
 pub fn tiles(tab: BrowserTab, side: Str) -> Text {
   tab.texts(css(".is-{side} .tile.word")).join(".").replace(" ", "")
 }
+
+// Only the rows near the top of the list are drawn.
+pub fn first_words(tab: BrowserTab, count: Size) -> Text {
+  words = tab.texts(css(".headword"))
+  words[..min(count, words.size)].join(", ")
+}

@@ -30,6 +30,13 @@ pub fn choose(side: Side, pick: Pick) {
   go_to_decision()
 }
 
+pub fn explain(first_id: Int, second_id: Int) {
+  @picks = [:listed(first_id), :listed(second_id)]
+  go_to_decision()
+  Window.scroll_to("comparison")
+  Window.focus("comparison")
+}
+
 pub fn go_to_decision() {
   @is_playing = false
   @stepped_to = none

@@ -1,0 +1,11 @@
+.words { flex: 1; min-height: 8rem; --row-background: var(--sheet) }
+.words :global(.place) { color: var(--muted-foreground); font-size: 0.8rem }
+.headword { margin-inline-end: 0.2rem; font-size: 1.25rem; overflow-wrap: anywhere }
+.gloss { font-style: italic }
+.break { margin-inline: 1.5px; border-inline-start: 1.5px dotted var(--muted-foreground) }
+mark { padding: 0 2px; border-bottom: 2px dashed var(--gold); border-radius: 3px; background: var(--gold-wash); color: inherit }
+.why { color: var(--muted-foreground); font-size: 0.82rem; font-weight: 400; text-align: start; white-space: normal }
+
+@media screen {
+  .words { max-height: 80vh }
+}
