@@ -3,6 +3,7 @@ import widgets/tooltips
 
 import ./state/bench
 import ./views/comparison { Comparison }
+import ./views/conventions { Conventions }
 import ./views/word_list { WordList }
 
 type Command = back | next
@@ -32,6 +33,7 @@ view Page() {
     <main>
       <div class="bench">
         <Comparison/>
+        <Conventions/>
       </div>
       <WordList/>
     </main>

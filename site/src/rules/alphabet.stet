@@ -21,6 +21,11 @@ fn usual_base(base: Char, convention: Convention) -> Char {
   if convention.glottal_signs.has(base) { convention.glottal_signs[0] } else { base }
 }
 
+// Whether the glottal stop has been given a place among the letters.
+pub fn Alphabet.has_glottal_letter(self) -> Bool {
+  @convention.glottal_signs.any(base => @letters.has([Shape { base, marks: [] }]))
+}
+
 // Whether the letter of this rank is written in `glyphs`, starting at `start`.
 pub fn Alphabet.is_written(self, rank: Size, glyphs: [Glyph], start: Size) -> Bool {
   letter = @letters[rank]

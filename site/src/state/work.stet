@@ -4,6 +4,7 @@ import storage
 import ../rules/dictionary { Dictionary }
 import ../rules/listing { listing }
 import ../rules/sample { sample }
+import ../story/choices { Choice }
 
 live saved = storage.slot("dictionary", sample(), area: :unsent)
 
@@ -20,3 +21,5 @@ fn change(make_change: fn(edit Dictionary)) {
 }
 
 pub fn toggle_break(id: Int, at: Int) { change(it => it.toggle_break(id, at)) }
+
+pub fn try_choice(choice: Choice) { change(it => it.trial = choice.applied_to(it.trial)) }

@@ -1,6 +1,7 @@
 import ../state/bench
 import ../story/narration { narrate }
 import ../story/walk { Side, Walk }
+import ./conventions { TurningChoices }
 import ./picker { Picker }
 import ./stage { Stage }
 import ./timeline { StepButtons, Timeline }
@@ -20,6 +21,7 @@ pub view Comparison() {
         {narrate(walk, frame)}
       </p>
       <StepButtons/>
+      <TurningChoices walk={walk}/>
     } else {
       <p class="empty">"Type or choose a word on each side to see which comes first, and why."</p>
     }

@@ -1,0 +1,34 @@
+import test_tabs { css, open_tab }
+
+import ../looking { first_words, narration, question }
+
+with test_tabs
+
+test "the choices that would turn a pair round are offered, and do so" {
+  tab = open_tab("/")
+  expect tab.texts(css(".turning button")) == ["Glottal stop: last letter", "Tone marks: ignored"]
+  tab.click("Back")
+  tab.click("Try Glottal stop: last letter")
+  expect question(tab) == "Why tsãngài comes before tsãngá'i"
+  expect narration(tab).ends_with("since the glottal stop is the last letter.")
+  expect first_words(tab, 4) == "ai, akari, a'i, a'u"
+}
+
+test "each choice is made separately, and is still there after a reload" {
+  tab = open_tab("/")
+  for topic in Topic.all { tab.click("{topic.title}: {topic.choices()[1].label()}") }
+
+  tab.click("Tone marks: ignored")
+  tab.reload()
+  expect tab.texts(css(".topics [aria-pressed=true]")) == [
+    "last letter",
+    "make new letters",
+    "ignored",
+    "tone marks",
+    "from the end",
+    "before small letters",
+    "ignored",
+  ]
+  expect tab.count(css(".topics .badge")) == 7
+  expect first_words(tab, 10) == "ai, akari, a'i, a'u, chɨri, heti, hẽta, iwa, Ɨa, ɨa"
+}
