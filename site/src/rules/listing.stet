@@ -46,3 +46,5 @@ fn rows_in(order: [Int]) -> List<Int> {
 }
 
 pub fn Row.is_flagged(self) -> Bool { @reading.pieces.any(piece => piece.kind == :undeclared) }
+
+pub fn Row.has_moved(self) -> Bool { @crossed is not none }

@@ -9,20 +9,33 @@ import ./work
 const frame_time = 1.8s
 
 pub var picks = closest_pair(work.rows)
+pub var version = Version.trial
 pub var is_playing = false
 
 // None stands for the deciding moment, so the stepper follows that when the convention changes.
 var stepped_to: Int? = none
 
-pub live current_walk = walk_under(:trial)
+pub live current_walk = walk_under(@version)
 pub live frames: List<Frame> = @current_walk?.frames() else []
 pub live last_position = max(@frames.size - 1, 0)
 pub live position = min(@stepped_to else @last_position, @last_position)
 
-fn walk_under(version: Version) -> Walk? {
-  first = try @picks[0].word(work.dictionary.entries, version)
-  second = try @picks[1].word(work.dictionary.entries, version)
-  Walk(first, second, work.dictionary.convention(version))
+pub fn walk_under(wanted: Version) -> Walk? {
+  first = try @picks[0].word(work.dictionary.entries, wanted)
+  second = try @picks[1].word(work.dictionary.entries, wanted)
+  Walk(first, second, work.dictionary.convention(wanted))
+}
+
+pub fn show_version(wanted: Version) {
+  @version = wanted
+  go_to_decision()
+}
+
+// Every change is made to the trial, so that's where its effect can be seen.
+task follow_changes {
+  restart on work.dictionary
+
+  @version = :trial
 }
 
 pub fn choose(side: Side, pick: Pick) {
@@ -32,6 +45,7 @@ pub fn choose(side: Side, pick: Pick) {
 
 pub fn explain(first_id: Int, second_id: Int) {
   @picks = [:listed(first_id), :listed(second_id)]
+  @version = :trial
   go_to_decision()
   Window.scroll_to("comparison")
   Window.focus("comparison")

@@ -9,6 +9,7 @@ import ../story/choices { Choice }
 live saved = storage.slot("dictionary", sample(), area: :unsent)
 
 pub live dictionary: Dictionary = @saved.value
+pub live is_on_trial = @dictionary.is_on_trial()
 pub live rows = listing(@dictionary)
 
 // Every change goes through here.
@@ -23,3 +24,7 @@ fn change(make_change: fn(edit Dictionary)) {
 pub fn toggle_break(id: Int, at: Int) { change(it => it.toggle_break(id, at)) }
 
 pub fn try_choice(choice: Choice) { change(it => it.trial = choice.applied_to(it.trial)) }
+
+pub fn adopt() { change(it => it.adopt()) }
+
+pub fn abandon() { change(it => it.abandon()) }

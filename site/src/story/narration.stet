@@ -21,6 +21,13 @@ pub fn narrate(walk: Walk, frame: Frame) -> Text {
   }
 }
 
+pub fn summary(walk: Walk) -> Text {
+  step = walk.last_step()
+  if step.order == :tie { return "they tie" }
+  winner = walk.word(if step.order == :first { :first } else { :second })
+  "{winner.spelling} first, by its {subject(walk.passes[step.pass])}"
+}
+
 fn quoted(piece: Piece) -> Text { "‹{visible(piece.text())}›" }
 
 fn about_cut(walk: Walk, side: Side, position: Size) -> Text? {

@@ -1,10 +1,12 @@
 import ../state/bench
+import ../state/work
 import ../story/narration { narrate }
 import ../story/walk { Side, Walk }
 import ./conventions { TurningChoices }
 import ./picker { Picker }
 import ./stage { Stage }
 import ./timeline { StepButtons, Timeline }
+import ./trial { Versions }
 
 pub view Comparison() {
   <section id="comparison" class="panel" aria-label="Two words compared" tabindex="-1">
@@ -15,6 +17,7 @@ pub view Comparison() {
       for side in Side.all { <Picker side={side}/> }
     </div>
     if bench.current_walk is some(walk) and bench.frames.get(bench.position) is some(frame) {
+      if work.is_on_trial { <Versions/> }
       <Timeline walk={walk}/>
       <Stage walk={walk} frame={frame}/>
       <p class="narration word" class.decided={bench.position == bench.last_position} role="status">

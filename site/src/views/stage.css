@@ -10,7 +10,7 @@
 .column {
   display: grid;
   flex: none;
-  grid-template-rows: 1fr 2.4rem 1fr;
+  grid-template-rows: 1fr 2.9rem 1fr;
   place-items: center;
   padding: 0.3rem var(--gutter);
   border-radius: 12px;

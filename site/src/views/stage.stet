@@ -84,6 +84,7 @@ view BreakButton(side: Side, at: Int, before: Str, is_marked: Bool) {
   <span class="seam" class.marked={is_marked}>
     <button
       class="plain"
+      disabled={bench.version == :agreed}
       data-tip={@verb}
       aria-label="{@verb} before {before} in the {side.name} word"
       on.click={bench.toggle_break(side, at)}

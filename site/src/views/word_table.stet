@@ -11,9 +11,24 @@ data Listed { id: Int, place: Int, word: Text, meaning: Text }
 
 Listed is fields.Fields
 
-fn listed(rows: [Row]) -> List<Listed> {
+table Filter | label: Str | when_empty: Str {
+  everything | "All"      | "There are no words yet."
+  moved      | "Moved"    | "No word has moved from the agreed order."
+  flagged    | "Flagged"  | "Every character is declared."
+}
+
+fn Filter.admits(self, row: Row) -> Bool {
+  match self {
+    :everything => true
+    :moved => row.has_moved()
+    :flagged => row.is_flagged()
+  }
+}
+
+fn listed(rows: [Row], filter: Filter) -> List<Listed> {
   var found = List<Listed>()
   for at, row in rows {
+    if not filter.admits(row) { continue }
     entry = row.entry
     found.push(Listed { id: entry.id, place: at + 1, word: entry.spelling, meaning: entry.meaning })
   }
@@ -22,23 +37,40 @@ fn listed(rows: [Row]) -> List<Listed> {
 }
 
 pub view WordTable() {
+  var filter = Filter.everything
+
   // No column can be sorted, since the only order to show is the committee's.
   live columns = [
-    data_table.column("place", "No.", sortable: false, cell_class: "place", searchable: false),
+    data_table.column(
+      "place",
+      "No.",
+      sortable: false,
+      width: 56,
+      cell_class: "place",
+      searchable: false,
+    ),
     data_table.column("word", "Word", sortable: false, cell_class: "wrap", also_shows: ["meaning"]),
-    data_table.column("why", "Why here", cell_class: "wrap", has_data: false),
+    data_table.column("why", "Why here", width: 150, cell_class: "wrap", has_data: false),
   ]
-  live table = data_table.table(listed(work.rows), line => "{line.id}", @columns, is_paged: false)
+  live table =
+    data_table.table(listed(work.rows, @filter), line => "{line.id}", @columns, is_paged: false)
 
   <div class="row filters">
     <data_table.Search table={@table} label="Find a word"/>
+    <div class="segmented" role="group" aria-label="Words to show">
+      for choice in Filter.all {
+        <button class="small" aria-pressed={choice == @filter} on.click={@filter = choice}>
+          "{choice.label} {work.rows.count(row => choice.admits(row))}"
+        </button>
+      }
+    </div>
   </div>
   <data_table.Table
     table={@table}
     label="Words in order"
     class="words"
     cards={false}
-    empty="There are no words yet."
+    empty={@filter.when_empty}
   >
     view cell(line, field) {
       row = work.rows.get(line.place - 1) else return
@@ -66,10 +98,17 @@ view Headword(row: Row) {
   <small class="gloss muted">{row.entry.meaning}</small>
 }
 
+// A word that moved is compared with one that it changed sides with, and any other with its
+// neighbour.
 view Why(row: Row, at: Int) {
-  other = work.rows.get(if at == 0 { 1 } else { at - 1 }) else return
-  relation = "{if at == 0 { "before" } else { "after" }} {other.entry.spelling}"
+  other_at = row.crossed else (if at == 0 { 1 } else { at - 1 })
+  other = work.rows.get(other_at) else return
+  side = if at < other_at { "before" } else { "after" }
+  relation = "{if row.has_moved() { "now " } else { "" }}{side} {other.entry.spelling}"
 
+  if row.has_moved() {
+    <span class="shift" data-tip="Was number {row.former + 1}">{shift(row.former - at)}</span>
+  }
   <button
     class="link why"
     aria-label="Why {row.entry.spelling} is {relation}"
@@ -77,4 +116,8 @@ view Why(row: Row, at: Int) {
   >
     {relation}
   </button>
+}
+
+fn shift(rise: Int) -> Text {
+  if rise > 0 { "↑{rise}" } else if rise < 0 { "↓{-rise}" } else { "⇅" }
 }
