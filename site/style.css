@@ -25,6 +25,7 @@
 html, body { background: var(--paper) }
 
 .word { font-family: var(--font-word); font-variant-ligatures: none }
+dialog .word { font-size: 1.25rem }
 .is-first { --ink: var(--first); --wash: var(--first-wash) }
 .is-second { --ink: var(--second); --wash: var(--second-wash) }
 

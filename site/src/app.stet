@@ -2,6 +2,8 @@ import widgets/shortcuts
 import widgets/tooltips
 
 import ./state/bench
+import ./views/alphabet_form { AlphabetForm }
+import ./views/letters { Letters }
 import ./views/comparison { Comparison }
 import ./views/conventions { Conventions }
 import ./views/word_list { WordList }
@@ -22,6 +24,7 @@ fn run_command(command: Command) {
 
 view Page() {
   var listener = shortcuts.Listener()
+  var is_declaring = false
 
   <div on.keydown={if @listener.press(event, commands) is some(command) { run_command(command) }}>
     <header class="masthead">
@@ -33,10 +36,12 @@ view Page() {
     <main>
       <div class="bench">
         <Comparison/>
+        <Letters on.revise={@is_declaring = true}/>
         <Conventions/>
       </div>
       <WordList/>
     </main>
+    if @is_declaring { <AlphabetForm on.close={@is_declaring = false}/> }
     <tooltips.Tooltips/>
   </div>
 }

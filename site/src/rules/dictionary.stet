@@ -52,6 +52,12 @@ pub fn Dictionary.is_on_trial(self) -> Bool {
   @agreed != @trial or @entries.any(entry => entry.agreed_breaks != entry.trial_breaks)
 }
 
+// The first alphabet has nothing to be tried against, so it's agreed at once.
+pub fn Dictionary.propose(edit self, convention: Convention) {
+  @trial = convention
+  if @agreed.letters.is_empty() { @adopt() }
+}
+
 pub fn Dictionary.adopt(edit self) {
   @agreed = @trial
   for edit entry in @entries { entry.agreed_breaks = entry.trial_breaks }

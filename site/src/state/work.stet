@@ -1,6 +1,7 @@
 // The committee's dictionary, which is kept in this browser.
 import storage
 
+import ../rules/convention { Convention }
 import ../rules/dictionary { Dictionary }
 import ../rules/listing { listing }
 import ../rules/sample { sample }
@@ -28,3 +29,5 @@ pub fn try_choice(choice: Choice) { change(it => it.trial = choice.applied_to(it
 pub fn adopt() { change(it => it.adopt()) }
 
 pub fn abandon() { change(it => it.abandon()) }
+
+pub fn try_convention(convention: Convention) { change(it => it.propose(convention)) }

@@ -1,0 +1,56 @@
+import widgets/dialog
+
+import ../rules/declaring { declaration_of }
+import ../state/work
+
+pub view AlphabetForm(on.close) {
+  var draft = declaration_of(work.dictionary.trial)
+  var problem = ""
+
+  fn submit() {
+    convention = @draft.applied_to(work.dictionary.trial) catch refusal {
+      @problem = refusal.reason
+      return
+    }
+
+    work.try_convention(convention)
+    on.close()
+  }
+
+  // A stray click outside mustn't throw away a whole alphabet, and this kind of dialog ignores one.
+  <dialog.AlertDialog aria-label="Letters and marks" on.close={on.close()}>
+    <form on.submit={submit()}>
+      <h2>"Letters and marks"</h2>
+      <label>
+        "Letters, in order"
+        <textarea
+          id="letters"
+          class="word"
+          spellcheck="false"
+          autocapitalize="off"
+          value={edit @draft.letters}
+        ></textarea>
+        <small>"Write each once, in small letters, with spaces between: a ch e ɨ n ñ ng"</small>
+      </label>
+      <label>
+        "Tone marks, in order"
+        <input id="tone-marks" class="word" autocapitalize="off" value={edit @draft.tone}/>
+        <small>"Show each mark on any one letter: á à"</small>
+      </label>
+      <label>
+        "Nasal marks, in order"
+        <input id="nasal-marks" class="word" autocapitalize="off" value={edit @draft.nasal}/>
+      </label>
+      <label>
+        "Signs for the glottal stop"
+        <input id="glottal-signs" class="word" autocapitalize="off" value={edit @draft.glottal}/>
+        <small>"They all count as the same sign."</small>
+      </label>
+      if not @problem.is_empty() { <p class="alert danger" role="alert">{@problem}</p> }
+      <footer>
+        <button type="button" on.click={on.close()}>"Cancel"</button>
+        <button class="primary">"Use this alphabet"</button>
+      </footer>
+    </form>
+  </dialog.AlertDialog>
+}
