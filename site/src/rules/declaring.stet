@@ -3,7 +3,7 @@ import unicode
 
 import ./alphabet { shapes_of }
 import ./convention { Convention }
-import ./glyphs { glyphs_of, is_mark }
+import ./glyphs { glyphs_of, is_mark, small_form }
 import ./notation { break_sign }
 
 // Marks are written on a letter, as in "á à", since few keyboards can type one alone.
@@ -25,7 +25,7 @@ fn write_marks(marks: [Char]) -> Text { marks.map(mark => unicode.nfc("a{mark}")
 pub fn Declaration.applied_to(self, convention: Convention) -> Convention {
   declared = Convention {
     ..convention,
-    letters: items(@letters).map(letter => unicode.nfc(unicode.lower_simple(letter))),
+    letters: items(@letters).map(letter => small_form(letter)),
     nasal_marks: items(@nasal).map(item => read_mark(item)),
     tone_marks: items(@tone).map(item => read_mark(item)),
     glottal_signs: items(@glottal).map(item => read_sign(item)),

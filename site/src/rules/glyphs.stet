@@ -13,6 +13,9 @@ pub data Glyph { text: Text, shape: Shape, is_capital: Bool }
 
 pub fn is_mark(character: Char) -> Bool { unicode.mark_category(character) is not none }
 
+// Marks are taken off before the case is changed, or İ would lose its dot.
+pub fn small_form(text: Str) -> Text { unicode.nfc(unicode.lower_simple(unicode.nfd(text))) }
+
 pub spec fn spelled(glyphs: [Glyph]) -> [u8] { glyphs.flat_map(glyph => glyph.text.bytes) }
 
 pub fn glyphs_of(spelling: Str) -> List<Glyph> {

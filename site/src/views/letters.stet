@@ -4,6 +4,7 @@ import extra/sortable { Sortable }
 import ../rules/convention { Convention }
 import ../rules/declaring { declaration_of }
 import ../state/work
+import ./undeclared { Undeclared }
 
 fn move_letter(move: sortable.Move<Text>) {
   var letters = copy work.dictionary.trial.letters
@@ -15,7 +16,7 @@ pub view Letters(on.revise) {
   live letters = work.dictionary.trial.letters
   live declared = declaration_of(work.dictionary.trial)
 
-  <section class="panel" aria-label="Alphabet">
+  <section class="panel" aria-label="Alphabet" tabindex="-1">
     <div class="row">
       <h2>"Alphabet"</h2>
       <small class="muted letter-count">
@@ -46,6 +47,7 @@ pub view Letters(on.revise) {
       <Signs title="Nasal marks" signs={@declared.nasal}/>
       <Signs title="Glottal stop" signs={@declared.glottal}/>
     </dl>
+    <Undeclared/>
   </section>
 }
 
