@@ -1,24 +1,31 @@
 import widgets/shortcuts
+import widgets/toasts
 import widgets/tooltips
 
 import ./state/bench
+import ./state/work
 import ./views/alphabet_form { AlphabetForm }
-import ./views/letters { Letters }
 import ./views/comparison { Comparison }
 import ./views/conventions { Conventions }
+import ./views/letters { Letters }
+import ./views/toolbar { Toolbar }
 import ./views/word_list { WordList }
 
-type Command = back | next
+type Command = back | next | undo | redo
 
 const commands: List<shortcuts.Command<Command>> = [
   shortcuts.Command { id: Command.back, label: "One step back", keys: "left" },
   shortcuts.Command { id: Command.next, label: "One step on", keys: "right" },
+  shortcuts.Command { id: Command.undo, label: "Undo", keys: "mod+z" },
+  shortcuts.Command { id: Command.redo, label: "Redo", keys: "mod+shift+z" },
 ]
 
 fn run_command(command: Command) {
   match command {
     :back => bench.step_by(-1)
     :next => bench.step_by(1)
+    :undo => work.undo_change()
+    :redo => work.redo_change()
   }
 }
 
@@ -32,6 +39,7 @@ view Page() {
         <h1>"Why This Word Comes First"</h1>
         <p>"Your community's own alphabetical order, one step at a time"</p>
       </hgroup>
+      <Toolbar/>
     </header>
     <main>
       <div class="bench">
@@ -42,6 +50,7 @@ view Page() {
       <WordList/>
     </main>
     if @is_declaring { <AlphabetForm on.close={@is_declaring = false}/> }
+    <toasts.ToastList/>
     <tooltips.Tooltips/>
   </div>
 }

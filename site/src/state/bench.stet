@@ -43,6 +43,11 @@ pub fn choose(side: Side, pick: Pick) {
   go_to_decision()
 }
 
+pub fn suggest_pair() {
+  @picks = closest_pair(work.rows)
+  go_to_decision()
+}
+
 pub fn explain(first_id: Int, second_id: Int) {
   @picks = [:listed(first_id), :listed(second_id)]
   @version = :trial

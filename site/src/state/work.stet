@@ -1,13 +1,19 @@
 // The committee's dictionary, which is kept in this browser.
 import storage
+import extra/undo
 
 import ../rules/convention { Convention }
 import ../rules/dictionary { Dictionary }
 import ../rules/listing { listing }
+import ../rules/notation { Line }
 import ../rules/sample { sample }
 import ../story/choices { Choice }
 
-live saved = storage.slot("dictionary", sample(), area: :unsent)
+pub var history = undo.History<Dictionary>.new(max_steps: 100)
+
+// Once another tab has made a change, undoing this tab's would erase it.
+live saved =
+  storage.slot("dictionary", sample(), area: :unsent, on.outside_change: @history.clear())
 
 pub live dictionary: Dictionary = @saved.value
 pub live is_on_trial = @dictionary.is_on_trial()
@@ -19,8 +25,30 @@ fn change(make_change: fn(edit Dictionary)) {
   var changed = copy @dictionary
   make_change(edit changed)
   if changed == @dictionary { return }
+  @history.record(@dictionary)
   @saved.set(changed)
 }
+
+pub fn undo_change() {
+  var restored = copy @dictionary
+  if @history.undo(edit restored) { @saved.set(restored) }
+}
+
+pub fn redo_change() {
+  var restored = copy @dictionary
+  if @history.redo(edit restored) { @saved.set(restored) }
+}
+
+// Returns how many of them were new.
+pub fn add_words(lines: [Line]) -> Int {
+  var added = 0
+  change(it => added = it.add(lines))
+  added
+}
+
+pub fn rewrite(id: Int, line: Line) { change(it => it.rewrite(id, line)) }
+
+pub fn remove(id: Int) { change(it => it.remove(id)) }
 
 pub fn toggle_break(id: Int, at: Int) { change(it => it.toggle_break(id, at)) }
 

@@ -1,5 +1,7 @@
 .words { flex: 1; min-height: 8rem; --row-background: var(--sheet) }
 .words :global(.place) { color: var(--muted-foreground); font-size: 0.8rem }
+.entry { display: flex; align-items: center; justify-content: space-between }
+.pencil { flex: none; color: var(--muted-foreground) }
 .headword { margin-inline-end: 0.2rem; font-size: 1.25rem; overflow-wrap: anywhere }
 .gloss { font-style: italic }
 .break { margin-inline: 1.5px; border-inline-start: 1.5px dotted var(--muted-foreground) }
@@ -14,4 +16,9 @@ mark { padding: 0 2px; border-bottom: 2px dashed var(--gold); border-radius: 3px
 
 @media screen {
   .words { max-height: 80vh }
+}
+
+@media (hover: hover) {
+  .pencil { opacity: 0 }
+  :global(tr:hover) .pencil, .pencil:focus-visible { opacity: 1 }
 }

@@ -1,6 +1,8 @@
 import fields
+import icons { Icon }
 import extra/data_table
 
+import ../rules/dictionary { Entry }
 import ../rules/listing { Row }
 import ../state/bench
 import ../state/work
@@ -36,7 +38,7 @@ fn listed(rows: [Row], filter: Filter) -> List<Listed> {
   found
 }
 
-pub view WordTable() {
+pub view WordTable(on.revise: Entry) {
   var filter = Filter.everything
 
   // No column can be sorted, since the only order to show is the committee's.
@@ -76,7 +78,16 @@ pub view WordTable() {
       row = work.rows.get(line.place - 1) else return
       match field {
         "place" => "{line.place}"
-        "word" => <Headword row={row}/>
+        "word" => <div class="entry">
+          <span><Headword row={row}/></span>
+          <button
+            class="ghost icon small pencil"
+            aria-label="Edit {line.word}"
+            on.click={on.revise(row.entry)}
+          >
+            <Icon name={icons.pencil}/>
+          </button>
+        </div>
         else => <Why row={row} at={line.place - 1}/>
       }
     }

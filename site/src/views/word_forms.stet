@@ -1,0 +1,91 @@
+import unicode
+import widgets/dialog
+import widgets/toasts
+
+import ../rules/dictionary { Entry }
+import ../rules/notation { Line, parse_lines, parse_word, write_word }
+import ../state/bench
+import ../state/work
+
+pub view AddWordsForm(on.close) {
+  var typed = ""
+
+  fn submit() {
+    lines = parse_lines(@typed)
+    added = work.add_words(lines)
+    repeats = lines.size - added
+    left_out = if repeats == 0 {
+      ""
+    } else {
+      " Left out {repeats.with_noun("exact repeat", "exact repeats")}."
+    }
+
+    toasts.show("Added {added.with_noun("word", "words")}.{left_out}")
+    if bench.current_walk is none { bench.suggest_pair() }
+    on.close()
+  }
+
+  <dialog.AlertDialog aria-label="New words" on.close={on.close()}>
+    <form on.submit={submit()}>
+      <h2>"New words"</h2>
+      <label>
+        "One word on each line"
+        <textarea
+          id="new-words"
+          class="word"
+          rows="6"
+          spellcheck="false"
+          autocapitalize="off"
+          placeholder="ngawa = canoe"
+          value={edit @typed}
+        ></textarea>
+        <small>
+          "Put a meaning after “ = ”, or paste two columns from a spreadsheet. A bar marks a break, so pat|sa has t and s, not ts."
+        </small>
+      </label>
+      <footer>
+        <button type="button" on.click={on.close()}>"Cancel"</button>
+        <button class="primary" disabled={@typed.is_blank()}>"Add to the list"</button>
+      </footer>
+    </form>
+  </dialog.AlertDialog>
+}
+
+pub view EntryForm(entry: Entry, on.close) {
+  var typed = write_word(entry.word(:trial))
+  var meaning = entry.meaning
+  live word = parse_word(@typed)
+
+  fn submit() {
+    work.rewrite(entry.id, Line { word: @word, meaning: unicode.trim(@meaning) })
+    on.close()
+  }
+
+  fn remove() {
+    work.remove(entry.id)
+    on.close()
+  }
+
+  <dialog.AlertDialog aria-label="Edit a word" on.close={on.close()}>
+    <form on.submit={submit()}>
+      <h2>"Edit a word"</h2>
+      <label>
+        "Spelling"
+        <input
+          id="spelling"
+          class="word"
+          spellcheck="false"
+          autocapitalize="off"
+          value={edit @typed}
+        />
+        <small>"A bar marks a break, as in pat|sa."</small>
+      </label>
+      <label>"Meaning" <input value={edit @meaning}/></label>
+      <footer>
+        <button type="button" class="danger remove" on.click={remove()}>"Remove"</button>
+        <button type="button" on.click={on.close()}>"Cancel"</button>
+        <button class="primary" disabled={@word.spelling.is_empty()}>"Save"</button>
+      </footer>
+    </form>
+  </dialog.AlertDialog>
+}

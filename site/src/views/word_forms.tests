@@ -1,0 +1,50 @@
+import test_tabs { css, open_tab }
+
+import ../looking { first_words, question }
+
+with test_tabs
+
+test "new words are sorted in, repeats are reported, and it can be undone" {
+  tab = open_tab("/")
+  tab.click("Add words")
+  expect tab.is_disabled("Add to the list")
+  tab.type(css("#new-words"), "acha = axe\n\nai = ouch!\nab\tnew")
+  tab.click("Add to the list")
+  expect tab.is_visible("Added 2 words. Left out 1 exact repeat.")
+  expect first_words(tab, 6) == "acha, ai, a'i, akari, a'u, ab" and tab.is_visible("Flagged 3")
+  tab.click("Undo")
+  expect tab.texts(css(".word-count")) == ["30 words"] and tab.is_disabled("Undo")
+  tab.click("Redo")
+  tab.reload()
+  expect tab.texts(css(".word-count")) == ["32 words"]
+}
+
+test "the comparison follows a word that's respelled, removed and brought back" {
+  tab = open_tab("/")
+  tab.click("Why a'i is after ai")
+  tab.click("Edit ai")
+  tab.type(css("#spelling"), " ")
+  tab.press("enter")
+  expect tab.is_disabled("Save")
+  tab.type(css("#spelling"), "ay")
+  tab.click("Save")
+  expect question(tab) == "Why a'i comes before ay"
+  tab.click("Edit ay")
+  tab.click("Remove")
+  expect question(tab) == "Compare two words"
+  tab.press("ctrl+z")
+  expect question(tab) == "Why a'i comes before ay"
+}
+
+test "two tabs share the work, and neither undoes the other's" {
+  (one, other) = (open_tab("/"), open_tab("/"))
+  one.click("Glottal stop: first letter")
+  one.click("Edit akari")
+  one.type(css("#spelling"), "aka")
+  other.click("Edit ai")
+  other.click("Remove")
+  one.click("Save")
+  expect first_words(other, 4) == "a'i, a'u, aka, chɨri"
+  one.click("Undo")
+  expect first_words(one, 4) == "a'i, a'u, akari, chɨri" and one.is_disabled("Undo")
+}
