@@ -1,3 +1,4 @@
+import widgets/dialog
 import widgets/shortcuts
 import widgets/toasts
 import widgets/tooltips
@@ -39,7 +40,7 @@ view Page() {
         <h1>"Why This Word Comes First"</h1>
         <p>"Your community's own alphabetical order, one step at a time"</p>
       </hgroup>
-      <Toolbar/>
+      <Toolbar on.start={@is_declaring = true}/>
     </header>
     <main>
       <div class="bench">
@@ -50,6 +51,7 @@ view Page() {
       <WordList/>
     </main>
     if @is_declaring { <AlphabetForm on.close={@is_declaring = false}/> }
+    <dialog.ConfirmDialog/>
     <toasts.ToastList/>
     <tooltips.Tooltips/>
   </div>

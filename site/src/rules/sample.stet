@@ -44,3 +44,8 @@ pub fn sample() -> Dictionary {
   dictionary.add(parse_lines(words))
   dictionary
 }
+
+pub fn has_sample_words(dictionary: Dictionary) -> Bool {
+  dictionary.entries.map(entry => entry.spelling)
+    == parse_lines(words).map(line => line.word.spelling)
+}

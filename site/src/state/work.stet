@@ -59,3 +59,5 @@ pub fn adopt() { change(it => it.adopt()) }
 pub fn abandon() { change(it => it.abandon()) }
 
 pub fn try_convention(convention: Convention) { change(it => it.propose(convention)) }
+
+pub fn replace_all(other: Dictionary) { change(it => it = other) }

@@ -1,4 +1,5 @@
 .toolbar { --gap: 0.1rem }
 .tool { color: inherit }
-.tool:hover { background: rgb(255 255 255 / 14%) }
+.tool:hover, .tool[aria-expanded="true"] { background: rgb(255 255 255 / 14%) }
 .tool:focus-visible { outline-color: currentColor }
+.outlined { border: 1px solid #bcd3c5 }

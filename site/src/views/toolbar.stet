@@ -1,8 +1,21 @@
 import icons { Icon }
+import uploads
+import widgets/menus
 
+import ../rules/convention { Convention }
+import ../rules/dictionary { Dictionary }
+import ../state/files
 import ../state/work
 
-pub view Toolbar() {
+pub view Toolbar(on.start) {
+  action start_empty() {
+    skip if running
+
+    if not await files.may_replace("Start empty") { return }
+    files.begin_with(Dictionary(Convention {}))
+    await on.start()
+  }
+
   <div class="row toolbar">
     <button
       class="ghost icon tool"
@@ -22,5 +35,21 @@ pub view Toolbar() {
     >
       <Icon name={icons.redo_2}/>
     </button>
+    <uploads.FileButton
+      class="ghost tool"
+      accept=".json"
+      multiple={false}
+      on.files={for file in value { files.open_work(file) }}
+    >
+      "Open"
+    </uploads.FileButton>
+    <menus.Menu class="ghost tool">
+      view label() { "Download" }
+      <menus.MenuItem on.click={files.download_list()}>"The sorted list, as text"</menus.MenuItem>
+      <menus.MenuItem on.click={files.download_work()}>
+        "All the work, to open later"
+      </menus.MenuItem>
+    </menus.Menu>
+    <button class="ghost tool outlined" on.click={start_empty()}>"Start your own"</button>
   </div>
 }
