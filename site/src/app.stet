@@ -43,12 +43,10 @@ view Page() {
       <Toolbar on.start={@is_declaring = true}/>
     </header>
     <main>
-      <div class="bench">
-        <Comparison/>
-        <Letters on.revise={@is_declaring = true}/>
-        <Conventions/>
-      </div>
+      <Comparison/>
       <WordList/>
+      <Letters on.revise={@is_declaring = true}/>
+      <Conventions/>
     </main>
     if @is_declaring { <AlphabetForm on.close={@is_declaring = false}/> }
     <dialog.ConfirmDialog/>

@@ -14,7 +14,7 @@
   place-items: center;
   padding: 0.3rem var(--gutter);
   border-radius: 12px;
-  transition: background-color 0.25s, box-shadow 0.25s, padding 0.25s;
+  transition: background-color 0.25s, box-shadow 0.25s;
 }
 
 .column.current { background: var(--muted); box-shadow: 0 0 0 2px var(--border) }
@@ -42,7 +42,7 @@
   color: var(--ink);
   font-size: calc(var(--tile) * 0.62);
   line-height: 1;
-  transition: min-width 0.25s, background-color 0.25s, border-color 0.25s;
+  transition: background-color 0.25s, border-color 0.25s;
 }
 
 .current .tile { border-color: var(--ink) }

@@ -1,5 +1,6 @@
 // Draws one frame: the two words as tiles, and the ruler that they're weighed on.
 import icons { Icon }
+import page
 
 import ../rules/comparing { Order }
 import ../rules/splitting { Piece }
@@ -15,7 +16,25 @@ table sign(order: Order) -> Str {
   :tie    => "="
 }
 
+// A long word runs off the side. Only the stage is scrolled, so the page itself never jumps.
+fn center_current_column() {
+  stage = page.rect("#stage") else return
+  first = page.rect("#stage .column") else return
+  current = page.rect("#stage .current") else return
+  left = current.x - first.x - (stage.width - current.width) / 2.0
+  Window.scroll("stage", left.round().to_int() else return, 0)
+}
+
 pub view Stage(walk: Walk, frame: Frame) {
+  live shown = columns(walk, frame)
+
+  task follow_step {
+    restart on @shown
+
+    await next_draw()
+    center_current_column()
+  }
+
   <div
     id="stage"
     class="stage"
@@ -23,7 +42,7 @@ pub view Stage(walk: Walk, frame: Frame) {
     aria-label="The two words, letter by letter"
     tabindex="0"
   >
-    for at, column in columns(walk, frame) key at {
+    for at, column in @shown key at {
       <div
         class="column"
         class.current={column.is_current}

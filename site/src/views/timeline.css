@@ -1,5 +1,5 @@
 .timeline { display: flex; flex-wrap: wrap; gap: 0.25rem; margin: 0; padding: 0; list-style: none }
-.timeline li { display: flex; flex: 1 0 6.2rem; margin: 0 }
+.timeline li { display: flex; flex: 1 1 auto; min-width: 6.2rem; margin: 0 }
 
 .chapter {
   display: flex;

@@ -1,4 +1,4 @@
-.words { flex: 1; min-height: 8rem; --row-background: var(--sheet) }
+.words { flex: 1 1 auto; min-height: 8rem; --row-background: var(--sheet) }
 .words :global(.place) { color: var(--muted-foreground); font-size: 0.8rem }
 .entry { display: flex; align-items: center; justify-content: space-between }
 .pencil { flex: none; color: var(--muted-foreground) }
@@ -14,7 +14,7 @@ mark { padding: 0 2px; border-bottom: 2px dashed var(--gold); border-radius: 3px
 .filters { --gap: 0.4rem }
 .filters > :global(:first-child) { flex: 1 1 8rem; width: auto; min-width: 0 }
 
-@media screen {
+@media screen and (width < 64rem) {
   .words { max-height: 80vh }
 }
 
