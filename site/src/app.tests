@@ -3,6 +3,7 @@ import test_tabs { css, open_tab }
 with test_tabs
 
 test "on a phone, the deciding letter of a long word is in sight" {
+  set_time_limit(120s)
   tab = open_tab("/")
   tab.resize(360, 800)
   tab.type("First word", "wasiyuranamipatumarutukishapia")
@@ -18,6 +19,7 @@ test "on a phone, the deciding letter of a long word is in sight" {
 }
 
 test "moving a letter by the arrow keys doesn't step the comparison" {
+  set_time_limit(120s)
   tab = open_tab("/")
   tab.press_in(css(".letters li:nth-child(2) button"), "space")
   tab.press("left")

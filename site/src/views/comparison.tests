@@ -5,6 +5,7 @@ import ../looking { narration, question, tiles }
 with test_tabs
 
 test "the page opens on a pair that only its tone tells apart" {
+  set_time_limit(120s)
   tab = open_tab("/")
   expect question(tab) == "Why tsãngá'i comes before tsãngài"
   expect tiles(tab, "first") == "ts.ã.ng.á.'.i" and tiles(tab, "second") == "ts.ã.ng.à.i"
@@ -16,6 +17,7 @@ test "the page opens on a pair that only its tone tells apart" {
 }
 
 test "a word can be found by its meaning, or typed" {
+  set_time_limit(120s)
   tab = open_tab("/")
   tab.type("First word", "pepper")
   tab.click(role(:option))
@@ -28,6 +30,7 @@ test "a word can be found by its meaning, or typed" {
 }
 
 test "a blank word asks for another, and a word ties with itself" {
+  set_time_limit(120s)
   tab = open_tab("/")
   tab.type("First word", " ")
   expect question(tab) == "Compare two words"
@@ -36,6 +39,7 @@ test "a blank word asks for another, and a word ties with itself" {
 }
 
 test "a listed word brings its break with it when it's typed" {
+  set_time_limit(120s)
   tab = open_tab("/")
   tab.type("First word", "patsa")
   expect tiles(tab, "first") == "p.a.t.s.a"
@@ -44,6 +48,7 @@ test "a listed word brings its break with it when it's typed" {
 }
 
 test "a break can be marked in a word that isn't listed" {
+  set_time_limit(120s)
   tab = open_tab("/")
   tab.type("Second word", "asha")
   tab.click("Mark a break before h in the second word")

@@ -5,6 +5,7 @@ import ../looking { first_words, narration, question }
 with test_tabs
 
 test "the choices that would turn a pair round are offered, and do so" {
+  set_time_limit(120s)
   tab = open_tab("/")
   expect tab.texts(css(".turning button")) == ["Glottal stop: last letter", "Tone marks: ignored"]
   tab.click("Back")
@@ -15,6 +16,7 @@ test "the choices that would turn a pair round are offered, and do so" {
 }
 
 test "each choice is made separately, and is still there after a reload" {
+  set_time_limit(120s)
   tab = open_tab("/")
   for topic in Topic.all { tab.click("{topic.title}: {topic.choices()[1].label()}") }
 

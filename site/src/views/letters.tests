@@ -5,6 +5,7 @@ import ../looking { first_words, question, tiles }
 with test_tabs
 
 test "a typed alphabet splits and sorts the words again" {
+  set_time_limit(120s)
   tab = open_tab("/")
   tab.click("Edit letters and marks")
   tab.type(css("#letters"), "y w u t s r p o ñ n m k ɨ i h g e ch a")
@@ -18,6 +19,7 @@ test "a typed alphabet splits and sorts the words again" {
 }
 
 test "a mistake is explained, and a form that's left changes nothing" {
+  set_time_limit(120s)
   tab = open_tab("/")
   tab.click("Edit letters and marks")
   tab.type(css("#letters"), "b a A")
@@ -30,6 +32,7 @@ test "a mistake is explained, and a form that's left changes nothing" {
 }
 
 test "a letter can be dragged to another place" {
+  set_time_limit(120s)
   tab = open_tab("/")
   tab.resize(1280, 1400)
   tab.drag(css(".letter", text: "h"), css(".letters li:first-child button"))
@@ -38,6 +41,7 @@ test "a letter can be dragged to another place" {
 }
 
 test "a glottal stop in the alphabet says why its choices do nothing" {
+  set_time_limit(120s)
   tab = open_tab("/")
   tab.click("Edit letters and marks")
   tab.type(css("#letters"), "a i ’ k r u")

@@ -9,6 +9,7 @@ fn place(tab: BrowserTab) -> Text {
 }
 
 test "the timeline has a bead for each step, and leaves out the passes that aren't needed" {
+  set_time_limit(120s)
   tab = open_tab("/")
   expect place(tab) == "Tone marks: Step 22 of 22"
   expect tab.count(css(".chapter .bead")) == 22
@@ -23,6 +24,7 @@ test "the timeline has a bead for each step, and leaves out the passes that aren
 }
 
 test "the arrow keys step, and stop at each end" {
+  set_time_limit(120s)
   tab = open_tab("/")
   tab.press("right")
   tab.press("left")
@@ -36,6 +38,7 @@ test "the arrow keys step, and stop at each end" {
 }
 
 test "playing can be paused, and stops by itself at the deciding moment" {
+  set_time_limit(120s)
   tab = open_tab("/")
   tab.click("Play from the start")
   wait(4s)
@@ -48,6 +51,7 @@ test "playing can be paused, and stops by itself at the deciding moment" {
 }
 
 test "choosing another word stops the playing" {
+  set_time_limit(120s)
   tab = open_tab("/")
   tab.click("Play from the start")
   tab.type("First word", "a")

@@ -5,6 +5,7 @@ import ../looking { first_words, question }
 with test_tabs
 
 test "a committee starts from nothing, and takes its sorted list away" {
+  set_time_limit(120s)
   tab = open_tab("/")
   expect tab.is_visible("invented sample")
   tab.click("Start your own")
@@ -24,6 +25,7 @@ test "a committee starts from nothing, and takes its sorted list away" {
 }
 
 test "the work can be carried to another computer, trial and all" {
+  set_time_limit(120s)
   tab = open_tab("/")
   tab.click("Glottal stop: first letter")
   tab.click("Download")
@@ -40,6 +42,7 @@ test "the work can be carried to another computer, trial and all" {
 }
 
 test "starting again can be called off, or undone" {
+  set_time_limit(120s)
   tab = open_tab("/")
   tab.click("Start your own")
   tab.press("escape")

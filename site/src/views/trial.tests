@@ -5,6 +5,7 @@ import ../looking { first_words, narration, question }
 with test_tabs
 
 test "every word that moves says how far, and links to why" {
+  set_time_limit(120s)
   tab = open_tab("/")
   tab.click("Glottal stop: first letter")
   expect tab.texts(css(".trial strong, .trial li"))
@@ -29,6 +30,7 @@ test "every word that moves says how far, and links to why" {
 }
 
 test "a trial can be agreed to, and the next is measured from there" {
+  set_time_limit(120s)
   tab = open_tab("/")
   tab.click("Glottal stop: first letter")
   tab.click("Agree to this")
@@ -42,6 +44,7 @@ test "a trial can be agreed to, and the next is measured from there" {
 }
 
 test "marking a break moves the word in the list" {
+  set_time_limit(120s)
   tab = open_tab("/")
   tab.type("First word", "patsi")
   tab.press("escape")

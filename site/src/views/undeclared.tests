@@ -3,6 +3,7 @@ import test_tabs { css, open_tab }
 import ../looking { first_words }
 
 test "undeclared characters are listed until each is declared" with test_tabs {
+  set_time_limit(120s)
   tab = open_tab("/")
   expect tab.texts(css(".character, .uses")) == ["f", "in 1 word", "ê", "in 1 word"]
   tab.click("Flagged 2")

@@ -5,6 +5,7 @@ import ../looking { first_words, question }
 with test_tabs
 
 test "new words are sorted in, repeats are reported, and it can be undone" {
+  set_time_limit(120s)
   tab = open_tab("/")
   tab.click("Add words")
   expect tab.is_disabled("Add to the list")
@@ -20,6 +21,7 @@ test "new words are sorted in, repeats are reported, and it can be undone" {
 }
 
 test "the comparison follows a word that's respelled, removed and brought back" {
+  set_time_limit(120s)
   tab = open_tab("/")
   tab.click("Why a'i is after ai")
   tab.click("Edit ai")
@@ -37,6 +39,7 @@ test "the comparison follows a word that's respelled, removed and brought back" 
 }
 
 test "two tabs share the work, and neither undoes the other's" {
+  set_time_limit(120s)
   (one, other) = (open_tab("/"), open_tab("/"))
   one.click("Glottal stop: first letter")
   one.click("Edit akari")

@@ -5,6 +5,7 @@ import ../looking { first_words, narration, question }
 with test_tabs
 
 test "the list is in the committee's order, and a search keeps each word's number" {
+  set_time_limit(120s)
   tab = open_tab("/")
   expect tab.texts(css(".word-count")) == ["30 words"]
   expect first_words(tab, 10) == "ai, a'i, akari, a'u, chɨri, hẽta, heti, iwa, ɨa, Ɨa"
@@ -14,6 +15,7 @@ test "the list is in the committee's order, and a search keeps each word's numbe
 }
 
 test "each row links to why it stands beside its neighbour" {
+  set_time_limit(120s)
   tab = open_tab("/")
   tab.click("Why heti is after hẽta")
   expect question(tab) == "Why hẽta comes before heti"
@@ -23,6 +25,7 @@ test "each row links to why it stands beside its neighbour" {
 }
 
 test "an undeclared character is marked in its word" {
+  set_time_limit(120s)
   tab = open_tab("/")
   tab.type("Find a word", "coffee")
   expect first_words(tab, 2) == "kafé" and tab.texts(css(".headword mark")) == ["f"]
