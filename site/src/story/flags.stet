@@ -33,6 +33,9 @@ pub table Remedy | label: Str {
 
 // Returns none unless declaring the character in this way would really clear its flag.
 pub fn Remedy.applied_to(self, character: Str, convention: Convention) -> Convention? {
+  // A stray f is hardly a glottal stop. The alphabet's form still takes any sign for one.
+  if self == :glottal and character.bytes is ['a'..='z'] { return none }
+
   marks = glyphs_of(character).flat_map(glyph => glyph.shape.marks)
   new_marks = marks.filter(mark => not convention.has_mark(mark)).map(mark => " a{mark}").join("")
 

@@ -15,7 +15,7 @@ fn remedies(character: Str) -> List<Remedy> {
 }
 
 expect remedies("â") == [Remedy.letter, :tone, :nasal]
-expect remedies("ô") == [Remedy.letter]
+expect remedies(each("ô", "f")) == [Remedy.letter]
 expect remedies("İ").has(:letter)
 expect remedies("ʔ") == [Remedy.letter, :glottal]
 expect remedies(each("|", ",", "\u{a0}")).is_empty()

@@ -45,8 +45,8 @@ pub fn visible(text: Str) -> Text {
 pub fn caption(piece: Piece, pass: Pass, alphabet: Alphabet) -> Text {
   match pass {
     :letters => letter_caption(piece, alphabet)
-    :nasal => marks_caption(piece, alphabet.convention.nasal_marks, alphabet) else "none"
-    :tone => marks_caption(piece, alphabet.convention.tone_marks, alphabet) else "none"
+    :nasal => marks_caption(piece, alphabet.convention.nasal_marks, alphabet) else "unmarked"
+    :tone => marks_caption(piece, alphabet.convention.tone_marks, alphabet) else "no tone"
     :glottal => if piece.kind == :glottal { "glottal stop" } else { "no stop" }
     :capitals => case_caption(piece)
   }

@@ -49,7 +49,7 @@ test "a tie that's broken gives the rule that broke it" {
   expect ending("áa", "aá").starts_with("‹aá› (none, acute) comes before ‹áa› (acute, none)")
   expect ending("a'i", "ai").starts_with("‹i› (no stop) comes before ‹'› (glottal stop)")
   expect ending("áti", "atí", convention: Convention { ..usual, direction: :from_end })
-    == "‹i› (none) comes before ‹í› (acute), reading the tone marks from the end."
+    == "‹i› (no tone) comes before ‹í› (acute), reading the tone marks from the end."
   expect ending("Ta", "ta")
     == "‹t› (small) comes before ‹T› (capital), since small letters go first."
   expect ending("Ta", "ta", convention: Convention { ..usual, capitals: :capital_first })

@@ -60,7 +60,7 @@ fn telling_position(first: Weight, second: Weight) -> Int {
 }
 
 fn tie_break_labels(pass: Pass, convention: Convention) -> List<Text> {
-  unmarked: List<Text> = ["none"]
+  unmarked: List<Text> = ["no mark"]
   match pass {
     :letters => panic("letters have a ruler of their own")
     :nasal => unmarked + convention.nasal_marks.map(mark_name)

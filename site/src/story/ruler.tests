@@ -15,8 +15,8 @@ expect ruled("a t", "ax") == "␣¹ a aa i s t ts undeclared²"
 expect ruled("'", "i", convention: Convention { ..usual, glottal: :last_letter })
   == "a aa i² s t ts ʼ¹"
 
-expect ruled("aà", "aá") == "none acute² grave¹"
-expect ruled("a", "ã") == "none¹ tilde²"
+expect ruled("aà", "aá") == "no mark acute² grave¹"
+expect ruled("a", "ã") == "no mark¹ tilde²"
 expect ruled("a", "a'") == "no stop glottal stop²"
 expect ruled("a", "A") == "small¹ capital²"
 

@@ -30,7 +30,9 @@ pub view AlphabetForm(on.close) {
           autocapitalize="off"
           value={edit @draft.letters}
         ></textarea>
-        <small>"Write each once, in small letters, with spaces between: a ch e ɨ n ñ ng"</small>
+        <small>
+          "Write each once, in small letters, with spaces between. A mark that you write here, as in ñ, is part of its letter."
+        </small>
       </label>
       <label>
         "Tone marks, in order"

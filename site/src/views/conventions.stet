@@ -21,7 +21,7 @@ pub view Conventions() {
       </p>
     }
     <small class="muted">
-      "Marks that break ties only count when all the letters are the same. Marks that make new letters put ã after every word that has plain a in that place."
+      "Marks that break ties only count when all the letters are the same. If they make new letters, ã is a letter that comes just after a."
     </small>
   </section>
 }
