@@ -51,7 +51,7 @@ pub fn Choice.label(self) -> Text {
   }
 }
 
-pub fn Choice.applied_to(self, convention: Convention) -> Convention {
+pub fn Choice.applied_to(self, take convention: Convention) -> Convention {
   match self {
     :glottal(glottal) => Convention { ..convention, glottal }
     :nasal(nasal) => Convention { ..convention, nasal }
