@@ -85,6 +85,8 @@ task play {
 pub fn toggle_break(side: Side, at: Int) {
   pick = @picks[Int(side)]
   if pick.entry(work.dictionary.entries) is some(entry) {
+    // A bar in the typed text would no longer match the entry, so the pick is tied to that.
+    @picks[Int(side)] = :listed(entry.id)
     work.toggle_break(entry.id, at)
   } else if pick.word([], :trial) is some(word) {
     @picks[Int(side)] = :typed(write_word(Word { ..word, breaks: toggled(word.breaks, at) }))

@@ -41,7 +41,7 @@ test "a blank word asks for another, and a word ties with itself" {
 test "a listed word brings its break with it when it's typed" {
   set_time_limit(120s)
   tab = open_tab("/")
-  tab.type("First word", "patsa")
+  tab.type("First word", each("patsa", "pat|sa"))
   expect tiles(tab, "first") == "p.a.t.s.a"
   tab.click("Remove the break before s in the first word")
   expect tiles(tab, "first") == "p.a.ts.a"
