@@ -15,6 +15,7 @@ hgroup { display: flex; flex-flow: row wrap; align-items: baseline; gap: 0 1rem 
 h1 { margin: 0; font-size: 1.55rem; letter-spacing: 0 }
 hgroup p { margin: 0; color: #bcd3c5 }
 
+.alert { margin: 0.9rem 1.25rem 0 }
 main { display: grid; grid-template-columns: minmax(0, 1fr); align-items: start; gap: 1rem; max-width: 90rem; margin-inline: auto; padding: 0.9rem 1.25rem 2rem }
 
 @media screen and (min-width: 64rem) {

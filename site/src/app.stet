@@ -42,6 +42,11 @@ view Page() {
       </hgroup>
       <Toolbar on.start={@is_declaring = true}/>
     </header>
+    if work.is_unreadable {
+      <p class="alert danger" role="alert">
+        "The work saved in this browser couldn't be read, so this is the sample. If you downloaded your work, open that file."
+      </p>
+    }
     <main>
       <Comparison/>
       <WordList/>

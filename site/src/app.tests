@@ -33,3 +33,11 @@ test "nothing that's pressed at random breaks the page" {
   tab = open_tab("/")
   tab.run_random_steps(80)
 }
+
+test "saved work that can't be read is owned up to" {
+  set_time_limit(120s)
+  tab = open_tab("/")
+  tab.store(:unsent, "dictionary", "[")
+  tab.reload()
+  expect tab.has_text(css(".alert"), "couldn't be read") and tab.is_visible("invented sample")
+}

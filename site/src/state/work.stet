@@ -16,6 +16,7 @@ live saved =
   storage.slot("dictionary", sample(), area: :unsent, on.outside_change: @history.clear())
 
 pub live dictionary: Dictionary = @saved.value
+pub live is_unreadable = @saved.is_unreadable
 pub live is_on_trial = @dictionary.is_on_trial()
 pub live rows = listing(@dictionary)
 
