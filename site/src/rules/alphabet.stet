@@ -28,6 +28,13 @@ pub fn Alphabet.has_glottal_letter(self) -> Bool {
 
 // Whether the letter of this rank is written in `glyphs`, starting at `start`.
 pub fn Alphabet.is_written(self, rank: Size, glyphs: [Glyph], start: Size) -> Bool {
+  // Nothing that's undeclared can hide inside a letter, whether it's a base or a mark.
+  claim if result {
+    start + @letters[rank].size <= glyphs.size and every offset, part in @letters[rank] {
+      @is_accounted_for(glyphs[start + offset].shape, part)
+    }
+  }
+
   letter = @letters[rank]
   if letter.is_empty() or letter.size > glyphs.size - start { return false }
   for offset, part in letter {
@@ -35,6 +42,14 @@ pub fn Alphabet.is_written(self, rank: Size, glyphs: [Glyph], start: Size) -> Bo
   }
 
   true
+}
+
+pub spec fn Alphabet.is_accounted_for(self, written: Shape, part: Shape) -> Bool {
+  signs = @convention.glottal_signs
+  (written.base == part.base or (signs.has(written.base) and signs.has(part.base)))
+    and every mark in written.marks {
+      part.marks.has(mark) or @convention.nasal_marks.has(mark) or @convention.tone_marks.has(mark)
+    }
 }
 
 // A written glyph needs all the marks of the letter's own, and may have accents besides.

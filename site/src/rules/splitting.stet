@@ -47,6 +47,9 @@ pub spec fn is_split(pieces: [Piece], glyphs: [Glyph], breaks: [Int], alphabet: 
 }
 
 pub spec fn is_right(piece: Piece, glyphs: [Glyph], breaks: [Int], alphabet: Alphabet) -> Bool {
+  is_in_place =
+    piece.start < piece.end() <= glyphs.size and piece.glyphs == glyphs[piece.start..piece.end()]
+
   // No piece reaches across a break.
   is_unbroken = every at in breaks { at <= piece.start or at >= piece.end() }
 
@@ -66,7 +69,7 @@ pub spec fn is_right(piece: Piece, glyphs: [Glyph], breaks: [Int], alphabet: Alp
     else => piece.glyphs.size == 1 and piece.kind == kind_of_other(piece.glyphs[0].shape, alphabet)
   }
 
-  is_unbroken and is_longest and is_named_truly
+  is_in_place and is_unbroken and is_longest and is_named_truly
 }
 
 fn piece_at(glyphs: [Glyph], start: Size, breaks: [Int], alphabet: Alphabet) -> Piece {

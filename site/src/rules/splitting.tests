@@ -57,3 +57,32 @@ test "what isn't declared is kept and flagged" {
 test "any word splits by any alphabet without a panic" (word: Word, convention: Convention) {
   expect split(word, Alphabet(convention)).map(piece => piece.text()).join("") == word.spelling
 }
+
+// A plain way to split unmarked words, which shares nothing with the real one.
+fn plain_split(stretch: Str, letters: [Text]) -> List<Text> {
+  var pieces = List<Text>(), at = 0
+  while at < stretch.size {
+    sizes = letters.filter(letter => stretch[at..].starts_with(letter)).map(letter => letter.size)
+    size = sizes.max() else 1
+    pieces.push(stretch[at..at + size])
+    at += size
+  }
+
+  pieces
+}
+
+fn spell(choices: [Bool]) -> Text {
+  choices.map(is_t => if is_t { "t" } else { "s" }).join("")
+}
+
+test "splitting matches a plain model" (
+  declared: List<List<Bool>>,
+  head: List<Bool>,
+  tail: List<Bool>,
+) {
+  letters =
+    declared.map(letter => spell(letter[..min(letter.size, 3)])).filter(letter => letter != "")
+  word = Word { spelling: spell(head + tail), breaks: [head.size] }
+  expect split(word, Alphabet(Convention { letters })).map(piece => piece.text())
+    == plain_split(spell(head), letters) + plain_split(spell(tail), letters)
+}

@@ -72,7 +72,7 @@ pub fn turning_choices(walk: Walk) -> List<(Topic, Choice)> {
   var found = List<(Topic, Choice)>()
   for topic in Topic.all {
     for choice in topic.choices() {
-      convention = choice.applied_to(walk.alphabet.convention)
+      convention = choice.applied_to(copy walk.alphabet.convention)
       tried = Walk(walk.word(:first), walk.word(:second), convention)
       if tried.order() != walk.order() { found.push((topic, choice)) }
     }
