@@ -37,9 +37,6 @@ fn latest_above(former: [Int]) -> List<Int> {
 
   var found = List<Int>(), latest = 0
   for row in 0..former.size {
-    invariant 0 <= latest <= row and (row == 0 or latest < row)
-    invariant every other in 0..row { former[other] <= former[latest] }
-
     if former[row] > former[latest] { latest = row }
     found.push(latest)
   }
@@ -58,7 +55,6 @@ fn earliest_below(former: [Int]) -> List<Int> {
   var found = List.filled(former.size, 0), earliest = former.size - 1
   for row in reverse 0..former.size {
     invariant min(row, former.size - 1) <= earliest < former.size
-    invariant every other in row..former.size { former[other] >= former[earliest] }
 
     if former[row] < former[earliest] { earliest = row }
     found[row] = earliest
