@@ -94,6 +94,9 @@
 
 @media (max-width: 40rem) {
   .stage { --tile: 2.8rem; --gutter: 0.2rem }
+  .column { grid-template-rows: 1fr 3.3rem 1fr }
+  .is-first .seam button { bottom: -1.2rem }
+  .is-second .seam button { top: -1.2rem }
 }
 
 @media (prefers-reduced-motion: reduce) {

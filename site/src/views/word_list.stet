@@ -22,10 +22,10 @@ pub view WordList() {
       </button>
     </div>
     if work.is_on_trial { <TrialNotice/> }
-    <WordTable on.revise={@editing = value}/>
     if work.rows.is_empty() and work.dictionary.trial.letters.is_empty() {
       <button on.click={files.begin_with(sample())}>"Bring back the sample"</button>
     }
+    <WordTable on.revise={@editing = value}/>
   </section>
   if @is_adding { <AddWordsForm on.close={@is_adding = false}/> }
   if @editing is some(entry) { <EntryForm entry={entry} on.close={@editing = none}/> }
