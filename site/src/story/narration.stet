@@ -25,7 +25,7 @@ pub fn summary(walk: Walk) -> Text {
   step = walk.last_step()
   if step.order == :tie { return "they tie" }
   winner = walk.word(if step.order == :first { :first } else { :second })
-  "{winner.spelling} first, by its {subject(walk.passes[step.pass])}"
+  "{winner.spelling} first, on {subject(walk.passes[step.pass])}"
 }
 
 fn quoted(piece: Piece) -> Text { "‹{visible(piece.text())}›" }

@@ -55,3 +55,11 @@ test "a break can be marked in a word that isn't listed" {
   expect tiles(tab, "second") == "a.s.h.a" and tab.value("Second word") == "as|ha"
   expect question(tab) == "Why asha comes before tsãngá'i"
 }
+
+test "an undeclared character keeps its tile, and is flagged there" {
+  set_time_limit(120s)
+  tab = open_tab("/")
+  tab.type("First word", "a\u{200b} bê")
+  expect tiles(tab, "first") == "a.U+200B.␣.b.ê"
+  expect tab.texts(css(".tile.undeclared")) == ["U+200B", "b", "ê"]
+}

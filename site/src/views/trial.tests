@@ -18,8 +18,7 @@ test "every word that moves says how far, and links to why" {
 
   tab.click("Why akari is now after a'u")
   expect question(tab) == "Why a'u comes before akari"
-  expect tab.texts(css(".version .word"))
-    == ["akari first, by its letters", "a'u first, by its letters"]
+  expect tab.texts(css(".version .word")) == ["akari first, on letters", "a'u first, on letters"]
   tab.click(css("strong", text: "As agreed"))
   expect question(tab) == "Why akari comes before a'u"
   expect narration(tab) == "‹k› (letter 7) comes before ‹u› (letter 19) in the alphabet."
@@ -54,4 +53,20 @@ test "marking a break moves the word in the list" {
   expect first_words(tab, 9) == "patsi, patu" and tab.count(css(".headword .break")) == 1
   tab.click(css("strong", text: "As agreed"))
   expect tab.is_disabled("Mark a break before s in the first word")
+}
+
+test "a move gives the word's former number, and the pass that decides under each convention" {
+  set_time_limit(120s)
+  tab = open_tab("/")
+  tab.click("Try Tone marks: ignored")
+  expect tab.texts(css(".version .word"))
+    == ["tsãngá'i first, on tone marks", "tsãngài first, on glottal stops"]
+  tab.type("Find a word", "kingfisher")
+  expect tab.texts(css("td.place")) == ["26"]
+  expect tab.attribute(css(".shift"), "data-tip") == "Was number 25"
+
+  // These two now tie, so they have gone back to the order that they were entered in.
+  tab.type("Find a word", "trap")
+  tab.click("Why máru is now before marú")
+  expect tab.texts(css(".version .word")) == ["marú first, on tone marks", "they tie"]
 }
