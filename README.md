@@ -29,10 +29,10 @@ The proofs are in site/src/rules, and hold for every call that returns.
 
 | Rule | Proved | Only tested |
 |-|-|-|
-| Splitting takes the longest declared letter, unless a break is marked. | No piece crosses a break, and no longer letter fits where a piece begins. | Recognising a letter under its capitals and accents. |
+| Splitting takes the longest declared letter, unless a break is marked. | No piece crosses a break, and no longer letter fits where a piece begins. | Telling that a letter fits, under its capitals and accents. |
 | The pieces rejoin into exactly the original spelling. | They do, byte for byte. | Reading typed text, which trims spaces at the ends and turns bars into breaks. |
-| Marks and capitals only count when the letters tie. | Letters are the first pass and capitals the last, and a pass is only reached if all before it tied. The first pass sees only a letter's rank, unless the committee says that marks make new letters. | Which order each choice gives to marks, glottal stops, spaces and capitals. |
-| The list agrees with the stepped comparison. | Every entry is listed once, and stepping any two puts them in the list's order. Those that tie stay in the order of entry. | That the page hands the stepper the same words and convention as the list. |
+| Marks and capitals only count when the letters tie. | Letters are the first pass and capitals the last, and a pass is only reached if all before it tied. A letter's first weight is only its rank, unless the committee says that marks make new letters. | Gathering the weights of a pass, and which order each choice gives to marks, glottal stops, spaces and capitals. |
+| The list agrees with the stepped comparison. | Every entry is listed once, and stepping any two puts them in the list's order. Those that tie stay in the order of entry. | That the list and the stepper are handed the same words and convention. |
 | Undeclared characters are flagged and never dropped. | No letter takes in an undeclared base or mark. A piece that isn't a letter, a glottal sign, a space or a hyphen is classed as undeclared, and no pass skips one. | That the flags are drawn and counted. |
 | Every entry that moved links to its explanation. | Given the former places, each entry that changed sides with any other names one such entry, and no other entry does. | Working out the former places, and the links themselves. |
 

@@ -19,7 +19,10 @@ pub data Reading { pieces: List<Piece>, sort_key: SortKey }
 
 pub fn read_word(word: Word, alphabet: Alphabet) -> Reading {
   claim result.sort_key.size == passes(alphabet.convention).size
-  claim result.sort_key[0] == weights(result.pieces, :letters, alphabet)
+  claim result.pieces == split(word, alphabet)
+  claim every at, pass in passes(alphabet.convention) {
+    result.sort_key[at] == weights(result.pieces, pass, alphabet)
+  }
 
   pieces = split(word, alphabet)
   sort_key = passes(alphabet.convention).map(pass => weights(pieces, pass, alphabet))
