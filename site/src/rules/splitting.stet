@@ -53,10 +53,12 @@ pub spec fn is_right(piece: Piece, glyphs: [Glyph], breaks: [Int], alphabet: Alp
   // No piece reaches across a break.
   is_unbroken = every at in breaks { at <= piece.start or at >= piece.end() }
 
-  // If any declared letter fits here, the piece is a letter, and is at least as long.
+  // If any declared letter could be taken here, the piece is a letter, and is at least as long.
   is_longest = every rank in 0..alphabet.letters.size {
-    if fits(rank, glyphs, piece.start, breaks, alphabet) {
-      piece.kind is :letter(_) and alphabet.letters[rank].size <= piece.glyphs.size
+    if could_be_taken(rank, glyphs, piece.start, breaks, alphabet) {
+      piece.kind is :letter(taken)
+        and alphabet.letters[rank].size <= piece.glyphs.size
+        and is_preferred(taken, rank, alphabet.letters)
     }
   }
 
@@ -64,12 +66,33 @@ pub spec fn is_right(piece: Piece, glyphs: [Glyph], breaks: [Int], alphabet: Alp
   // for.
   is_named_truly = match piece.kind {
     :letter(rank) => rank < alphabet.letters.size
-      and alphabet.is_written(rank, glyphs, piece.start)
+      and alphabet.is_spelled(rank, glyphs, piece.start)
       and piece.glyphs.size == alphabet.letters[rank].size
     else => piece.glyphs.size == 1 and piece.kind == kind_of_other(piece.glyphs[0].shape, alphabet)
   }
 
   is_in_place and is_unbroken and is_longest and is_named_truly
+}
+
+// The letter is written at this place, and no break falls inside it.
+pub spec fn could_be_taken(
+  rank: Int,
+  glyphs: [Glyph],
+  start: Int,
+  breaks: [Int],
+  alphabet: Alphabet,
+) -> Bool {
+  alphabet.is_spelled(rank, glyphs, start)
+    and every at in breaks { at <= start or at >= start + alphabet.letters[rank].size }
+}
+
+// More glyphs win, then more marks of the letter's own, and then the earlier place in the alphabet.
+pub spec fn is_preferred(rank: Int, rival: Int, letters: [List<Shape>]) -> Bool {
+  letter = letters.get(rank) else return false
+  other = letters.get(rival) else return false
+  (marks, other_marks) = (letter.sum(part => part.marks.size), other.sum(part => part.marks.size))
+  if letter.size != other.size { return letter.size > other.size }
+  if marks != other_marks { marks > other_marks } else { rank <= rival }
 }
 
 fn piece_at(glyphs: [Glyph], start: Size, breaks: [Int], alphabet: Alphabet) -> Piece {
@@ -87,6 +110,16 @@ fn piece_at(glyphs: [Glyph], start: Size, breaks: [Int], alphabet: Alphabet) -> 
 }
 
 pub fn longest_letter(glyphs: [Glyph], start: Size, breaks: [Int], alphabet: Alphabet) -> Size? {
+  claim if result is some(best) {
+    best < alphabet.letters.size and could_be_taken(best, glyphs, start, breaks, alphabet)
+  }
+
+  claim every rank in 0..alphabet.letters.size {
+    if could_be_taken(rank, glyphs, start, breaks, alphabet) {
+      result is some(best) and is_preferred(best, rank, alphabet.letters)
+    }
+  }
+
   var longest: Size? = none
   for rank, letter in alphabet.letters {
     if not fits(rank, glyphs, start, breaks, alphabet) { continue }
@@ -101,6 +134,8 @@ pub fn longest_letter(glyphs: [Glyph], start: Size, breaks: [Int], alphabet: Alp
 fn length(letter: [Shape]) -> (Int, Int) { (letter.size, letter.sum(shape => shape.marks.size)) }
 
 pub fn fits(rank: Size, glyphs: [Glyph], start: Size, breaks: [Int], alphabet: Alphabet) -> Bool {
+  claim result == could_be_taken(rank, glyphs, start, breaks, alphabet)
+
   alphabet.is_written(rank, glyphs, start)
     and not breaks.any(at => start < at < start + alphabet.letters[rank].size)
 }
@@ -109,6 +144,8 @@ pub fn fits(rank: Size, glyphs: [Glyph], start: Size, breaks: [Int], alphabet: A
 pub fn kind_of_other(shape: Shape, alphabet: Alphabet) -> Kind {
   spec is_declared = alphabet.convention.glottal_signs.has(shape.base) or shape.base is ' ' | '-'
   claim (result == :undeclared) == (not is_declared or shape.marks.size > 0)
+  claim (result == :glottal)
+    == (alphabet.convention.glottal_signs.has(shape.base) and shape.marks.size == 0)
 
   if not shape.marks.is_empty() { return :undeclared }
   if alphabet.convention.glottal_signs.has(shape.base) { return :glottal }
