@@ -1,6 +1,6 @@
 // Gives each piece of a word a weight in each pass. The lighter of two weights comes first.
 import ./alphabet { Alphabet }
-import ./convention { Convention }
+import ./convention { Convention, Direction }
 import ./splitting { Piece, Word, split }
 
 pub type Pass = letters | nasal | tone | glottal | capitals
@@ -92,8 +92,8 @@ fn weight_of(piece: Piece, pass: Pass, alphabet: Alphabet) -> Weight {
   convention = alphabet.convention
   match pass {
     :letters => letter_weight(piece, alphabet)
-    :nasal => mark_weight(piece, convention.nasal_marks, alphabet)
-    :tone => mark_weight(piece, convention.tone_marks, alphabet)
+    :nasal => mark_weight(piece, convention.nasal_marks, convention.direction, alphabet)
+    :tone => mark_weight(piece, convention.tone_marks, convention.direction, alphabet)
     :glottal => [if piece.kind == :glottal { 1 } else { 0 }]
     :capitals => {
       capitals_lead = convention.capitals == :capital_first
@@ -108,8 +108,8 @@ fn letter_weight(piece: Piece, alphabet: Alphabet) -> Weight {
   match piece.kind {
     :space => [0]
     :glottal => if convention.glottal == :first_letter { [1] } else { [3] }
-    :letter(rank) => [2, rank]
-      + own_letter_marks(convention).flat_map(marks => mark_weight(piece, marks, alphabet))
+    :letter(rank) => [2, rank] + own_letter_marks(convention)
+      .flat_map(marks => mark_weight(piece, marks, :from_start, alphabet))
     :undeclared => [4] + piece.glyphs.flat_map(glyph => glyph.shape.codes())
   }
 }
@@ -123,9 +123,12 @@ pub fn own_letter_marks(convention: Convention) -> List<List<Char>> {
 }
 
 // Each glyph's marks end with a 0, so no mark is lighter than any, and aá differs from áa.
-fn mark_weight(piece: Piece, declared: [Char], alphabet: Alphabet) -> Weight {
+fn mark_weight(piece: Piece, declared: [Char], direction: Direction, alphabet: Alphabet) -> Weight {
+  var found = accents(piece, alphabet)
+  if direction == :from_end { found.reverse() }
+
   var weight = List<Int>()
-  for marks in accents(piece, alphabet) {
+  for marks in found {
     for mark in marks {
       if declared.find(mark) is some(rank) { weight.push(rank + 1) }
     }

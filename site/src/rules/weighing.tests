@@ -36,6 +36,14 @@ test "marks can be read from either end" {
   expect ascends("papA, Papa, pi", Convention { ..usual, direction: :from_end })
 }
 
+test "reading from the end also starts at the end of a long letter" {
+  backward = Convention { ..usual, direction: :from_end }
+  expect ascends("aa, áa, àa, aá, áá, aà, ãa, aã", backward)
+
+  // Marks that make new letters are part of the first pass, which always reads from the start.
+  expect ascends("aa, aá, áa", Convention { ..backward, tone: :own_letter })
+}
+
 test "a marked letter can be a letter of its own, just after the plain one" {
   expect ascends("pa, pá, pau, pã, pãa, pi", Convention { ..usual, nasal: :own_letter })
   expect ascends("pa, pã, pau, pá, páu, pà, pi", Convention { ..usual, tone: :own_letter })

@@ -50,6 +50,8 @@ test "a tie that's broken gives the rule that broke it" {
   expect ending("a'i", "ai").starts_with("‹i› (no stop) comes before ‹'› (glottal stop)")
   expect ending("áti", "atí", convention: Convention { ..usual, direction: :from_end })
     == "‹i› (no tone) comes before ‹í› (acute), reading the tone marks from the end."
+  expect ending("áa", "aá", convention: Convention { ..usual, direction: :from_end })
+    == "‹áa› (acute, none) comes before ‹aá› (none, acute), reading the tone marks from the end."
   expect ending("Ta", "ta")
     == "‹t› (small) comes before ‹T› (capital), since small letters go first."
   expect ending("Ta", "ta", convention: Convention { ..usual, capitals: :capital_first })

@@ -22,3 +22,6 @@ expect ruled("a", "A") == "small¹ capital²"
 
 expect ruled("a", "A", convention: Convention { ..usual, capitals: :capital_first })
   == "capital² small¹"
+
+expect ruled("áa", "aà", convention: Convention { ..usual, direction: :from_end })
+  == "no mark¹ acute grave²"
