@@ -1,6 +1,10 @@
 // Gives each piece of a word a weight in each pass. The lighter of two weights comes first.
 import ./alphabet { Alphabet }
 import ./convention { Convention, Direction }
+import ./weighing_spec {
+  added_marks, due_passes, due_positions, due_weight, due_weights, first_weight, is_skipped,
+  mark_numbers,
+}
 import ./splitting { Piece, Word, split }
 
 pub type Pass = letters | nasal | tone | glottal | capitals
@@ -21,7 +25,7 @@ pub fn read_word(word: Word, alphabet: Alphabet) -> Reading {
   claim result.sort_key.size == passes(alphabet.convention).size
   claim result.pieces == split(word, alphabet)
   claim every at, pass in passes(alphabet.convention) {
-    result.sort_key[at] == weights(result.pieces, pass, alphabet)
+    result.sort_key[at] == due_weights(result.pieces, pass, alphabet)
   }
 
   pieces = split(word, alphabet)
@@ -35,6 +39,7 @@ pub fn passes(convention: Convention) -> List<Pass> {
   claim result.has(:nasal) == (convention.nasal == :tie_break)
   claim result.has(:tone) == (convention.tone == :tie_break)
   claim result.has(:glottal) == (convention.glottal == :tie_break)
+  claim result == due_passes(convention)
 
   var found: List<Pass> = [:letters]
   has_tone = convention.tone == :tie_break
@@ -47,6 +52,8 @@ pub fn passes(convention: Convention) -> List<Pass> {
 }
 
 fn weights(pieces: [Piece], pass: Pass, alphabet: Alphabet) -> List<Weight> {
+  claim result == due_weights(pieces, pass, alphabet)
+
   weigh(pieces, pass, alphabet).map(weighed => weighed.weight)
 }
 
@@ -59,8 +66,17 @@ pub fn weigh(pieces: [Piece], pass: Pass, alphabet: Alphabet) -> List<Weighed> {
     }
   }
 
+  // Just the pieces that count are there, in reading order, and each has its own weight.
+  claim result.map(found => Int(found.piece)) == due_positions(pieces, pass, alphabet.convention)
+  claim every found in result {
+    found.piece < pieces.size and found.weight == due_weight(pieces[found.piece], pass, alphabet)
+  }
+
   var found = List<Weighed>()
   for position, piece in pieces {
+    invariant found.map(it => Int(it.piece)) == range_list(0, position)
+      .filter(at => not is_skipped(pieces[at].kind, pass, alphabet.convention))
+
     if counts(piece, pass, alphabet.convention) {
       found.push(Weighed { piece: position, weight: weight_of(piece, pass, alphabet) })
     }
@@ -89,6 +105,8 @@ fn weight_of(piece: Piece, pass: Pass, alphabet: Alphabet) -> Weight {
       or alphabet.convention.tone == :own_letter
   }
 
+  claim result == due_weight(piece, pass, alphabet)
+
   convention = alphabet.convention
   match pass {
     :letters => letter_weight(piece, alphabet)
@@ -104,6 +122,8 @@ fn weight_of(piece: Piece, pass: Pass, alphabet: Alphabet) -> Weight {
 
 // The first number puts spaces before the alphabet, and whatever isn't declared after it.
 fn letter_weight(piece: Piece, alphabet: Alphabet) -> Weight {
+  claim result == first_weight(piece, alphabet)
+
   convention = alphabet.convention
   match piece.kind {
     :space => [0]
@@ -124,6 +144,8 @@ pub fn own_letter_marks(convention: Convention) -> List<List<Char>> {
 
 // Each glyph's marks end with a 0, so no mark is lighter than any, and aá differs from áa.
 fn mark_weight(piece: Piece, declared: [Char], direction: Direction, alphabet: Alphabet) -> Weight {
+  claim result == mark_numbers(piece, declared, direction, alphabet)
+
   var found = accents(piece, alphabet)
   if direction == :from_end { found.reverse() }
 
@@ -141,6 +163,8 @@ fn mark_weight(piece: Piece, declared: [Char], direction: Direction, alphabet: A
 
 // The marks on each of a letter's glyphs, apart from those that belong to the letter itself.
 pub fn accents(piece: Piece, alphabet: Alphabet) -> List<List<Char>> {
+  claim result == added_marks(piece, alphabet)
+
   :letter(rank) = piece.kind else return []
   List.filled_by(piece.glyphs.size, at => {
     piece.glyphs[at].shape.marks.filter(mark => not alphabet.letters[rank][at].marks.has(mark))
