@@ -5,7 +5,6 @@ import ./comparing { Order, steps }
 import ./convention { Accents, Capitals, Convention, Direction, Glottal, MarkOrder, Spaces }
 import ./notation { parse_word }
 import ./plain_splitting { PlainPiece, acute, grave, ogonek, plain_split, tilde }
-import ./splitting { Word }
 import ./weighing { Pass, passes, read_word }
 
 // The pass is none if the words tie.

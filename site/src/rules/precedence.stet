@@ -1,0 +1,132 @@
+// What a committee can count on, said without the numbers. A slip that was made in both
+// weighing.stet and its spec would still be refused here.
+import ./alphabet { Alphabet }
+import ./convention { Convention, Direction }
+import ./glyphs { Glyph }
+import ./splitting { Piece }
+import ./weighing { Pass }
+import ./weighing_spec {
+  due_positions, due_weight, due_weights, is_own_mark, added_marks, glyph_numbers, mark_numbers,
+  is_skipped,
+}
+
+part proofs/precedence
+
+// The two pieces differ at most in their capitals, and in marks that don't make new letters.
+pub spec fn is_same_letter(a: Piece, b: Piece, convention: Convention) -> Bool {
+  a.kind == b.kind and match a.kind {
+    :letter(_) => (convention.nasal != :own_letter or have_same_marks(a, b, convention.nasal_marks))
+      and (convention.tone != :own_letter or have_same_marks(a, b, convention.tone_marks))
+    :undeclared => a.glyphs is [one] and b.glyphs is [other] and one.shape == other.shape
+    :glottal | :space => true
+  }
+}
+
+pub spec fn have_same_marks(a: Piece, b: Piece, declared: [Char]) -> Bool {
+  a.glyphs.size == b.glyphs.size and every at in 0..a.glyphs.size {
+    marks_among(a.glyphs[at], declared) == marks_among(b.glyphs[at], declared)
+  }
+}
+
+pub spec fn marks_among(glyph: Glyph, declared: [Char]) -> [Char] {
+  glyph.shape.marks.filter(mark => declared.has(mark))
+}
+
+// So tone can't decide the first pass when only nasal marks make letters, nor the other way round.
+pub proof fn same_letters_tie(a: [Piece], b: [Piece], alphabet: Alphabet) {
+  require a.size == b.size
+  require every at in 0..a.size { is_same_letter(a[at], b[at], alphabet.convention) }
+  claim due_weights(a, :letters, alphabet) == due_weights(b, :letters, alphabet)
+
+  prove every at in 0..a.size {
+    due_weight(a[at], :letters, alphabet) == due_weight(b[at], :letters, alphabet)
+  } by {
+    same_letter_ties(a[at], b[at], alphabet)
+  }
+
+  first_pass_by_piece(a, alphabet)
+  first_pass_by_piece(b, alphabet)
+  flat_map_same(a, piece => first_share(piece, alphabet), b, piece => first_share(piece, alphabet))
+}
+
+// Where two words first have different letters, the alphabet decides, whatever else they have.
+pub proof fn earlier_letter_wins(a: [Piece], b: [Piece], at: Size, alphabet: Alphabet) {
+  require at < a.size and at < b.size
+  require every before in 0..at { is_same_letter(a[before], b[before], alphabet.convention) }
+  require a[at].kind is :letter(early) and b[at].kind is :letter(late) and early < late
+  claim due_weights(a, :letters, alphabet) < due_weights(b, :letters, alphabet)
+
+  same_letters_tie(a[..at], b[..at], alphabet)
+  first_pass_around(a, at, alphabet)
+  first_pass_around(b, at, alphabet)
+  prove due_weight(a[at], :letters, alphabet) < due_weight(b[at], :letters, alphabet)
+  first_difference_decides(
+    due_weights(a[..at], :letters, alphabet),
+    due_weight(a[at], :letters, alphabet),
+    due_weight(b[at], :letters, alphabet),
+    due_weights(a[at + 1..], :letters, alphabet),
+    due_weights(b[at + 1..], :letters, alphabet),
+  )
+}
+
+// Spaces go first, what isn't declared goes last, and the glottal stop goes where it was put.
+pub proof fn signs_keep_their_places(a: Piece, b: Piece, alphabet: Alphabet) {
+  spec is_lighter = due_weight(a, :letters, alphabet) < due_weight(b, :letters, alphabet)
+  spec glottal = alphabet.convention.glottal
+  claim if a.kind == :space and b.kind != :space { is_lighter }
+  claim if a.kind != :undeclared and b.kind == :undeclared { is_lighter }
+  claim if a.kind == :glottal and b.kind is :letter(_) and glottal == :first_letter { is_lighter }
+  claim if a.kind is :letter(_) and b.kind == :glottal and glottal == :last_letter { is_lighter }
+}
+
+// The pass for one kind of mark sees neither capitals nor the other kind.
+pub proof fn mark_passes_keep_apart(a: Piece, b: Piece, alphabet: Alphabet) {
+  require a.kind == b.kind
+  claim if have_same_marks(a, b, alphabet.convention.nasal_marks) {
+    due_weight(a, :nasal, alphabet) == due_weight(b, :nasal, alphabet)
+  }
+
+  claim if have_same_marks(a, b, alphabet.convention.tone_marks) {
+    due_weight(a, :tone, alphabet) == due_weight(b, :tone, alphabet)
+  }
+
+  same_marks_tie(a, b, alphabet.convention.nasal_marks, alphabet.convention.direction, alphabet)
+  same_marks_tie(a, b, alphabet.convention.tone_marks, alphabet.convention.direction, alphabet)
+}
+
+// A letter with no accent comes first, and then the marks go in the order that they're listed.
+pub proof fn marks_go_as_listed(a: Piece, b: Piece, pass: Pass, alphabet: Alphabet) {
+  require pass is :nasal | :tone
+
+  spec declared = if pass == :nasal {
+    alphabet.convention.nasal_marks
+  } else {
+    alphabet.convention.tone_marks
+  }
+
+  spec is_lighter = due_weight(a, pass, alphabet) < due_weight(b, pass, alphabet)
+  claim if added_marks(a, alphabet) is [[]]
+      and added_marks(b, alphabet) is [[mark]]
+      and declared.has(mark) {
+    is_lighter
+  }
+
+  claim if added_marks(a, alphabet) is [[one]]
+      and added_marks(b, alphabet) is [[other]]
+      and declared.find(one) is some(early)
+      and declared.find(other) is some(late) {
+    is_lighter == (early < late)
+  }
+}
+
+pub proof fn capitals_go_as_chosen(small: Piece, capital: Piece, alphabet: Alphabet) {
+  require small.glyphs is [one, ..] and not one.is_capital
+  require capital.glyphs is [other, ..] and other.is_capital
+
+  spec small_weight = due_weight(small, :capitals, alphabet)
+  spec capital_weight = due_weight(capital, :capitals, alphabet)
+  claim match alphabet.convention.capitals {
+    :small_first => small_weight < capital_weight
+    :capital_first => capital_weight < small_weight
+  }
+}
