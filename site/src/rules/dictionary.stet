@@ -19,6 +19,12 @@ pub data Entry {
 pub Entry is Json
 
 pub fn Entry.word(self, version: Version) -> Word {
+  claim result.spelling == @spelling
+  claim result.breaks == match version {
+    :agreed => @agreed_breaks
+    :trial => @trial_breaks
+  }
+
   Word {
     spelling: @spelling,
     breaks: if version == :agreed { @agreed_breaks } else { @trial_breaks },
@@ -40,11 +46,23 @@ pub data Dictionary { entries: List<Entry>, agreed: Convention, trial: Conventio
 
 pub Dictionary is Json
 
+// A link names an entry by its id, so no two may share one.
+pub spec fn Dictionary.is_numbered(self) -> Bool {
+  every later, entry in @entries {
+    entry.id < @next_id and every earlier in 0..later { @entries[earlier].id < entry.id }
+  }
+}
+
 pub fn Dictionary.new(convention: Convention) -> Dictionary {
   Dictionary { entries: [], agreed: convention, trial: convention, next_id: 0 }
 }
 
 pub fn Dictionary.convention(self, version: Version) -> Convention {
+  claim result == match version {
+    :agreed => @agreed
+    :trial => @trial
+  }
+
   if version == :agreed { @agreed } else { @trial }
 }
 

@@ -14,6 +14,11 @@ pub fn sorted_order(readings: [Reading]) -> List<Int> {
     every earlier in 0..later { is_stepped_first(readings, result[earlier], result[later]) }
   }
 
+  // So does comparing their keys, which is the form that `listing` builds on.
+  claim every later in 0..result.size {
+    every earlier in 0..later { is_keyed_first(readings, result[earlier], result[later]) }
+  }
+
   order_by_key(readings)
 }
 
@@ -24,6 +29,11 @@ pub spec fn is_stepped_first(readings: [Reading], a: Int, b: Int) -> Bool {
     :second => false
     :tie => a < b
   }
+}
+
+pub spec fn is_keyed_first(readings: [Reading], a: Int, b: Int) -> Bool {
+  (first, second) = (readings[a].sort_key, readings[b].sort_key)
+  first < second or (not second < first and a < b)
 }
 
 fn order_by_key(readings: [Reading]) -> List<Int> {
