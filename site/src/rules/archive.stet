@@ -16,6 +16,8 @@ pub fn write_dictionary(dictionary: Dictionary) -> Text { json.encode(dictionary
 
 // A file may have been edited by hand, so it's held to what the page's own forms would accept.
 pub fn read_dictionary(text: Str) -> Dictionary? {
+  claim if result is some(opened) { opened.is_numbered() }
+
   var dictionary = try json.try_decode<Dictionary>(text)
   if not is_declarable(dictionary.agreed) or not is_declarable(dictionary.trial) { return none }
   if not dictionary.entries.all(is_enterable) { return none }

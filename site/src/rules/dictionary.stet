@@ -46,14 +46,33 @@ pub data Dictionary { entries: List<Entry>, agreed: Convention, trial: Conventio
 
 pub Dictionary is Json
 
-// A link names an entry by its id, so no two may share one.
-pub spec fn Dictionary.is_numbered(self) -> Bool {
+// A link names an entry by its id, so no two may share one. Only claims call this.
+pub fn Dictionary.is_numbered(self) -> Bool {
   every later, entry in @entries {
     entry.id < @next_id and every earlier in 0..later { @entries[earlier].id < entry.id }
   }
 }
 
+pub spec fn Dictionary.texts(self) -> [(Int, Text, Text)] {
+  @entries.map(entry => (entry.id, entry.spelling, entry.meaning))
+}
+
+pub spec fn Dictionary.breaks(self, version: Version) -> [List<Int>] {
+  @entries.map(entry => if version == :agreed { entry.agreed_breaks } else { entry.trial_breaks })
+}
+
+pub spec fn Dictionary.has_only_changed(self, id: Int, before: Dictionary) -> Bool {
+  @agreed == before.agreed
+    and @trial == before.trial
+    and @entries.size == before.entries.size
+    and every at, entry in before.entries {
+      if entry.id == id { @entries[at].id == id } else { @entries[at] == entry }
+    }
+}
+
 pub fn Dictionary.new(convention: Convention) -> Dictionary {
+  claim result.is_numbered() and not result.is_on_trial()
+
   Dictionary { entries: [], agreed: convention, trial: convention, next_id: 0 }
 }
 
@@ -72,22 +91,49 @@ pub fn Dictionary.is_on_trial(self) -> Bool {
 
 // The first alphabet has nothing to be tried against, so it's agreed at once.
 pub fn Dictionary.propose(edit self, convention: Convention) {
+  claim @trial == convention and @texts() == (old self).texts()
+  claim if not (old @agreed).letters.is_empty() {
+    self == Dictionary { ..old self, trial: convention }
+  }
+
+  claim if (old self).is_numbered() { @is_numbered() }
+
   @trial = convention
   if @agreed.letters.is_empty() { @adopt() }
 }
 
 pub fn Dictionary.adopt(edit self) {
+  // What was on trial becomes what's agreed, and no word is lost.
+  claim not @is_on_trial() and @texts() == (old self).texts()
+  claim @agreed == old @trial and @breaks(:agreed) == (old self).breaks(:trial)
+  claim if (old self).is_numbered() { @is_numbered() }
+
   @agreed = @trial
   for edit entry in @entries { entry.agreed_breaks = entry.trial_breaks }
 }
 
 pub fn Dictionary.abandon(edit self) {
+  // What was agreed comes back exactly, and no word is lost.
+  claim not @is_on_trial() and @texts() == (old self).texts()
+  claim @trial == old @agreed and @breaks(:trial) == (old self).breaks(:agreed)
+  claim if (old self).is_numbered() { @is_numbered() }
+
   @trial = @agreed
   for edit entry in @entries { entry.trial_breaks = entry.agreed_breaks }
 }
 
 // Returns how many were added. A line is left out if that spelling already has that meaning.
 pub fn Dictionary.add(edit self, lines: [Line]) -> ignorable Int {
+  // Afterwards every line's word is there with its meaning, and so is all that was there before.
+  claim every line in lines {
+    any entry in @entries {
+      entry.spelling == line.word.spelling and entry.meaning == line.meaning
+    }
+  }
+
+  claim (old @entries).is_prefix_of(@entries) and result == @entries.size - (old @entries).size
+  claim if (old self).is_numbered() { @is_numbered() }
+
   var known = Set.of(@entries.map(entry => (entry.spelling, entry.meaning)))
   var added = 0
   for line in lines {
@@ -102,6 +148,9 @@ pub fn Dictionary.add(edit self, lines: [Line]) -> ignorable Int {
 }
 
 pub fn Dictionary.rewrite(edit self, id: Int, line: Line) {
+  claim @has_only_changed(id, old self)
+  claim if (old self).is_numbered() { @is_numbered() }
+
   edit entry = @entries.first_where(it => it.id == id) else return
   if entry.spelling == line.word.spelling {
     entry.meaning = line.meaning
@@ -112,9 +161,19 @@ pub fn Dictionary.rewrite(edit self, id: Int, line: Line) {
   }
 }
 
-pub fn Dictionary.remove(edit self, id: Int) { @entries.retain(entry => entry.id != id) }
+pub fn Dictionary.remove(edit self, id: Int) {
+  claim @entries == (old @entries).filter(entry => entry.id != id)
+  claim if (old self).is_numbered() { @is_numbered() }
+
+  @entries.retain(entry => entry.id != id)
+}
 
 pub fn Dictionary.toggle_break(edit self, id: Int, at: Int) {
+  // A break belongs to one entry, is only on trial, and never changes a spelling.
+  claim @has_only_changed(id, old self) and @texts() == (old self).texts()
+  claim @breaks(:agreed) == (old self).breaks(:agreed)
+  claim if (old self).is_numbered() { @is_numbered() }
+
   edit entry = @entries.first_where(it => it.id == id) else return
   entry.trial_breaks = toggled(entry.trial_breaks, at)
 }

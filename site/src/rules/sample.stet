@@ -39,6 +39,8 @@ const words = """
   """
 
 pub fn sample() -> Dictionary {
+  claim result.is_numbered()
+
   var dictionary =
     Dictionary(Convention { letters: letters.words().list().map(letter => Text(letter)) })
   dictionary.add(parse_lines(words))

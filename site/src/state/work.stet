@@ -20,6 +20,9 @@ pub live is_unreadable = @saved.is_unreadable
 pub live is_on_trial = @dictionary.is_on_trial()
 pub live rows = listing(@dictionary)
 
+// Each of a Dictionary's own changes is proved to keep this, but a handler could go around them.
+tested claim @dictionary.is_numbered()
+
 // Every change goes through here.
 fn change(make_change: fn(edit Dictionary)) {
   @saved.read_again()
