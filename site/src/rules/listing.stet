@@ -120,3 +120,9 @@ fn rows_in(order: [Int]) -> List<Int> {
 pub fn Row.is_flagged(self) -> Bool { @reading.pieces.any(piece => piece.kind == :undeclared) }
 
 pub fn Row.has_moved(self) -> Bool { @crossed is not none }
+
+// The row that this one's link compares it with. A word that moved is compared with one that it
+// changed sides with, and any other with its neighbour.
+pub fn Row.partner(self, at: Int) -> Int {
+  @crossed else (if at == 0 { 1 } else { at - 1 })
+}

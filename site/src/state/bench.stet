@@ -2,7 +2,7 @@
 import ../rules/dictionary { Version, toggled }
 import ../rules/notation { write_word }
 import ../rules/splitting { Word }
-import ../story/choosing { Pick, closest_pair }
+import ../story/choosing { Pick, closest_pair, walk_between }
 import ../story/walk { Frame, Side, Walk }
 import ./work
 
@@ -21,9 +21,7 @@ pub live last_position = max(@frames.size - 1, 0)
 pub live position = min(@stepped_to else @last_position, @last_position)
 
 pub fn walk_under(wanted: Version) -> Walk? {
-  first = try @picks[0].word(work.dictionary.entries, wanted)
-  second = try @picks[1].word(work.dictionary.entries, wanted)
-  Walk(first, second, work.dictionary.convention(wanted))
+  walk_between(@picks[0], @picks[1], work.dictionary, wanted)
 }
 
 pub fn show_version(wanted: Version) {

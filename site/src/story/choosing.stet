@@ -3,10 +3,11 @@ import text_search
 import unicode
 
 import ../rules/comparing { steps }
-import ../rules/dictionary { Entry, Version }
+import ../rules/dictionary { Dictionary, Entry, Version }
 import ../rules/listing { Row }
 import ../rules/notation { parse_word }
 import ../rules/splitting { Word }
+import ./walk { Walk }
 
 const most_suggestions = 50
 
@@ -33,6 +34,18 @@ pub fn Pick.word(self, entries: [Entry], version: Version) -> Word? {
   :typed(text) = self else return none
   word = parse_word(text)
   if word.spelling.is_empty() { none } else { word }
+}
+
+// The comparison that the page steps through, or none unless each side has a word.
+pub fn walk_between(first: Pick, second: Pick, dictionary: Dictionary, version: Version) -> Walk? {
+  claim match (first.word(dictionary.entries, version), second.word(dictionary.entries, version)) {
+    (some(a), some(b)) => result == Walk(a, b, dictionary.convention(version))
+    else => result is none
+  }
+
+  first_word = try first.word(dictionary.entries, version)
+  second_word = try second.word(dictionary.entries, version)
+  Walk(first_word, second_word, dictionary.convention(version))
 }
 
 pub fn suggestions(rows: [Row], typed: Str) -> List<Entry> {

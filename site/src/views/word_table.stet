@@ -109,10 +109,8 @@ view Headword(row: Row) {
   <small class="gloss muted">{row.entry.meaning}</small>
 }
 
-// A word that moved is compared with one that it changed sides with, and any other with its
-// neighbour.
 view Why(row: Row, at: Int) {
-  other_at = row.crossed else (if at == 0 { 1 } else { at - 1 })
+  other_at = row.partner(at)
   other = work.rows.get(other_at) else return
   side = if at < other_at { "before" } else { "after" }
   relation = "{if row.has_moved() { "now " } else { "" }}{side} {other.entry.spelling}"
