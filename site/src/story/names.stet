@@ -32,13 +32,20 @@ pub fn mark_name(mark: Char) -> Text {
 
 // Shows a character that would otherwise be invisible, or would land on its neighbour.
 pub fn visible(text: Str) -> Text {
-  first = text.chars.list().first() else return ""
-  if text == " " { return "␣" }
-  if not unicode.is_printable(first) or unicode.is_default_ignorable(first) {
-    return "U+{Int(first).hex(4).upper_ascii()}"
+  var shown = "", has_base = false
+  for character in text.chars {
+    if not unicode.is_printable(character) or unicode.is_default_ignorable(character) {
+      shown.add("U+{Int(character).hex(4).upper_ascii()}")
+      has_base = false
+      continue
+    }
+
+    if is_mark(character) and not has_base { shown.add("◌") }
+    shown.push_char(if character == ' ' { '␣' } else { character })
+    has_base = true
   }
 
-  if is_mark(first) { "◌{text}" } else { text }
+  shown
 }
 
 // Says in a word or two what a pass sees in a piece.
