@@ -103,6 +103,25 @@ pub spec fn Alphabet.is_accounted_for(self, written: Shape, part: Shape) -> Bool
     }
 }
 
+// Its base or one of its marks wasn't declared in any way.
+pub spec fn Alphabet.is_stranger(self, shape: Shape) -> Bool {
+  has_known_base = shape.base is ' ' | '-'
+    or @convention.glottal_signs.has(shape.base)
+    or any letter in @letters {
+      any part in letter { part.base == shape.base }
+    }
+
+  has_known_marks = every mark in shape.marks {
+    @convention.nasal_marks.has(mark)
+      or @convention.tone_marks.has(mark)
+      or any letter in @letters {
+        any part in letter { part.marks.has(mark) }
+      }
+  }
+
+  not (has_known_base and has_known_marks)
+}
+
 // A written glyph needs all the marks of the letter's own, and may have accents besides.
 fn Alphabet.stands_for(self, written: Shape, part: Shape) -> Bool {
   claim if is_usual(part.base, @convention) { result == @is_form_of(written, part) }

@@ -117,7 +117,11 @@ fn rows_in(order: [Int]) -> List<Int> {
   rows
 }
 
-pub fn Row.is_flagged(self) -> Bool { @reading.pieces.any(piece => piece.kind == :undeclared) }
+pub fn Row.is_flagged(self) -> Bool {
+  claim result == any piece in @reading.pieces { piece.kind is :undeclared }
+
+  @reading.pieces.any(piece => piece.kind == :undeclared)
+}
 
 pub fn Row.has_moved(self) -> Bool { @crossed is not none }
 

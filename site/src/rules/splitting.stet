@@ -27,6 +27,9 @@ pub fn split(word: Word, alphabet: Alphabet) -> List<Piece> {
   claim spelled(result.flat_map(piece => piece.glyphs)) == word.spelling.bytes
   claim is_split(result, glyphs_of(word.spelling), word.breaks, alphabet)
 
+  // A base or a mark that wasn't declared never passes for something that was.
+  claim every piece in result { hides_no_stranger(piece, alphabet) }
+
   glyphs = glyphs_of(word.spelling)
   var pieces = List<Piece>(), start = 0
   while start < glyphs.size {
@@ -95,11 +98,16 @@ pub spec fn is_preferred(rank: Int, rival: Int, letters: [List<Shape>]) -> Bool 
   if marks != other_marks { marks > other_marks } else { rank <= rival }
 }
 
+pub spec fn hides_no_stranger(piece: Piece, alphabet: Alphabet) -> Bool {
+  piece.kind == :undeclared or every glyph in piece.glyphs { not alphabet.is_stranger(glyph.shape) }
+}
+
 fn piece_at(glyphs: [Glyph], start: Size, breaks: [Int], alphabet: Alphabet) -> Piece {
   require start < glyphs.size
   claim result.start == start and start < result.end() <= glyphs.size
   claim result.glyphs == glyphs[start..result.end()]
   claim is_right(result, glyphs, breaks, alphabet)
+  claim hides_no_stranger(result, alphabet)
 
   if longest_letter(glyphs, start, breaks, alphabet) is some(rank) {
     end = start + alphabet.letters[rank].size

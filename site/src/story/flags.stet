@@ -11,14 +11,39 @@ import ../rules/splitting { Word, split }
 pub data Flag { key character: Text, words: Int }
 
 pub fn flags(rows: [Row]) -> List<Flag> {
+  // Each undeclared piece of each row has a flag.
+  claim every row in rows {
+    every piece in row.reading.pieces {
+      if piece.kind == :undeclared {
+        any flag in result { flag.character == small_form(piece.text()) }
+      }
+    }
+  }
+
   var counts = Map<Text, Int>()
-  for row in rows {
+  for done, row in rows {
+    invariant every earlier in rows[..done] {
+      every piece in earlier.reading.pieces {
+        if piece.kind == :undeclared { counts.has(small_form(piece.text())) }
+      }
+    }
+
     var characters = Set<Text>()
-    for piece in row.reading.pieces {
+    for at, piece in row.reading.pieces {
+      invariant every earlier in row.reading.pieces[..at] {
+        if earlier.kind == :undeclared { characters.has(small_form(earlier.text())) }
+      }
+
       if piece.kind == :undeclared { characters.add(small_form(piece.text())) }
     }
 
-    for character in characters { counts.get_or_insert(character, 0) += 1 }
+    spec before = counts
+    for character in characters {
+      invariant every known, _ in before { counts.has(known) }
+      invariant every found in characters { _rest.has(found) or counts.has(found) }
+
+      counts.get_or_insert(character, 0) += 1
+    }
   }
 
   counts.map((character, words) => Flag { character, words })
