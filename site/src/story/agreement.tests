@@ -1,0 +1,97 @@
+import ../rules/convention { Convention }
+import ../rules/notation { parse_lines }
+import ../rules/plain_order { Sketch, plain_order, with_plain_letters }
+import ../rules/plain_splitting { plain_split }
+import ./choices { Choice }
+import ./flags { flags }
+import ./narration { narrate }
+import ./ruler { rungs }
+import ./scene { columns }
+
+type Change =
+  | add(Sketch)
+  | respell(u8, Sketch)
+  | remove(u8)
+  | toggle_break(u8)
+  | choose(Choice)
+  | reverse_letters
+  | adopt
+  | abandon
+
+// The whole list is sorted three ways after each change, so long runs would be slow.
+type Changes = List<Change> where it.size <= 16
+type Sketches = List<Sketch> where it.size <= 16
+
+fn make_change(edit dictionary: Dictionary, change: Change) {
+  // Some of these ids have been removed or never given out, as when another tab got there first.
+  ids = dictionary.next_id + 1
+  match change {
+    :add(word) => { dictionary.add(parse_lines("{word.typed()} = {ids}")) }
+    :respell(id, word) => dictionary.rewrite(Int(id) % ids, parse_lines(word.typed())[0])
+    :remove(id) => dictionary.remove(Int(id) % ids)
+    :toggle_break(id) => dictionary.toggle_break(Int(id) % ids, 1)
+    :choose(choice) => dictionary.propose(choice.applied_to(dictionary.trial))
+    :reverse_letters => dictionary.propose(Convention {
+      ..dictionary.trial,
+      letters: dictionary.trial.letters.reversed(),
+    })
+    :adopt => dictionary.adopt()
+    :abandon => dictionary.abandon()
+  }
+}
+
+// The ids in order. Each entry goes in ahead of the first that the plain model puts after it.
+fn plain_list(dictionary: Dictionary, version: Version) -> List<Int> {
+  convention = if version == :agreed { dictionary.agreed } else { dictionary.trial }
+  pieces = dictionary.entries.map(entry => plain_split(entry.word(version), convention))
+  var order = List<Int>()
+  for at in 0..pieces.size {
+    later =
+      order.find_where(other => plain_order(pieces[at], pieces[other], convention).0 == :first)
+    order.insert(later else order.size, at)
+  }
+
+  order.map(at => dictionary.entries[at].id)
+}
+
+test "after any changes, the list and its former places are the plain model's" (
+  words: Sketches,
+  choices: Convention,
+  changes: Changes,
+) {
+  set_time_limit(120s)
+  var dictionary = Dictionary(with_plain_letters(choices))
+  for word in words { make_change(edit dictionary, :add(word)) }
+
+  for change in changes {
+    make_change(edit dictionary, change)
+    rows = listing(dictionary)
+    expect rows.map(row => row.entry.id) == plain_list(dictionary, :trial)
+    agreed = plain_list(dictionary, :agreed)
+    for row in rows { expect agreed[row.former] == row.entry.id }
+  }
+}
+
+// The proofs only cover calls that return, so this looks for one that doesn't.
+test "any words can be listed and stepped under any conventions" (
+  typed: List<Text>,
+  agreed: Convention,
+  trial: Convention,
+  version: Version,
+) {
+  set_time_limit(120s)
+  var dictionary = Dictionary { ..Dictionary(agreed), trial }
+  dictionary.add(parse_lines((typed + agreed.letters + trial.letters).join("\n")))
+  rows = listing(dictionary)
+  expect flags(rows).is_empty() == rows.all(row => not row.is_flagged())
+  for at, row in rows {
+    other = rows.get(row.partner(at)) else row
+    walk = walk_between(:listed(row.entry.id), :listed(other.entry.id), dictionary, version)
+      else panic("a listed word wasn't found")
+    for frame in walk.frames() {
+      expect not narrate(walk, frame).is_empty()
+      expect columns(walk, frame).count(column => column.is_current) == 1
+      expect rungs(walk, frame).count(rung => rung.has_first) <= 1
+    }
+  }
+}

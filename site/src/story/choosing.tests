@@ -1,0 +1,22 @@
+import ../rules/notation { parse_lines, write_word }
+import ./examples { usual }
+
+// The break in tát|sa is agreed, and the trial moves it. The other spelling is listed twice.
+fn stepped(typed: Str, version: Version) -> Text? {
+  var dictionary = Dictionary(usual)
+  dictionary.add(parse_lines("tát|sa\ntsi = one\nt|si = two"))
+  dictionary.rewrite(0, parse_lines("tá|tsa")[0])
+  write_word(try Pick.typed(typed).word(dictionary.entries, version))
+}
+
+test "a typed word that's listed is stepped with its entry's breaks, however its accent was typed" {
+  typed = each("tátsa", "ta\u{301}tsa", " tá|tsa ")
+  expect stepped(typed, :trial) == "tá|tsa" and stepped(typed, :agreed) == "tát|sa"
+}
+
+test "typed breaks are never swapped for an entry's" {
+  typed = each("t|átsa", "tát|sa", "tsi", "t|si")
+  expect stepped(typed, :trial) == typed
+}
+
+expect stepped(" ", :trial) is none
