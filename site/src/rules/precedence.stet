@@ -44,6 +44,7 @@ pub proof fn same_letters_tie(a: [Piece], b: [Piece], alphabet: Alphabet) {
     same_letter_ties(a[at], b[at], alphabet)
   }
 
+  // Each word's first pass is made piece by piece, and the pieces tie.
   first_pass_by_piece(a, alphabet)
   first_pass_by_piece(b, alphabet)
   flat_map_same(a, piece => first_share(piece, alphabet), b, piece => first_share(piece, alphabet))
@@ -59,14 +60,6 @@ pub proof fn earlier_letter_wins(a: [Piece], b: [Piece], at: Size, alphabet: Alp
   same_letters_tie(a[..at], b[..at], alphabet)
   first_pass_around(a, at, alphabet)
   first_pass_around(b, at, alphabet)
-  prove due_weight(a[at], :letters, alphabet) < due_weight(b[at], :letters, alphabet)
-  first_difference_decides(
-    due_weights(a[..at], :letters, alphabet),
-    due_weight(a[at], :letters, alphabet),
-    due_weight(b[at], :letters, alphabet),
-    due_weights(a[at + 1..], :letters, alphabet),
-    due_weights(b[at + 1..], :letters, alphabet),
-  )
 }
 
 // Spaces go first, what isn't declared goes last, and the glottal stop goes where it was put.
@@ -91,6 +84,7 @@ pub proof fn mark_passes_keep_apart(a: Piece, b: Piece, alphabet: Alphabet) {
   }
 
   same_marks_tie(a, b, alphabet.convention.nasal_marks, alphabet.convention.direction, alphabet)
+  // The same goes for tone.
   same_marks_tie(a, b, alphabet.convention.tone_marks, alphabet.convention.direction, alphabet)
 }
 

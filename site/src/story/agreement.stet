@@ -74,6 +74,7 @@ proof fn link_goes_by_keys(a: Entry, b: Entry, dictionary: Dictionary, version: 
       and puts_first(walk, a, b) == may_precede(a, b, dictionary, version)
   }
 
+  // The link only carries ids, so each has to lead back to its own entry.
   id_finds_its_entry(dictionary, a)
   id_finds_its_entry(dictionary, b)
 }

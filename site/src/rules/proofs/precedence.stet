@@ -6,6 +6,7 @@ proof fn same_letter_ties(a: Piece, b: Piece, alphabet: Alphabet) {
   claim due_weight(a, :letters, alphabet) == due_weight(b, :letters, alphabet)
 
   same_marks_tie(a, b, alphabet.convention.nasal_marks, :from_start, alphabet)
+  // The same goes for tone.
   same_marks_tie(a, b, alphabet.convention.tone_marks, :from_start, alphabet)
 }
 
@@ -80,28 +81,5 @@ proof fn first_pass_around(pieces: [Piece], at: Size, alphabet: Alphabet) {
       + due_weights(pieces[at + 1..], :letters, alphabet)
 
   first_pass_by_piece(pieces, alphabet)
-  first_pass_by_piece(pieces[..at], alphabet)
-  first_pass_by_piece(pieces[at + 1..], alphabet)
   prove pieces == pieces[..at] + [pieces[at]] + pieces[at + 1..]
-  flat_map_join(pieces[..at], [pieces[at]], piece => first_share(piece, alphabet))
-  flat_map_join(
-    pieces[..at] + [pieces[at]],
-    pieces[at + 1..],
-    piece => first_share(piece, alphabet),
-  )
-}
-
-proof fn first_difference_decides(
-  shared: [List<Int>],
-  a: [Int],
-  b: [Int],
-  after_a: [List<Int>],
-  after_b: [List<Int>],
-) {
-  require a < b
-  claim shared + [a] + after_a < shared + [b] + after_b
-
-  if shared.size > 0 {
-    first_difference_decides(shared[1..], a, b, after_a, after_b)
-  }
 }
