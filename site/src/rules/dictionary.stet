@@ -72,6 +72,7 @@ pub spec fn Dictionary.has_only_changed(self, id: Int, before: Dictionary) -> Bo
 
 pub fn Dictionary.new(convention: Convention) -> Dictionary {
   claim result.is_numbered() and not result.is_on_trial()
+  claim result.agreed == convention and result.entries.is_empty()
 
   Dictionary { entries: [], agreed: convention, trial: convention, next_id: 0 }
 }
@@ -149,6 +150,12 @@ pub fn Dictionary.add(edit self, lines: [Line]) -> ignorable Int {
 
 pub fn Dictionary.rewrite(edit self, id: Int, line: Line) {
   claim @has_only_changed(id, old self)
+  claim every entry in @entries {
+    if (old self).is_numbered() and entry.id == id {
+      entry.word(:trial) == line.word and entry.meaning == line.meaning
+    }
+  }
+
   claim if (old self).is_numbered() { @is_numbered() }
 
   edit entry = @entries.first_where(it => it.id == id) else return
@@ -173,11 +180,19 @@ pub fn Dictionary.toggle_break(edit self, id: Int, at: Int) {
   claim @has_only_changed(id, old self) and @texts() == (old self).texts()
   claim @breaks(:agreed) == (old self).breaks(:agreed)
   claim if (old self).is_numbered() { @is_numbered() }
+  claim every place, entry in old @entries {
+    if (old self).is_numbered() and entry.id == id {
+      @entries[place].trial_breaks == toggled(entry.trial_breaks, at)
+    }
+  }
 
   edit entry = @entries.first_where(it => it.id == id) else return
   entry.trial_breaks = toggled(entry.trial_breaks, at)
 }
 
 pub fn toggled(breaks: [Int], at: Int) -> List<Int> {
+  claim result.has(at) != breaks.has(at)
+  claim every other: Int { other == at or result.has(other) == breaks.has(other) }
+
   if breaks.has(at) { breaks.filter(other => other != at) } else { (breaks + [at]).sorted() }
 }

@@ -84,6 +84,7 @@ pub proof fn mark_passes_keep_apart(a: Piece, b: Piece, alphabet: Alphabet) {
   }
 
   same_marks_tie(a, b, alphabet.convention.nasal_marks, alphabet.convention.direction, alphabet)
+
   // The same goes for tone.
   same_marks_tie(a, b, alphabet.convention.tone_marks, alphabet.convention.direction, alphabet)
 }

@@ -37,7 +37,7 @@ pub fn Walk.new(first: Word, second: Word, convention: Convention) -> Walk {
   claim result.reading(:second) == read_word(second, Alphabet(convention))
 
   // It takes the steps between their keys, and so puts the lighter key first.
-  claim result.taken == steps(result.key(:first), result.key(:second))
+  claim result.taken == steps(result.readings[0].sort_key, result.readings[1].sort_key)
   claim (result.order() == :first) == (result.key(:first) < result.key(:second))
   claim (result.order() == :second) == (result.key(:second) < result.key(:first))
 

@@ -6,6 +6,7 @@ proof fn same_letter_ties(a: Piece, b: Piece, alphabet: Alphabet) {
   claim due_weight(a, :letters, alphabet) == due_weight(b, :letters, alphabet)
 
   same_marks_tie(a, b, alphabet.convention.nasal_marks, :from_start, alphabet)
+
   // The same goes for tone.
   same_marks_tie(a, b, alphabet.convention.tone_marks, :from_start, alphabet)
 }
