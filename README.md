@@ -25,25 +25,67 @@ Chromium.
 
 ## The rules that it keeps
 
-The proofs are in site/src/rules, and hold for every call that returns.
+The proofs hold for every call that returns. That the calls do return is only tested, and some indexes
+are checked at run time. To check it all, run `stet prove --thorough` and
+`stet test --thorough --scripts`. The files named here are in site/src.
 
-| Rule | Proved | Only tested |
-|-|-|-|
-| Splitting takes the longest declared letter, unless a break is marked. | No piece crosses a break, and no longer letter fits where a piece begins. | Telling that a letter fits, under its capitals and accents. |
-| The pieces rejoin into exactly the original spelling. | They do, byte for byte. | Reading typed text, which trims spaces at the ends and turns bars into breaks. |
-| Marks and capitals only count when the letters tie. | Letters are the first pass and capitals the last, and a pass is only reached if all before it tied. A letter's first weight is only its rank, unless the committee says that marks make new letters. | Gathering the weights of a pass, and which order each choice gives to marks, glottal stops, spaces and capitals. |
-| The list agrees with the stepped comparison. | Every entry is listed once, and stepping any two puts them in the list's order. Those that tie stay in the order of entry. | That the list and the stepper are handed the same words and convention. |
-| Undeclared characters are flagged and never dropped. | No letter takes in an undeclared base or mark. A piece that isn't a letter, a glottal sign, a space or a hyphen is classed as undeclared, and no pass skips one. | That the flags are drawn and counted. |
-| Every entry that moved links to its explanation. | Given the former places, each entry that changed sides with any other names one such entry, and no other entry does. | Working out the former places, and the links themselves. |
+**Splitting takes the longest declared letter, unless a break is marked** (rules/splitting.stet).
+- Proved: no piece crosses a break, and no declared letter is missed under its accents or under
+  another glottal sign. Of the letters that are written at a place, the longest is taken.
+- Only tested: reading a character's base, marks and case from its text, where the proofs start.
 
-Everything that's drawn or said, and the forms, undo, saving and files, are only tested. To check it
-all, run `stet prove --thorough` and `stet test --thorough --scripts`.
+**The pieces rejoin into exactly the original spelling** (rules/splitting.stet, rules/notation.stet).
+- Proved: they do, byte for byte. Once its ends are trimmed, a typed word loses only one bar for
+  each break.
+- Only tested: that a break lands where its bar was, and cutting a pasted list into words and meanings.
+
+**Marks and capitals only count when the letters tie** (rules/weighing.stet, rules/precedence.stet).
+- Proved: for every combination of choices, which passes there are, and which pieces each one weighs,
+  in what order and how heavily. A pass is only reached if all before it tied.
+- Proved: the first pass sees no capital, and sees an accent on a declared letter only if that very
+  kind of mark makes new letters. Where two words first differ by two declared letters, the alphabet
+  decides. Spaces, undeclared characters, a glottal stop that's the first or last letter, a single
+  mark and a leading capital each weigh as the committee chose.
+- Only tested: that the same weights give the intended order to stacked marks, to marks inside a long
+  letter, and to glottal stops that break ties. So is that each button makes the choice that it names.
+
+**The list agrees with the stepped comparison** (rules/listing.stet, story/agreement.stet).
+- Proved: every entry is listed once. Stepping any two of them on trial gives the list's order, and
+  stepping them as agreed gives the order of their former places. Those that tie stay in the order
+  of entry.
+- Only tested: matching a typed word to its entry, that the page hands the same dictionary to the list
+  and the stepper, and the columns, ruler and sentences that are made from the steps.
+
+**Every entry that moved links to its explanation** (story/agreement.stet).
+- Proved: an entry counts as moved just when the trial turns it round with some other entry. The
+  pair that its link names is stepped one way as agreed, and the other way on trial.
+- Only tested: drawing the move, and following the link.
+
+**Undeclared characters are flagged and never dropped** (rules/splitting.stet, story/flags.stet).
+- Proved: a base or a mark that wasn't declared makes its piece undeclared, and no pass skips such a
+  piece. Its row counts as flagged, and its character is among the flags.
+- Only tested: counting the words for each flag, drawing the flags, and naming invisible characters.
+
+The proofs about the list and its links need the entries' ids to be in order. That's proved of a new
+dictionary, the sample, an opened file and each change in rules/dictionary.stet. That no handler goes
+around those is a `tested claim`, and work that's read back from the browser's storage is trusted.
+An alphabet that's typed and a file that's opened are checked at run time, and refused if they're wrong.
+
+Everything that's drawn or said, and the forms, undo, saving and files, are otherwise only tested.
+The tests compare splitting and order with plain models that share no code with the page
+(rules/plain_splitting.tests, rules/plain_order.tests), and try the order under all 576 combinations
+of choices.
 
 ## Where the brief was silent
 
 - An undeclared character sorts after every letter. A letter with an undeclared mark is flagged whole.
+- Among themselves, undeclared characters go by their Unicode numbers, marks included.
+- Of two letters with as many characters, the one with more marks of its own is taken, and then the earlier.
+- Marks that are read from the end are read that way inside a long letter too, so áa comes before aá.
+  Marks that make new letters are always read from the start.
 - A mark that's written in the alphabet belongs to its letter, so a declared ñ is never a nasal n.
 - A glottal stop that's typed into the alphabet is a letter at that place, whatever else is chosen.
+- A capital glottal sign, such as Ꞌ, only counts as a capital when the glottal stop is a letter.
 - Spaces and hyphens needn't be declared. They come before every letter, or are ignored.
 - A break belongs to one entry, and is on trial until it's agreed, like any other change.
 - Adding a word again with the same spelling and meaning leaves it out, and the page says so.
