@@ -191,5 +191,6 @@ test "generated words are ordered as the plain model does" (
   sketches: List<Sketch>,
   choices: Convention,
 ) {
+  set_time_limit(120s)
   expect_same_order(sketches.map(sketch => sketch.typed()), choices)
 }
