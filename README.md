@@ -46,8 +46,8 @@ are checked at run time. To check it all, run `stet prove --thorough` and
   kind of mark makes new letters. Where two words first differ by two declared letters, the alphabet
   decides. Spaces, undeclared characters, a glottal stop that's the first or last letter, a single
   mark and a leading capital each weigh as the committee chose.
-- Only tested: that the same weights give the intended order to stacked marks, to marks inside a long
-  letter, and to glottal stops that break ties. So is that each button makes the choice that it names.
+- Only tested: that those weights give the intended order to stacked marks, marks inside a long letter,
+  marks that make letters, and glottal stops that break ties; and that each button makes its own choice.
 
 **The list agrees with the stepped comparison** (rules/listing.stet, story/agreement.stet).
 - Proved: every entry is listed once. Stepping any two of them on trial gives the list's order, and
