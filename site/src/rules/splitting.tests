@@ -54,6 +54,10 @@ test "what isn't declared is kept and flagged" {
   expect cut("\u{301}'\u{301}") == "[\u{301}].['\u{301}]"
 }
 
+test "a small character that only resembles a letter is flagged" {
+  expect cut("ſatſa") == "[ſ].a.t.[ſ].a"
+}
+
 test "any word splits by any alphabet without a panic" (word: Word, convention: Convention) {
   expect split(word, Alphabet(convention)).map(piece => piece.text()).join("") == word.spelling
 }
