@@ -44,7 +44,7 @@ fn read_glyph(text: Str) -> Glyph {
   base = marks.remove(0)
   Glyph {
     text,
-    shape: Shape { base: unicode.fold_char(base), marks },
+    shape: Shape { base: unicode.lower_char(base), marks },
     is_capital: unicode.lower_char(base) != base,
   }
 }

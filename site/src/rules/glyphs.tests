@@ -19,3 +19,18 @@ test "capitals are known beyond ASCII" {
 test "any text is cut into glyphs without a panic" (spelling: Text) {
   expect texts(spelling).join("") == spelling
 }
+
+// Splitting goes by a glyph's shape, so whatever the shape leaves out could never be flagged.
+test "in all of Unicode, a shape loses nothing but a capital, and that is noted" {
+  set_time_limit(120s)
+  var misread = ""
+  for code in 0..=0x10ffff {
+    character = Char.of(u32(code)) else continue
+    glyph = read_glyph("{character}")
+    var written = unicode.nfd(glyph.text).chars.list()
+    if glyph.is_capital { written[0] = unicode.lower_char(written[0]) }
+    if written != [glyph.shape.base] + glyph.shape.marks { misread.push_char(character) }
+  }
+
+  expect misread == ""
+}
