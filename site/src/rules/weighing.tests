@@ -78,6 +78,11 @@ test "capitals can come first" {
   expect ascends("CHa, Cha, cha, Chá", Convention { ..usual, capitals: :capital_first })
 }
 
+test "a glottal stop that breaks ties can be a capital" {
+  expect ascends("ꞌa, ꞌA, Ꞌa, ꞌá", usual)
+  expect ascends("Ꞌa, ꞌA, ꞌa", Convention { ..usual, capitals: :capital_first })
+}
+
 test "spaces and hyphens come before every letter, or are passed over" {
   expect ascends("pa i, pa-u, pa'a, paca", Convention { ..usual, glottal: :first_letter })
   expect ascends("paca, pa i, pa-u", Convention { ..usual, spaces: :ignored })
