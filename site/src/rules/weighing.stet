@@ -66,6 +66,15 @@ pub fn weigh(pieces: [Piece], pass: Pass, alphabet: Alphabet) -> List<Weighed> {
     }
   }
 
+  // No capital goes unseen, unless the committee chose to ignore the sign that has it.
+  claim every position, piece in pieces {
+    is_ignored = (piece.kind == :glottal and alphabet.convention.glottal == :ignored)
+      or (piece.kind == :space and alphabet.convention.spaces == :ignored)
+    if pass == :capitals and not is_ignored {
+      any found in result { found.piece == position }
+    }
+  }
+
   // Just the pieces that count are there, in reading order, and each has its own weight.
   claim result.map(found => Int(found.piece)) == due_positions(pieces, pass, alphabet.convention)
   claim every found in result {
