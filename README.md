@@ -85,7 +85,7 @@ of choices.
   Marks that make new letters are always read from the start.
 - A mark that's written in the alphabet belongs to its letter, so a declared ñ is never a nasal n.
 - A glottal stop that's typed into the alphabet is a letter at that place, whatever else is chosen.
-- A capital glottal sign, such as Ꞌ, only counts as a capital when the glottal stop is a letter.
+- A capital glottal sign, such as Ꞌ, counts as a capital unless the glottal stop is ignored.
 - Spaces and hyphens needn't be declared. They come before every letter, or are ignored.
 - A break belongs to one entry, and is on trial until it's agreed, like any other change.
 - Adding a word again with the same spelling and meaning leaves it out, and the page says so.

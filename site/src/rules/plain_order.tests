@@ -49,8 +49,8 @@ fn mark_passes(choice: Accents, convention: Convention) -> List<Pass> {
 }
 
 fn seen(pieces: [PlainPiece], pass: Pass, convention: Convention) -> List<PlainPiece> {
-  hides_stops =
-    convention.glottal == :ignored or (convention.glottal == :tie_break and pass != :glottal)
+  hides_stops = convention.glottal == :ignored
+    or (convention.glottal == :tie_break and pass is not :glottal | :capitals)
   pieces
     .filter(it => not (it.kind == :glottal and hides_stops))
     .filter(it => not (it.kind == :space and convention.spaces == :ignored))

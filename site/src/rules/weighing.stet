@@ -101,7 +101,11 @@ pub fn is_backward(pass: Pass, convention: Convention) -> Bool {
 pub fn counts(piece: Piece, pass: Pass, convention: Convention) -> Bool {
   match piece.kind {
     :letter(_) | :undeclared => true
-    :glottal => pass == :glottal or convention.glottal is :first_letter | :last_letter
+    :glottal => match convention.glottal {
+      :first_letter | :last_letter => true
+      :tie_break => pass is :glottal | :capitals
+      :ignored => false
+    }
     :space => convention.spaces == :before_letters
   }
 }

@@ -19,7 +19,8 @@ pub spec fn due_weights(pieces: [Piece], pass: Pass, alphabet: Alphabet) -> [Lis
 
 pub spec fn is_skipped(kind: Kind, pass: Pass, convention: Convention) -> Bool {
   (kind == :space and convention.spaces == :ignored)
-    or (kind == :glottal and convention.glottal is :tie_break | :ignored and pass != :glottal)
+    or (kind == :glottal and convention.glottal == :ignored)
+    or (kind == :glottal and convention.glottal == :tie_break and pass is :letters | :nasal | :tone)
 }
 
 // The positions of the pieces that a pass weighs, in the order that it reads them.
