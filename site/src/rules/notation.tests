@@ -17,3 +17,16 @@ test "a list can be typed, or pasted from a spreadsheet" {
   expect write_lines(lines) == "pat|sa\ta path = a way\nwasi ɨra\tone = two\nka=ru\t\n"
   expect parse_lines(write_lines(lines)) == lines
 }
+
+test "a row with a meaning and no word adds no word" {
+  expect parse_lines(each("\tcanoe", " \tcanoe\tnoun", " = canoe", "= canoe")).is_empty()
+}
+
+test "a meaning that's left blank adds nothing to the spelling" {
+  expect write_lines(parse_lines("ngawa = \nka =\n=ru\npa=")) == "ngawa\t\nka\t\n=ru\t\npa=\t\n"
+}
+
+test "a spreadsheet's meaning of several lines stays with its word" {
+  expect write_lines(parse_lines("pa\t\"sun\nday\r\n\"\"time\"\"\"\tnoun\r\nka\tfish"))
+    == "pa\tsun day \"time\"\tnoun\nka\tfish\n"
+}
