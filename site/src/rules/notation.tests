@@ -30,3 +30,35 @@ test "a spreadsheet's meaning of several lines stays with its word" {
   expect write_lines(parse_lines("pa\t\"sun\nday\r\n\"\"time\"\"\"\tnoun\r\nka\tfish"))
     == "pa\tsun day \"time\"\tnoun\nka\tfish\n"
 }
+
+const word_cells: List<Text> = ["", "ka", "t|sa", "wasi yura", "=ru", "pa=", `"a`, `a"`, `"a"`]
+
+// Each meaning is given as a spreadsheet copies it, and then as it should be listed.
+const meaning_cells: List<(Text, Text)> = [
+  ("", ""),
+  (" sun ", "sun"),
+  ("one = two", "one = two"),
+  (`5" nail`, `5" nail`),
+  (`"big" one`, `"big" one`),
+  (`"`, `"`),
+  ("\"sun\nday\"", "sun day"),
+  ("\"sun\n\"", "sun"),
+  ("\"\"\"a\"\"\n\nb = c\nd\"", `"a" b = c d`),
+]
+
+test "whichever cells are blank, each word comes in as it was, with its own meaning" (
+  rows: List<(u8, u8)>,
+  is_typed: Bool,
+  ending: u8,
+) {
+  var text = "", wanted = List<(Text, Text)>()
+  for (word_at, meaning_at) in rows {
+    word = word_cells[Int(word_at) % word_cells.size]
+    (copied, meaning) = meaning_cells[Int(meaning_at) % meaning_cells.size]
+    text.add(if is_typed { "{word} = {meaning}" } else { "{word}\t{copied}" })
+    text.add(["\n", "\r\n", "\r"][ending % 3])
+    if not word.is_empty() { wanted.push((word, meaning)) }
+  }
+
+  expect parse_lines(text).map(line => (write_word(line.word), line.meaning)) == wanted
+}
