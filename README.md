@@ -89,6 +89,8 @@ of choices.
 - Spaces and hyphens needn't be declared. They come before every letter, or are ignored.
 - A break belongs to one entry, and is on trial until it's agreed, like any other change.
 - Adding a word again with the same spelling and meaning leaves it out, and the page says so.
+- A line with a meaning but no word stays in the form. A spreadsheet's meaning that has several lines
+  is put on one.
 
 Tone and nasal marks have to be accents on a letter. Tones that are written as separate numbers can
 only be declared as letters. The page is in English. With 5,000 words, each change took about 0.7

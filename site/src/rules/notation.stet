@@ -53,13 +53,42 @@ pub fn write_word(word: Word) -> Text {
 // A line has a word, and may have its meaning after " = ", or after a tab as a spreadsheet pastes
 // it.
 pub fn parse_lines(text: Str) -> List<Line> {
-  text.replace("\r", "\n").lines().filter_map(parse_line)
+  all_lines(text).filter(line => not line.word.spelling.is_empty())
 }
 
-fn parse_line(typed: Str) -> Line? {
-  line = unicode.trim(typed)
-  if line.is_empty() { return none }
-  (word, meaning) = line.cut_text(if line.has('\t') { "\t" } else { " = " })
+// The lines that `parse_lines` leaves out, apart from blank ones.
+pub fn wordless_lines(text: Str) -> List<Line> {
+  all_lines(text).filter(line => line.word.spelling.is_empty() and not line.meaning.is_empty())
+}
+
+fn all_lines(text: Str) -> List<Line> {
+  var joined = ""
+  for at, stretch in text.replace("\r", "\n").split('\t').list() {
+    joined.add(if at == 0 { stretch } else { "\t{with_cell_on_one_line(stretch)}" })
+  }
+
+  joined.lines().map(parse_line)
+}
+
+// A spreadsheet puts quotes round a cell that has several lines, and `text` may begin with one.
+// This isn't left to a CSV reader, since any other quote may be part of a word and has to stay.
+fn with_cell_on_one_line(text: Str) -> Text {
+  lines = text.split('\n').list()
+  if lines[0].bytes is not ['"', _, ..] or not has_unpaired_quote(lines[0]) { return text }
+  size = 2 + (lines[1..].find_where(has_unpaired_quote) else return text)
+  quoted = lines[..size].join("\n")
+  cell = quoted[1..].strip_suffix(`"`) else return text
+  cell.lines().filter(line => not line.is_blank()).join(" ").replace(`""`, `"`)
+    + text[quoted.size..]
+}
+
+fn has_unpaired_quote(line: Str) -> Bool { line.bytes.count(byte => byte == '"') % 2 == 1 }
+
+fn parse_line(typed: Str) -> Line {
+  // With a space at each end, the equals sign is found even if one side of it is blank.
+  line = " {typed} "
+  has_columns = typed.cut('\t').1 is some(rest) and not unicode.trim(rest).is_empty()
+  (word, meaning) = line.cut_text(if has_columns { "\t" } else { " = " })
   Line { word: parse_word(word), meaning: unicode.trim(meaning else "") }
 }
 

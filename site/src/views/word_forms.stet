@@ -3,12 +3,13 @@ import widgets/dialog
 import widgets/toasts
 
 import ../rules/dictionary { Entry }
-import ../rules/notation { Line, parse_lines, parse_word, write_word }
+import ../rules/notation { Line, parse_lines, parse_word, wordless_lines, write_lines, write_word }
 import ../state/bench
 import ../state/work
 
 pub view AddWordsForm(on.close) {
   var typed = ""
+  var has_leftovers = false
 
   fn submit() {
     lines = parse_lines(@typed)
@@ -22,7 +23,10 @@ pub view AddWordsForm(on.close) {
 
     toasts.show("Added {added.with_noun("word", "words")}.{left_out}")
     if bench.current_walk is none { bench.suggest_pair() }
-    on.close()
+
+    @typed = write_lines(wordless_lines(@typed))
+    @has_leftovers = not @typed.is_empty()
+    if not @has_leftovers { on.close() }
   }
 
   <dialog.AlertDialog aria-label="New words" on.close={on.close()}>
@@ -43,6 +47,11 @@ pub view AddWordsForm(on.close) {
           "Put a meaning after “ = ”, or paste two columns from a spreadsheet. A bar marks a break, so pat|sa has t and s, not ts."
         </small>
       </label>
+      if @has_leftovers {
+        <p class="alert" role="alert">
+          "These lines have a meaning but no word, so they weren't added."
+        </p>
+      }
       <footer>
         <button type="button" on.click={on.close()}>"Cancel"</button>
         <button class="primary" disabled={@typed.is_blank()}>"Add to the list"</button>

@@ -20,6 +20,19 @@ test "new words are sorted in, repeats are reported, and it can be undone" {
   expect tab.texts(css(".word-count")) == ["32 words"]
 }
 
+test "a meaning with no word stays in the form, to be given one" {
+  set_time_limit(120s)
+  tab = open_tab("/")
+  tab.click("Add words")
+  tab.paste(css("#new-words"), "\tpaddle\nacha\taxe\n\t\n")
+  tab.click("Add to the list")
+  expect tab.is_visible("Added 1 word.") and tab.has_text(css("dialog .alert"), "no word")
+  expect tab.value(css("#new-words")) == "\tpaddle\n"
+  tab.type(css("#new-words"), "aha\tpaddle")
+  tab.click("Add to the list")
+  expect first_words(tab, 3) == "acha, aha, ai" and tab.count(css("#new-words")) == 0
+}
+
 test "the comparison follows a word that's respelled, removed and brought back" {
   set_time_limit(120s)
   tab = open_tab("/")
