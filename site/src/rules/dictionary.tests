@@ -12,6 +12,11 @@ test "a list that's added twice isn't doubled, but a word can have two meanings"
   expect dictionary.entries.map(entry => "{entry.id} {entry.meaning}") == ["0 sun", "1 day"]
 }
 
+test "a word that's typed with a break isn't a repeat of one without" {
+  expect dictionary_of("patsa\npat|sa").entries.map(entry => entry.trial_breaks) == [[], [3]]
+  expect dictionary_of("pat|sa\npatsa").entries.map(entry => entry.trial_breaks) == [[3], []]
+}
+
 test "a break is on trial until it's adopted or abandoned" {
   var dictionary = dictionary_of("tsat|sa")
   dictionary.toggle_break(0, 1)
