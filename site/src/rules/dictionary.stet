@@ -31,6 +31,12 @@ pub fn Entry.word(self, version: Version) -> Word {
   }
 }
 
+pub spec fn Entry.covers(self, spelling: Text, meaning: Text, breaks: [Int]) -> Bool {
+  @spelling == spelling
+    and @meaning == meaning
+    and (breaks.is_empty() or @agreed_breaks == breaks or @trial_breaks == breaks)
+}
+
 fn entry_of(id: Int, line: Line) -> Entry {
   Entry {
     id,
@@ -125,10 +131,11 @@ pub fn Dictionary.abandon(edit self) {
 
 // Returns how many were added. A line is left out if that spelling already has that meaning.
 pub fn Dictionary.add(edit self, lines: [Line]) -> ignorable Int {
-  // Afterwards every line's word is there with its meaning, and so is all that was there before.
+  // Afterwards every line's word is there with its meaning and any breaks that it marks, and so is
+  // all that was there before.
   claim every line in lines {
     any entry in @entries {
-      entry.spelling == line.word.spelling and entry.meaning == line.meaning
+      entry.covers(line.word.spelling, line.meaning, line.word.breaks)
     }
   }
 
