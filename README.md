@@ -88,7 +88,8 @@ of choices.
 - A capital glottal sign, such as Ꞌ, counts as a capital unless the glottal stop is ignored.
 - Spaces and hyphens needn't be declared. They come before every letter, or are ignored.
 - A break belongs to one entry, and is on trial until it's agreed, like any other change.
-- Adding a word again with the same spelling and meaning leaves it out, and the page says so.
+- Adding a word again with the same spelling and meaning leaves it out, and the page says so. But it's
+  another entry if it marks other breaks, or if one list has it both with and without a break.
 - A line with a meaning but no word stays in the form. A spreadsheet's meaning that has several lines
   is put on one.
 

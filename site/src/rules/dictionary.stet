@@ -31,9 +31,10 @@ pub fn Entry.word(self, version: Version) -> Word {
   }
 }
 
-pub spec fn Entry.covers(self, spelling: Text, meaning: Text, breaks: [Int]) -> Bool {
-  @spelling == spelling
-    and @meaning == meaning
+pub spec fn Entry.covers(self, line: Line) -> Bool {
+  breaks = line.word.breaks
+  @spelling == line.word.spelling
+    and @meaning == line.meaning
     and (breaks.is_empty() or @agreed_breaks == breaks or @trial_breaks == breaks)
 }
 
@@ -129,30 +130,37 @@ pub fn Dictionary.abandon(edit self) {
   for edit entry in @entries { entry.trial_breaks = entry.agreed_breaks }
 }
 
-// Returns how many were added. A line is left out if that spelling already has that meaning.
+// Returns how many were added. A line that repeats an entry or an earlier line is left out.
 pub fn Dictionary.add(edit self, lines: [Line]) -> ignorable Int {
   // Afterwards every line's word is there with its meaning and any breaks that it marks, and so is
   // all that was there before.
   claim every line in lines {
-    any entry in @entries {
-      entry.covers(line.word.spelling, line.meaning, line.word.breaks)
-    }
+    any entry in @entries { entry.covers(line) }
   }
 
   claim (old @entries).is_prefix_of(@entries) and result == @entries.size - (old @entries).size
   claim if (old self).is_numbered() { @is_numbered() }
 
-  var known = Set.of(@entries.map(entry => (entry.spelling, entry.meaning)))
+  var known = Set.of(@entries.flat_map(repeats_of))
   var added = 0
   for line in lines {
-    if known.has((line.word.spelling, line.meaning)) { continue }
-    known.add((line.word.spelling, line.meaning))
+    if known.has(line) { continue }
+    known.add(line)
     @entries.push(entry_of(@next_id, line))
     @next_id += 1
     added += 1
   }
 
   added
+}
+
+// A line with no bars is a repeat too, so a list can be pasted again after breaks were marked here.
+fn repeats_of(entry: Entry) -> List<Line> {
+  [
+    Line { word: entry.word(:agreed), meaning: entry.meaning },
+    Line { word: entry.word(:trial), meaning: entry.meaning },
+    Line { word: Word { spelling: entry.spelling }, meaning: entry.meaning },
+  ]
 }
 
 pub fn Dictionary.rewrite(edit self, id: Int, line: Line) {

@@ -17,6 +17,13 @@ test "a word that's typed with a break isn't a repeat of one without" {
   expect dictionary_of("pat|sa\npatsa").entries.map(entry => entry.trial_breaks) == [[3], []]
 }
 
+test "a list that's added again isn't doubled where its breaks have been changed" {
+  var dictionary = dictionary_of("tsat|sa")
+  dictionary.toggle_break(0, 1)
+  expect dictionary.add(parse_lines("tsatsa\ntsat|sa\nt|sat|sa")) == 0
+  expect dictionary.add(parse_lines("t|satsa")) == 1
+}
+
 test "a break is on trial until it's adopted or abandoned" {
   var dictionary = dictionary_of("tsat|sa")
   dictionary.toggle_break(0, 1)
