@@ -19,4 +19,10 @@ test "typed breaks are never swapped for an entry's" {
   expect stepped(typed, :trial) == typed
 }
 
+test "a word that's listed just as it's typed isn't swapped for one with a break" {
+  var dictionary = Dictionary(usual)
+  dictionary.add(parse_lines("t|si = one\ntsi = two"))
+  expect Pick.typed("tsi").entry(dictionary.entries)?.meaning == "two"
+}
+
 expect stepped(" ", :trial) is none
