@@ -16,6 +16,15 @@ pub type Pick = listed(id: Int) | typed(text: Text)
 // A typed word that is in the list stands for that entry, breaks and all. Otherwise the steps
 // could put it somewhere that the list doesn't.
 pub fn Pick.entry(self, entries: [Entry]) -> Entry? {
+  // If the list has a word just as it was typed, that's how it is stepped.
+  claim every entry in entries {
+    if self is :typed(text) and entry.word(:trial) == parse_word(text) {
+      result is some(found)
+        and unicode.nfc(found.spelling) == unicode.nfc(entry.spelling)
+        and found.trial_breaks == entry.trial_breaks
+    }
+  }
+
   match self {
     :listed(id) => entries.first_where(entry => entry.id == id)
     :typed(text) => {
