@@ -30,10 +30,9 @@ pub fn Pick.entry(self, entries: [Entry]) -> Entry? {
     :typed(text) => {
       word = parse_word(text)
       wanted = unicode.nfc(word.spelling)
-      entries.first_where(
-        entry => unicode.nfc(entry.spelling) == wanted
-          and (word.breaks.is_empty() or word.breaks == entry.trial_breaks)
-      )
+      alike = entries.filter(entry => unicode.nfc(entry.spelling) == wanted)
+      if alike.first_where(entry => entry.trial_breaks == word.breaks) is some(same) { return same }
+      if word.breaks.is_empty() { alike.first() } else { none }
     }
   }
 }
