@@ -43,3 +43,12 @@ test "a new meaning leaves the agreed breaks, and a new spelling replaces them" 
   dictionary.rewrite(0, parse_lines("t|sa")[0])
   expect dictionary == dictionary_of("t|sa")
 }
+
+test "correcting a word doesn't settle the trial of its break" {
+  (agreed, corrected, wanted) = each(("patsa", "pat|sá", "patsá"), ("pat|sa", "patsá", "pat|sá"))
+  var dictionary = dictionary_of(agreed)
+  dictionary.toggle_break(0, 3)
+  dictionary.rewrite(0, parse_lines(corrected)[0])
+  dictionary.abandon()
+  expect dictionary.entries == dictionary_of(wanted).entries
+}
