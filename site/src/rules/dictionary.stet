@@ -171,6 +171,13 @@ pub fn Dictionary.rewrite(edit self, id: Int, line: Line) {
     }
   }
 
+  // An edit never adds to the breaks that are agreed, and only a new spelling can shift them.
+  claim every at, entry in old @entries {
+    @entries[at].agreed_breaks.size <= entry.agreed_breaks.size
+      and (@entries[at].spelling != entry.spelling
+        or @entries[at].agreed_breaks == entry.agreed_breaks)
+  }
+
   claim if (old self).is_numbered() { @is_numbered() }
 
   edit entry = @entries.first_where(it => it.id == id) else return

@@ -52,3 +52,22 @@ test "correcting a word doesn't settle the trial of its break" {
   dictionary.abandon()
   expect dictionary.entries == dictionary_of(wanted).entries
 }
+
+fn with_ts(head: u8, has_break: Bool, tail: u8) -> Text {
+  ends: List<Text> = ["", "pa", "Pá", "a\u{303}'i", "wasi yura "]
+  "{ends[head % 5]}{if has_break { "t|s" } else { "ts" }}{ends[tail % 5]}"
+}
+
+test "however the rest of a word is corrected, its break stays agreed or not as it was" (
+  before: (u8, u8),
+  after: (u8, u8),
+  is_agreed: Bool,
+  is_tried: Bool,
+  is_typed: Bool,
+) {
+  var dictionary = dictionary_of(with_ts(before.0, is_agreed, before.1))
+  dictionary.rewrite(0, parse_lines(with_ts(before.0, is_tried, before.1))[0])
+  dictionary.rewrite(0, parse_lines(with_ts(after.0, is_typed, after.1))[0])
+  dictionary.abandon()
+  expect dictionary.entries == dictionary_of(with_ts(after.0, is_agreed, after.1)).entries
+}
