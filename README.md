@@ -87,7 +87,8 @@ of choices.
 - A glottal stop that's typed into the alphabet is a letter at that place, whatever else is chosen.
 - A capital glottal sign, such as Ꞌ, counts as a capital unless the glottal stop is ignored.
 - Spaces and hyphens needn't be declared. They come before every letter, or are ignored.
-- A break belongs to one entry, and is on trial until it's agreed, like any other change.
+- A break belongs to one entry, and is on trial until it's agreed, like any other change. Correcting
+  the spelling doesn't settle that. The breaks in a new word, and a first alphabet, are agreed at once.
 - Adding a word again with the same spelling and meaning leaves it out, and the page says so. But it's
   another entry if it marks other breaks, or if one list has it both with and without a break.
 - A line with a meaning but no word stays in the form. A spreadsheet's meaning that has several lines

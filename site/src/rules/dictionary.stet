@@ -2,6 +2,7 @@
 import json { Json }
 
 import ./convention { Convention }
+import ./glyphs { glyphs_of }
 import ./notation { Line }
 import ./splitting { Word }
 
@@ -181,13 +182,37 @@ pub fn Dictionary.rewrite(edit self, id: Int, line: Line) {
   claim if (old self).is_numbered() { @is_numbered() }
 
   edit entry = @entries.first_where(it => it.id == id) else return
-  if entry.spelling == line.word.spelling {
-    entry.meaning = line.meaning
-    entry.trial_breaks = line.word.breaks
-  } else {
-    // The agreed breaks were places in the old spelling, so they go with it.
-    entry = entry_of(id, line)
+  entry = Entry { ..entry_of(id, line), agreed_breaks: entry.agreed_breaks_in(line.word) }
+}
+
+// Where the agreed breaks fall once the entry is rewritten as `word`.
+fn Entry.agreed_breaks_in(self, word: Word) -> List<Int> {
+  if word.spelling == @spelling { return @agreed_breaks }
+
+  // The form showed just the agreed bars, and they have moved with the text around them.
+  if @trial_breaks == @agreed_breaks and word.breaks.size == @agreed_breaks.size {
+    return word.breaks
   }
+
+  // Otherwise each goes to the nearest place between the same two characters, if there is one.
+  (before, after) = (seams(@spelling), seams(word.spelling))
+  var moved = List<Int>()
+  for at in @agreed_breaks {
+    alike = after.keys().filter(place => after.get(place) == before.get(at))
+    nearest = alike.min_by(place => (place - at).abs()) else continue
+    if not moved.has(nearest) { moved.push(nearest) }
+  }
+
+  moved.sorted()
+}
+
+// The bases on either side of each place where a break could fall.
+fn seams(spelling: Str) -> Map<Int, (Char, Char)> {
+  bases = glyphs_of(spelling).map(glyph => glyph.shape.base)
+  var found = Map<Int, (Char, Char)>()
+  for at in 1..bases.size { found[at] = (bases[at - 1], bases[at]) }
+
+  found
 }
 
 pub fn Dictionary.remove(edit self, id: Int) {

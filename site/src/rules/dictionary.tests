@@ -35,7 +35,7 @@ test "a break is on trial until it's adopted or abandoned" {
   expect dictionary == dictionary_of("tsatsa")
 }
 
-test "a new meaning leaves the agreed breaks, and a new spelling replaces them" {
+test "a new meaning leaves the agreed breaks, and a new spelling moves them" {
   var dictionary = dictionary_of("pat|sa")
   dictionary.rewrite(0, parse_lines("patsa = path")[0])
   expect dictionary.entries
