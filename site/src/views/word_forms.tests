@@ -64,3 +64,17 @@ test "two tabs share the work, and neither undoes the other's" {
   one.click("Undo")
   expect first_words(one, 4) == "a'i, a'u, akari, chɨri" and one.is_disabled("Undo")
 }
+
+test "a form that was left open doesn't overwrite a word of another dictionary" {
+  set_time_limit(120s)
+  (one, other) = (open_tab("/"), open_tab("/"))
+  one.click("Edit ai")
+  other.click("Start your own")
+  other.click("Start empty")
+  other.click("Cancel")
+  other.click("Add words")
+  other.type(css("#new-words"), "a\nb\nc\nd\ne")
+  other.click("Add to the list")
+  one.click("Save")
+  expect first_words(other, 9) == "a, b, c, d, e"
+}
