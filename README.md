@@ -93,6 +93,8 @@ of choices.
   another entry if it marks other breaks, or if one list has it both with and without a break.
 - A line with a meaning but no word stays in the form. A spreadsheet's meaning that has several lines
   is put on one.
+- If another tab changes a word or the alphabet while its form is open, the form says so before it
+  replaces anything.
 
 Tone and nasal marks have to be accents on a letter. Tones that are written as separate numbers can
 only be declared as letters. The page is in English. With 5,000 words, each change took about 0.7

@@ -3,7 +3,8 @@ import storage
 import extra/undo
 
 import ../rules/convention { Convention }
-import ../rules/dictionary { Dictionary }
+import ../rules/declaring { Declaration, declaration_of }
+import ../rules/dictionary { Dictionary, Entry }
 import ../rules/listing { listing }
 import ../rules/notation { Line }
 import ../rules/sample { sample }
@@ -33,6 +34,16 @@ fn change(make_change: fn(edit Dictionary)) {
   @saved.set(changed)
 }
 
+fn change_if(holds: fn(Dictionary) -> Bool, make_change: fn(edit Dictionary)) -> Bool {
+  var held = false
+  change(it => {
+    held = holds(it)
+    if held { make_change(edit it) }
+  })
+
+  held
+}
+
 pub fn undo_change() {
   var restored = copy @dictionary
   if @history.undo(edit restored) { @saved.set(restored) }
@@ -50,9 +61,19 @@ pub fn add_words(lines: [Line]) -> Int {
   added
 }
 
-pub fn rewrite(id: Int, line: Line) { change(it => it.rewrite(id, line)) }
+// While a form is open, another tab may change what it shows, or give its word's id to another. So
+// these three take what was shown, and do nothing but return false if that is no longer there.
+pub fn rewrite(shown: Entry, line: Line) -> Bool {
+  change_if(it => it.entries.has(shown), it => it.rewrite(shown.id, line))
+}
 
-pub fn remove(id: Int) { change(it => it.remove(id)) }
+pub fn remove(shown: Entry) -> Bool {
+  change_if(it => it.entries.has(shown), it => it.remove(shown.id))
+}
+
+pub fn declare(shown: Declaration, convention: Convention) -> Bool {
+  change_if(it => declaration_of(it.trial) == shown, it => it.propose(convention))
+}
 
 pub fn toggle_break(id: Int, at: Int) { change(it => it.toggle_break(id, at)) }
 

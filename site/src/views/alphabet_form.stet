@@ -4,7 +4,8 @@ import ../rules/declaring { declaration_of }
 import ../state/work
 
 pub view AlphabetForm(on.close) {
-  var draft = declaration_of(work.dictionary.trial)
+  var shown = declaration_of(work.dictionary.trial)
+  var draft = @shown
   var problem = ""
 
   fn submit() {
@@ -13,8 +14,12 @@ pub view AlphabetForm(on.close) {
       return
     }
 
-    work.try_convention(convention)
-    on.close()
+    if work.declare(@shown, convention) {
+      on.close()
+    } else {
+      @shown = declaration_of(work.dictionary.trial)
+      @problem = "The alphabet has been changed in another tab. Cancel to see that one, or press again to replace it with this."
+    }
   }
 
   // A stray click outside mustn't throw away a whole alphabet, and this kind of dialog ignores one.

@@ -49,3 +49,15 @@ test "a glottal stop in the alphabet says why its choices do nothing" {
   expect first_words(tab, 4) == "ai, a'i, a'u, akari"
   expect tab.has_text(css("main"), "The glottal stop is in your alphabet")
 }
+
+test "an alphabet from another tab is replaced at the second press" {
+  set_time_limit(120s)
+  (one, other) = (open_tab("/"), open_tab("/"))
+  one.click("Edit letters and marks")
+  one.type(css("#letters"), "b a")
+  other.click("Declare f as a letter")
+  one.click("Use this alphabet")
+  expect other.count(css(".letter")) == 22
+  one.click("Use this alphabet")
+  expect other.texts(css(".letter")) == ["b", "a"]
+}

@@ -63,16 +63,16 @@ pub view AddWordsForm(on.close) {
 pub view EntryForm(entry: Entry, on.close) {
   var typed = write_word(entry.word(:trial))
   var meaning = entry.meaning
+  var is_stale = false
   live word = parse_word(@typed)
 
   fn submit() {
-    work.rewrite(entry.id, Line { word: @word, meaning: unicode.trim(@meaning) })
-    on.close()
+    line = Line { word: @word, meaning: unicode.trim(@meaning) }
+    if work.rewrite(entry, line) { on.close() } else { @is_stale = true }
   }
 
   fn remove() {
-    work.remove(entry.id)
-    on.close()
+    if work.remove(entry) { on.close() } else { @is_stale = true }
   }
 
   <dialog.AlertDialog aria-label="Edit a word" on.close={on.close()}>
@@ -90,6 +90,11 @@ pub view EntryForm(entry: Entry, on.close) {
         <small>"A bar marks a break, as in pat|sa."</small>
       </label>
       <label>"Meaning" <input value={edit @meaning}/></label>
+      if @is_stale {
+        <p class="alert danger" role="alert">
+          "This word has been changed or removed in another tab, so nothing was done. Cancel to see the list as it is now."
+        </p>
+      }
       <footer>
         <button type="button" class="danger remove" on.click={remove()}>"Remove"</button>
         <button type="button" on.click={on.close()}>"Cancel"</button>
