@@ -33,6 +33,18 @@ test "a meaning with no word stays in the form, to be given one" {
   expect first_words(tab, 3) == "acha, aha, ai" and tab.count(css("#new-words")) == 0
 }
 
+test "Escape doesn't throw away the words that have been typed" {
+  set_time_limit(120s)
+  tab = open_tab("/")
+  tab.click("Add words")
+  tab.type(css("#new-words"), "acha = axe")
+  for _ in 0..4 { tab.press("escape") }
+
+  expect tab.count(css("#new-words")) == 1
+  tab.click("Add to the list")
+  expect first_words(tab, 1) == "acha"
+}
+
 test "the comparison follows a word that's respelled, removed and brought back" {
   set_time_limit(120s)
   tab = open_tab("/")
