@@ -41,3 +41,44 @@ test "saved work that can't be read is owned up to" {
   tab.reload()
   expect tab.has_text(css(".alert"), "couldn't be read") and tab.is_visible("invented sample")
 }
+
+test "whatever has been typed in any form, the page asks before it's lost" {
+  set_time_limit(5m)
+  (opener, field) = each(
+    ("Add words", css("#new-words")),
+    ("Edit ai", css("#spelling")),
+    ("Edit ai", "Meaning"),
+    ("Edit letters and marks", css("#letters")),
+    ("Edit letters and marks", css("#glottal-signs")),
+  )
+
+  // A form that has nothing to lose just closes.
+  tab = open_tab("/")
+  tab.click(opener)
+  tab.press("escape")
+  expect not tab.is_visible(field)
+
+  tab.click(opener)
+  tab.type(field, "x")
+  tab.reload()
+  expect tab.browser_messages() == ["Leave site?"]
+
+  tab.click(opener)
+  tab.type(field, "x")
+  tab.press("escape")
+  tab.click("Keep typing")
+  expect tab.value(field) == "x"
+  tab.press("escape")
+  tab.click("Discard")
+  expect not tab.is_visible(field)
+}
+
+test "the page asks before it's left just when its work couldn't be saved" {
+  set_time_limit(120s)
+  is_full = each(false, true)
+  tab = open_tab("/")
+  tab.set_storage_full(is_full)
+  tab.click("Glottal stop: first letter")
+  tab.reload()
+  expect tab.browser_messages().has("Leave site?") == is_full
+}
