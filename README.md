@@ -95,6 +95,8 @@ of choices.
   is put on one.
 - If another tab changes a word or the alphabet while its form is open, the form says so before it
   replaces anything.
+- The page asks before Escape or a reload loses what's typed in a form, or work that couldn't be saved.
+  Cancel doesn't ask.
 
 Tone and nasal marks have to be accents on a letter. Tones that are written as separate numbers can
 only be declared as letters. The page is in English. With 5,000 words, each change took about 0.7

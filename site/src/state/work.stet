@@ -1,4 +1,5 @@
 // The committee's dictionary, which is kept in this browser.
+import router
 import storage
 import extra/undo
 
@@ -23,6 +24,12 @@ pub live rows = listing(@dictionary)
 
 // Each of a Dictionary's own changes is proved to keep this, but a handler could go around them.
 tested claim @dictionary.is_numbered()
+
+task guard_unsaved_work {
+  run while @saved.has_failed
+
+  await router.ask_before_leaving("Your work couldn't be saved. Leave without downloading it?")
+}
 
 // Every change goes through here.
 fn change(make_change: fn(edit Dictionary)) {

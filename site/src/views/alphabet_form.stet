@@ -1,7 +1,6 @@
-import widgets/dialog
-
 import ../rules/declaring { declaration_of }
 import ../state/work
+import ./form_dialog { FormDialog }
 
 pub view AlphabetForm(on.close) {
   var shown = declaration_of(work.dictionary.trial)
@@ -22,8 +21,7 @@ pub view AlphabetForm(on.close) {
     }
   }
 
-  // A stray click outside mustn't throw away a whole alphabet, and this kind of dialog ignores one.
-  <dialog.AlertDialog aria-label="Letters and marks" on.close={on.close()}>
+  <FormDialog label="Letters and marks" is_changed={@draft != @shown} on.close={on.close()}>
     <form on.submit={submit()}>
       <h2>"Letters and marks"</h2>
       <label>
@@ -59,5 +57,5 @@ pub view AlphabetForm(on.close) {
         <button class="primary">"Use this alphabet"</button>
       </footer>
     </form>
-  </dialog.AlertDialog>
+  </FormDialog>
 }

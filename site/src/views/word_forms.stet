@@ -1,11 +1,11 @@
 import unicode
-import widgets/dialog
 import widgets/toasts
 
 import ../rules/dictionary { Entry }
 import ../rules/notation { Line, parse_lines, parse_word, wordless_lines, write_lines, write_word }
 import ../state/bench
 import ../state/work
+import ./form_dialog { FormDialog }
 
 pub view AddWordsForm(on.close) {
   var typed = ""
@@ -29,7 +29,7 @@ pub view AddWordsForm(on.close) {
     if not @has_leftovers { on.close() }
   }
 
-  <dialog.AlertDialog aria-label="New words" on.close={on.close()}>
+  <FormDialog label="New words" is_changed={not @typed.is_blank()} on.close={on.close()}>
     <form on.submit={submit()}>
       <h2>"New words"</h2>
       <label>
@@ -57,7 +57,7 @@ pub view AddWordsForm(on.close) {
         <button class="primary" disabled={@typed.is_blank()}>"Add to the list"</button>
       </footer>
     </form>
-  </dialog.AlertDialog>
+  </FormDialog>
 }
 
 pub view EntryForm(entry: Entry, on.close) {
@@ -65,6 +65,7 @@ pub view EntryForm(entry: Entry, on.close) {
   var meaning = entry.meaning
   var is_stale = false
   live word = parse_word(@typed)
+  live is_changed = @word != entry.word(:trial) or @meaning != entry.meaning
 
   fn submit() {
     line = Line { word: @word, meaning: unicode.trim(@meaning) }
@@ -75,7 +76,7 @@ pub view EntryForm(entry: Entry, on.close) {
     if work.remove(entry) { on.close() } else { @is_stale = true }
   }
 
-  <dialog.AlertDialog aria-label="Edit a word" on.close={on.close()}>
+  <FormDialog label="Edit a word" is_changed={@is_changed} on.close={on.close()}>
     <form on.submit={submit()}>
       <h2>"Edit a word"</h2>
       <label>
@@ -101,5 +102,5 @@ pub view EntryForm(entry: Entry, on.close) {
         <button class="primary" disabled={@word.spelling.is_empty()}>"Save"</button>
       </footer>
     </form>
-  </dialog.AlertDialog>
+  </FormDialog>
 }

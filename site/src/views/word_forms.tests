@@ -38,9 +38,10 @@ test "Escape doesn't throw away the words that have been typed" {
   tab = open_tab("/")
   tab.click("Add words")
   tab.type(css("#new-words"), "acha = axe")
-  for _ in 0..4 { tab.press("escape") }
+  for _ in 0..5 { tab.press("escape") }
 
   expect tab.count(css("#new-words")) == 1
+  tab.click("Keep typing")
   tab.click("Add to the list")
   expect first_words(tab, 1) == "acha"
 }
