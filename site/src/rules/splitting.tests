@@ -42,6 +42,12 @@ test "of two letters on one base, the one with more marks is taken" {
   expect split(Word { spelling: "ã\u{301}" }, alphabet)[0].kind == :letter(1)
 }
 
+test "two letters that stack the same marks in opposite orders are told apart" {
+  alphabet = Alphabet(Convention { letters: ["a", "á\u{300}", "à\u{301}"] })
+  expect split(Word { spelling: "à\u{301}á\u{300}" }, alphabet).map(piece => piece.kind)
+    == [Kind.letter(2), :letter(1)]
+}
+
 test "any way of writing the glottal stop will do, in a letter or alone" {
   expect pieces_of("k’ʼ-Ꞌ ").map(piece => piece.kind)
     == [Kind.letter(5), :glottal, :space, :glottal, :space]
