@@ -1,3 +1,6 @@
+import ./alphabet { Alphabet }
+import ./splitting { Kind, Word, split }
+
 const usual = Declaration { letters: "a", nasal: "ã", tone: "á", glottal: "'" }
 
 fn outcome(declaration: Declaration) -> Text {
@@ -37,4 +40,24 @@ test "a mistake is refused by name" {
   expect outcome(Declaration { ..usual, tone: "áà" }).starts_with("‹áà› should be one letter")
   expect outcome(Declaration { ..usual, tone: "õ" }) == "The mark on ‹ã› is listed twice."
   expect outcome(Declaration { ..usual, glottal: "'’" }).starts_with("‹'’› should be a single sign")
+}
+
+const close_letters: List<Text> = [
+  "a", "A", "á", "ã", "ã\u{301}", "á\u{303}", "á\u{301}", "ą\u{301}", "á\u{328}", "aa", "ãa", "aã",
+  "aã\u{301}", "aá\u{303}", "a'", "a’", "'", "Ꞌ", "-", "s", "ſ",
+]
+
+test "if two letters can both be declared, each is read as itself" {
+  set_time_limit(120s)
+  typed = [each(close_letters), each(close_letters)]
+  declared = Declaration { ..usual, letters: typed.join(" "), glottal: "' ’ ꞌ" }.applied_to(
+    Convention {}
+  ) catch _ {
+    return
+  }
+
+  for rank, letter in typed {
+    pieces = split(Word { spelling: letter }, Alphabet(declared))
+    expect pieces.map(piece => piece.kind) == [Kind.letter(rank)]
+  }
 }
