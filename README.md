@@ -80,7 +80,8 @@ of choices.
 
 - An undeclared character sorts after every letter. A letter with an undeclared mark is flagged whole.
 - Among themselves, undeclared characters go by their Unicode numbers, marks included.
-- Of two letters with as many characters, the one with more marks of its own is taken, and then the earlier.
+- Of two letters with as many characters, the one with more marks of its own is taken, then the one
+  whose marks are stacked as they're written, and then the earlier.
 - Marks that are read from the end are read that way inside a long letter too, so áa comes before aá.
   Marks that make new letters are always read from the start.
 - A mark that's written in the alphabet belongs to its letter, so a declared ñ is never a nasal n.

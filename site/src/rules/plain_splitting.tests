@@ -79,10 +79,19 @@ fn split_stretch(
     }
   }
 
-  candidates.sort_by(it => (-it.letter.size, -it.letter.sum(part => part.marks.size)))
+  candidates.sort_by(
+    it => (-it.letter.size, -it.letter.sum(part => part.marks.size), is_restacked(it))
+  )
   piece = candidates.first()
     else PlainPiece { written: [rest[0]], kind: kind_alone(rest[0], convention) }
   [piece] + split_stretch(rest[piece.written.size..], letters, convention)
+}
+
+fn is_restacked(piece: PlainPiece) -> Bool {
+  any at, part in piece.letter {
+    places = piece.written[at].marks.filter_map(mark => part.marks.find(mark))
+    places != places.sorted()
+  }
 }
 
 // With its accents rubbed out, what's written has to be just what was declared.
@@ -120,6 +129,7 @@ const rival_letters: List<Text> = [
   "ãa",
   "aã",
   "ã\u{301}",
+  "á\u{303}",
   "ɨ",
   "aɨ",
   "n",

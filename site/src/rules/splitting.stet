@@ -61,7 +61,7 @@ pub spec fn is_right(piece: Piece, glyphs: [Glyph], breaks: [Int], alphabet: Alp
     if could_be_taken(rank, glyphs, piece.start, breaks, alphabet) {
       piece.kind is :letter(taken)
         and alphabet.letters[rank].size <= piece.glyphs.size
-        and is_preferred(taken, rank, alphabet.letters)
+        and is_preferred(taken, rank, glyphs, piece.start, alphabet.letters)
     }
   }
 
@@ -89,13 +89,29 @@ pub spec fn could_be_taken(
     and every at in breaks { at <= start or at >= start + alphabet.letters[rank].size }
 }
 
-// More glyphs win, then more marks of the letter's own, and then the earlier place in the alphabet.
-pub spec fn is_preferred(rank: Int, rival: Int, letters: [List<Shape>]) -> Bool {
+// More glyphs win, then more marks of the letter's own, then marks that are stacked as they're
+// written, and then the earlier place in the alphabet.
+pub spec fn is_preferred(
+  rank: Int,
+  rival: Int,
+  glyphs: [Glyph],
+  start: Size,
+  letters: [List<Shape>],
+) -> Bool {
   letter = letters.get(rank) else return false
   other = letters.get(rival) else return false
   (marks, other_marks) = (letter.sum(part => part.marks.size), other.sum(part => part.marks.size))
   if letter.size != other.size { return letter.size > other.size }
-  if marks != other_marks { marks > other_marks } else { rank <= rival }
+  if marks != other_marks { return marks > other_marks }
+  is_alike = is_stacked_alike(letter, glyphs, start)
+  if is_alike != is_stacked_alike(other, glyphs, start) { is_alike } else { rank <= rival }
+}
+
+pub fn is_stacked_alike(letter: [Shape], glyphs: [Glyph], start: Size) -> Bool {
+  every offset, part in letter {
+    glyphs.get(start + offset) is some(glyph)
+      and glyph.shape.marks.filter(mark => part.marks.has(mark)) == part.marks
+  }
 }
 
 pub spec fn hides_no_stranger(piece: Piece, alphabet: Alphabet) -> Bool {
@@ -124,22 +140,29 @@ pub fn longest_letter(glyphs: [Glyph], start: Size, breaks: [Int], alphabet: Alp
 
   claim every rank in 0..alphabet.letters.size {
     if could_be_taken(rank, glyphs, start, breaks, alphabet) {
-      result is some(best) and is_preferred(best, rank, alphabet.letters)
+      result is some(best) and is_preferred(best, rank, glyphs, start, alphabet.letters)
     }
   }
 
   var longest: Size? = none
   for rank, letter in alphabet.letters {
     if not fits(rank, glyphs, start, breaks, alphabet) { continue }
-    if longest is some(best) and length(letter) <= length(alphabet.letters[best]) { continue }
+    if longest is some(best)
+        and merit(letter, glyphs, start) <= merit(alphabet.letters[best], glyphs, start) {
+      continue
+    }
+
     longest = rank
   }
 
   longest
 }
 
-// Of two letters with as many glyphs, the one with more marks is the longer.
-fn length(letter: [Shape]) -> (Int, Int) { (letter.size, letter.sum(shape => shape.marks.size)) }
+// Of two letters with as many glyphs, the one with more marks is the longer. A letter's marks may
+// be typed in any order, so their order only matters if both ways are declared.
+fn merit(letter: [Shape], glyphs: [Glyph], start: Size) -> (Int, Int, Bool) {
+  (letter.size, letter.sum(shape => shape.marks.size), is_stacked_alike(letter, glyphs, start))
+}
 
 pub fn fits(rank: Size, glyphs: [Glyph], start: Size, breaks: [Int], alphabet: Alphabet) -> Bool {
   claim result == could_be_taken(rank, glyphs, start, breaks, alphabet)
