@@ -31,6 +31,11 @@ test "breaks, stops and strangers are pointed out as they're cut" {
   ]
 }
 
+test "a letter that's no longer than its rival isn't said to be" {
+  walk = walk_of("ãã", "ãã", convention: Convention { letters: ["ãa", "aã"] })
+  expect story(walk)[0] == "‹aã› would fit, but ‹ãa› is earlier in the alphabet, so it is taken."
+}
+
 test "a decision among letters gives the rule that made it" {
   expect ending("tsa", "ti") == "‹t› (letter 5) comes before ‹ts› (letter 6) in the alphabet."
   expect ending("tai", "ta").starts_with("‹ta› has ended, and ‹tai› goes on with ‹i›.")
