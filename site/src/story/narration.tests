@@ -36,6 +36,33 @@ test "a letter that's no longer than its rival isn't said to be" {
   expect story(walk)[0] == "‹aã› would fit, but ‹ãa› is earlier in the alphabet, so it is taken."
 }
 
+// Each of these fits the word in the test below, and is given with its numbers of bases and marks.
+const fitting: List<(Text, Int, Int)> = [
+  ("a", 1, 0),
+  ("aa", 2, 0),
+  ("ãa", 2, 1),
+  ("aã", 2, 1),
+  ("ã\u{301}a", 2, 2),
+  ("á\u{303}a", 2, 2),
+]
+
+fn first_letter(letters: [Text]) -> (Kind, Text) {
+  walk = walk_of("ã\u{301}ã", "x", convention: Convention { letters })
+  (walk.reading(:first).pieces[0].kind, story(walk)[0])
+}
+
+test "whichever two letters fit, the reason that's given is the one that decided" {
+  ((a, a_bases, a_marks), (b, b_bases, b_marks)) = (each(fitting), each(fitting))
+  if a == b { return }
+  (taken, said) = first_letter([a, b])
+  goes_by_place = taken == first_letter([b, a]).0
+  expect said.contains("is longer") == (a_bases != b_bases)
+  expect said.contains("has more") == (a_bases == b_bases and a_marks != b_marks)
+  expect said.contains("is earlier") == goes_by_place
+  expect said.contains("stacks")
+    == (a_bases == b_bases and a_marks == b_marks and not goes_by_place)
+}
+
 test "a decision among letters gives the rule that made it" {
   expect ending("tsa", "ti") == "‹t› (letter 5) comes before ‹ts› (letter 6) in the alphabet."
   expect ending("tai", "ta").starts_with("‹ta› has ended, and ‹tai› goes on with ‹i›.")
