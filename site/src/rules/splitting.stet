@@ -160,7 +160,7 @@ pub fn longest_letter(glyphs: [Glyph], start: Size, breaks: [Int], alphabet: Alp
 
 // Of two letters with as many glyphs, the one with more marks is the longer. A letter's marks may
 // be typed in any order, so their order only matters if both ways are declared.
-fn merit(letter: [Shape], glyphs: [Glyph], start: Size) -> (Int, Int, Bool) {
+pub fn merit(letter: [Shape], glyphs: [Glyph], start: Size) -> (Int, Int, Bool) {
   (letter.size, letter.sum(shape => shape.marks.size), is_stacked_alike(letter, glyphs, start))
 }
 

@@ -2,7 +2,7 @@
 import ../rules/comparing { Step }
 import ../rules/convention { Convention }
 import ../rules/glyphs { glyphs_of }
-import ../rules/splitting { Kind, Piece, fits, longest_letter }
+import ../rules/splitting { Kind, Piece, fits, longest_letter, merit }
 import ../rules/weighing { Pass, is_backward }
 import ./names { caption, pass_name, visible }
 import ./walk { Frame, Side, Walk }
@@ -48,10 +48,27 @@ fn about_letter(walk: Walk, side: Side, piece: Piece, rank: Size) -> Text {
     return "‹{letters[longer]}› would fit, but a break is marked, so {quoted(piece)} is taken."
   }
 
+  (size, marks, is_alike) = merit(walk.alphabet.letters[rank], glyphs, piece.start)
   for rival, name in letters {
-    if rival != rank and fits(rival, glyphs, piece.start, word.breaks, walk.alphabet) {
+    if rival == rank or not fits(rival, glyphs, piece.start, word.breaks, walk.alphabet) {
+      continue
+    }
+
+    (rival_size, rival_marks, is_rival_alike) =
+      merit(walk.alphabet.letters[rival], glyphs, piece.start)
+    if size != rival_size {
       return "‹{name}› would fit, but {quoted(piece)} is longer, so it is taken as one letter."
     }
+
+    advantage = if marks != rival_marks {
+      "has more of these marks"
+    } else if is_alike != is_rival_alike {
+      "stacks its marks this way"
+    } else {
+      "is earlier in the alphabet"
+    }
+
+    return "‹{name}› would fit, but ‹{letters[rank]}› {advantage}, so it is taken."
   }
 
   if piece.text() != letters[rank] { return "{quoted(piece)} is a form of ‹{letters[rank]}›." }
