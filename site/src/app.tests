@@ -1,5 +1,9 @@
 import test_tabs { css, open_tab }
 
+import ./looking { question }
+import ./rules/archive { write_dictionary }
+import ./rules/sample { sample }
+
 with test_tabs
 
 test "on a phone, the deciding letter of a long word is in sight" {
@@ -40,6 +44,15 @@ test "saved work that can't be read is owned up to" {
   tab.store(:unsent, "dictionary", "[")
   tab.reload()
   expect tab.has_text(css(".alert"), "couldn't be read") and tab.is_visible("invented sample")
+}
+
+test "saved work whose ids clash still links each word to its own comparison" {
+  set_time_limit(120s)
+  tab = open_tab("/")
+  tab.store(:unsent, "dictionary", write_dictionary(sample()).replace(`"id":3,`, `"id":2,`))
+  tab.reload()
+  tab.click("Why ai is before a'i")
+  expect question(tab) == "Why ai comes before a'i" and tab.count(css(".alert")) == 0
 }
 
 test "whatever has been typed in any form, the page asks before it's lost" {
