@@ -14,6 +14,25 @@ pub fn sorted_list_text(rows: [Row]) -> Text {
 
 pub fn write_dictionary(dictionary: Dictionary) -> Text { json.encode(dictionary) }
 
+// The browser may have the only copy, so nothing that can be decoded is refused.
+pub fn read_saved(text: Str) -> Dictionary? {
+  claim match (result, json.try_decode<Dictionary>(text)) {
+    (some(kept), some(saved)) => kept.is_numbered() and is_same_work(kept, saved)
+    (none, none) => true
+    else => false
+  }
+
+  json.try_decode<Dictionary>(text)
+}
+
+// They differ at most in their ids.
+pub spec fn is_same_work(a: Dictionary, b: Dictionary) -> Bool {
+  a.agreed == b.agreed
+    and a.trial == b.trial
+    and a.entries.size == b.entries.size
+    and every at, entry in a.entries { entry == Entry { ..b.entries[at], id: entry.id } }
+}
+
 // A file may have been edited by hand, so it's held to what the page's own forms would accept.
 pub fn read_dictionary(text: Str) -> Dictionary? {
   claim if result is some(opened) { opened.is_numbered() }

@@ -3,6 +3,7 @@ import router
 import storage
 import extra/undo
 
+import ../rules/archive { read_saved }
 import ../rules/convention { Convention }
 import ../rules/declaring { Declaration, declaration_of }
 import ../rules/dictionary { Dictionary, Entry }
@@ -14,8 +15,13 @@ import ../story/choices { Choice }
 pub var history = undo.History<Dictionary>.new(max_steps: 100)
 
 // Once another tab has made a change, undoing this tab's would erase it.
-live saved =
-  storage.slot("dictionary", sample(), area: :unsent, on.outside_change: @history.clear())
+live saved = storage.slot(
+  "dictionary",
+  sample(),
+  from_text: read_saved,
+  area: :unsent,
+  on.outside_change: @history.clear(),
+)
 
 pub live dictionary: Dictionary = @saved.value
 pub live is_unreadable = @saved.is_unreadable
