@@ -67,9 +67,10 @@ are checked at run time. To check it all, run `stet prove --thorough` and
 - Only tested: counting the words for each flag, drawing the flags, and naming invisible characters.
 
 The proofs about the list and its links need the entries' ids to be in order. That's proved of a new
-dictionary, the sample, an opened file and each change in rules/dictionary.stet. That no handler goes
-around those is a `tested claim`, and work that's read back from the browser's storage is trusted.
-An alphabet that's typed and a file that's opened are checked at run time, and refused if they're wrong.
+dictionary, the sample, an opened file, work that's read back from the browser and each change in
+rules/dictionary.stet. That no handler goes around those is a `tested claim`. An alphabet that's typed
+and a file that's opened are checked at run time, and refused if they're wrong. The browser's copy is
+never refused if it can be decoded, since it may be the only one.
 
 Everything that's drawn or said, and the forms, undo, saving and files, are otherwise only tested.
 The tests compare splitting and order with plain models that share no code with the page

@@ -22,7 +22,19 @@ pub fn read_saved(text: Str) -> Dictionary? {
     else => false
   }
 
-  json.try_decode<Dictionary>(text)
+  // Another tab may be holding an id, so those that are in order stay as they are.
+  claim if json.try_decode<Dictionary>(text) is some(saved) and saved.is_numbered() {
+    result == saved
+  }
+
+  dictionary = try json.try_decode<Dictionary>(text)
+  var ceiling = dictionary.next_id
+  for entry in reverse dictionary.entries {
+    if entry.id >= ceiling { return renumbered(dictionary) }
+    ceiling = entry.id
+  }
+
+  dictionary
 }
 
 // They differ at most in their ids.
@@ -35,12 +47,20 @@ pub spec fn is_same_work(a: Dictionary, b: Dictionary) -> Bool {
 
 // A file may have been edited by hand, so it's held to what the page's own forms would accept.
 pub fn read_dictionary(text: Str) -> Dictionary? {
-  claim if result is some(opened) { opened.is_numbered() }
+  claim if result is some(opened) {
+    opened.is_numbered()
+      and json.try_decode<Dictionary>(text) is some(saved)
+      and is_same_work(opened, saved)
+  }
 
-  var dictionary = try json.try_decode<Dictionary>(text)
+  dictionary = try json.try_decode<Dictionary>(text)
   if not is_declarable(dictionary.agreed) or not is_declarable(dictionary.trial) { return none }
   if not dictionary.entries.all(is_enterable) { return none }
 
+  renumbered(dictionary)
+}
+
+fn renumbered(take dictionary: Dictionary) -> Dictionary {
   for at in 0..dictionary.entries.size { dictionary.entries[at].id = at }
 
   dictionary.next_id = dictionary.entries.size
