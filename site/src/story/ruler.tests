@@ -25,3 +25,8 @@ expect ruled("a", "A", convention: Convention { ..usual, capitals: :capital_firs
 
 expect ruled("áa", "aà", convention: Convention { ..usual, direction: :from_end })
   == "no mark¹ acute grave²"
+
+test "a glottal stop that's in the alphabet is on the ruler just there" {
+  convention = Convention { letters: ["a", "'", "i"], glottal: :first_letter }
+  expect ruled("'", "i", convention: convention) == "a '¹ i²"
+}
