@@ -1,3 +1,4 @@
+import ../rules/convention { Glottal }
 import ./examples { usual, walk_of }
 
 fn ruled(first: Str, second: Str, convention: Convention = usual) -> Text {
@@ -29,4 +30,13 @@ expect ruled("áa", "aà", convention: Convention { ..usual, direction: :from_en
 test "a glottal stop that's in the alphabet is on the ruler just there" {
   convention = Convention { letters: ["a", "'", "i"], glottal: :first_letter }
   expect ruled("'", "i", convention: convention) == "a '¹ i²"
+}
+
+test "the letters on the ruler are in the order that they're stepped in" {
+  letters = each("a i", "' a", "a ’", "i ꞌ a", "k k' a").words().list().map(letter => Text(letter))
+  convention = Convention { letters, glottal: each(Glottal.all) }
+  shown = rungs(walk_of("a", "a", convention: convention), :cut(0))
+  for at in 1..shown.size {
+    expect walk_of(shown[at - 1].label, shown[at].label, convention: convention).order() == :first
+  }
 }
