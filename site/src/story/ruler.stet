@@ -1,4 +1,5 @@
 // The order that a pass goes by, with the places of the two pieces that it's weighing.
+import ../rules/alphabet { Alphabet }
 import ../rules/comparing { Step }
 import ../rules/convention { Convention }
 import ../rules/splitting { Kind }
@@ -9,23 +10,24 @@ import ./walk { Frame, Side, Walk }
 pub data Rung { label: Text, has_first: Bool, has_second: Bool }
 
 pub fn rungs(walk: Walk, frame: Frame) -> List<Rung> {
-  convention = walk.alphabet.convention
   match frame {
     :cut(at) =>
-      letter_rungs(Side.all.map(side => walk.reading(side).pieces.get(at)?.kind), convention)
+      letter_rungs(Side.all.map(side => walk.reading(side).pieces.get(at)?.kind), walk.alphabet)
     :weigh(step) if walk.passes[step.pass] == :letters =>
-      letter_rungs(Side.all.map(side => walk.piece(side, step)?.kind), convention)
+      letter_rungs(Side.all.map(side => walk.piece(side, step)?.kind), walk.alphabet)
     :weigh(step) => tie_break_rungs(walk, step)
   }
 }
 
-fn letter_rungs(found: [Kind?], convention: Convention) -> List<Rung> {
+fn letter_rungs(found: [Kind?], alphabet: Alphabet) -> List<Rung> {
+  convention = alphabet.convention
+  is_stop_apart = not alphabet.has_glottal_letter()
   var kinds = List<(Kind, Text)>()
   if convention.spaces == :before_letters and found.has(Kind.space) { kinds.push((:space, "␣")) }
-  if convention.glottal == :first_letter { kinds.push((:glottal, "ʼ")) }
+  if is_stop_apart and convention.glottal == :first_letter { kinds.push((:glottal, "ʼ")) }
   for rank, letter in convention.letters { kinds.push((:letter(rank), letter)) }
 
-  if convention.glottal == :last_letter { kinds.push((:glottal, "ʼ")) }
+  if is_stop_apart and convention.glottal == :last_letter { kinds.push((:glottal, "ʼ")) }
   if found.has(Kind.undeclared) { kinds.push((:undeclared, "undeclared")) }
   kinds.map(((kind, label)) => Rung {
     label,
