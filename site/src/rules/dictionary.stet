@@ -101,7 +101,9 @@ pub fn Dictionary.is_on_trial(self) -> Bool {
 // The first alphabet has nothing to be tried against, so it's agreed at once.
 pub fn Dictionary.propose(edit self, convention: Convention) {
   claim @trial == convention and @texts() == (old self).texts()
-  claim if not (old @agreed).letters.is_empty() {
+  claim if (old @agreed).letters.is_empty() {
+    not @is_on_trial() and @breaks(:trial) == (old self).breaks(:trial)
+  } else {
     self == Dictionary { ..old self, trial: convention }
   }
 
@@ -140,6 +142,7 @@ pub fn Dictionary.add(edit self, lines: [Line]) -> ignorable Int {
   }
 
   claim (old @entries).is_prefix_of(@entries) and result == @entries.size - (old @entries).size
+  claim @agreed == old @agreed and @trial == old @trial
   claim if (old self).is_numbered() { @is_numbered() }
 
   var known = Set.of(@entries.flat_map(repeats_of))
@@ -217,6 +220,7 @@ fn seams(spelling: Str) -> Map<Int, (Char, Char)> {
 
 pub fn Dictionary.remove(edit self, id: Int) {
   claim @entries == (old @entries).filter(entry => entry.id != id)
+  claim @agreed == old @agreed and @trial == old @trial
   claim if (old self).is_numbered() { @is_numbered() }
 
   @entries.retain(entry => entry.id != id)
