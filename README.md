@@ -11,6 +11,19 @@ Chromium.
     stet run --watch    # serves it, and prints the address
     stet release        # writes the site to site/dist
 
+## Questions for the owner
+
+- **Should an undeclared accent send its whole letter to the end?** Now pêru sorts after every other
+  word in p, and if o isn't declared, the tone on ó counts before the letters after it. Both are
+  flagged. The alternative is to sort by the base, and let the accent break ties.
+- **Should "It's a letter" on ó declare ó, or o?** Now it declares ó, so that acute is no longer a
+  tone mark. The alternative is to leave out the marks that are already declared.
+- **Do any of the communities write tone as numbers?** Now those can only be declared as letters, so
+  they count before the letters after them. The alternative is a list of tone signs.
+- **Should replaced work be kept?** After "Start your own" or "Open", only Undo brings it back, and
+  that ends at a reload, after 100 changes, or at a change in another tab. The alternative is to keep
+  a second copy in the browser, which would halve the room.
+
 ## Using it
 
 1. **Start your own.** Type the letters in order, such as `a ch e ɨ n ñ ng`, then the tone marks,
@@ -32,7 +45,8 @@ are checked at run time. To check it all, run `stet prove --thorough` and
 **Splitting takes the longest declared letter, unless a break is marked** (rules/splitting.stet).
 - Proved: no piece crosses a break, and no declared letter is missed under its accents or under
   another glottal sign. Of the letters that are written at a place, the longest is taken.
-- Only tested: reading a character's base, marks and case from its text, where the proofs start.
+- Only tested: reading a character's base, marks and case from its text, where the proofs start, and
+  telling apart two letters that stack the same marks in different orders.
 
 **The pieces rejoin into exactly the original spelling** (rules/splitting.stet, rules/notation.stet).
 - Proved: they do, byte for byte. Once its ends are trimmed, a typed word loses only one bar for
@@ -45,7 +59,8 @@ are checked at run time. To check it all, run `stet prove --thorough` and
 - Proved: the first pass sees no capital, and sees an accent on a declared letter only if that very
   kind of mark makes new letters. Where two words first differ by two declared letters, the alphabet
   decides. Spaces, undeclared characters, a glottal stop that's the first or last letter, a single
-  mark and a leading capital each weigh as the committee chose.
+  mark and a leading capital each weigh as the committee chose. The pass for capitals skips only
+  the signs that the committee chose to ignore.
 - Only tested: that those weights give the intended order to stacked marks, marks inside a long letter,
   marks that make letters, and glottal stops that break ties; and that each button makes its own choice.
 
@@ -53,7 +68,8 @@ are checked at run time. To check it all, run `stet prove --thorough` and
 - Proved: every entry is listed once. Stepping any two of them on trial gives the list's order, and
   stepping them as agreed gives the order of their former places. Those that tie stay in the order
   of entry.
-- Only tested: matching a typed word to its entry, that the page hands the same dictionary to the list
+- Proved: a word that's typed just as it's listed on trial is matched to an entry with those breaks.
+- Only tested: matching any other typed word, that the page hands the same dictionary to the list
   and the stepper, and the columns, ruler and sentences that are made from the steps.
 
 **Every entry that moved links to its explanation** (story/agreement.stet).
@@ -65,6 +81,13 @@ are checked at run time. To check it all, run `stet prove --thorough` and
 - Proved: a base or a mark that wasn't declared makes its piece undeclared, and no pass skips such a
   piece. Its row counts as flagged, and its character is among the flags.
 - Only tested: counting the words for each flag, drawing the flags, and naming invisible characters.
+
+**Adding and editing lose no work** (rules/dictionary.stet, rules/archive.stet).
+- Proved: each added word is there afterwards, with its meaning and any breaks that it marks. An edit
+  changes no other entry, and never adds to the number of agreed breaks. Work that's opened or read
+  back differs from what was decoded only in its ids.
+- Only tested: that an agreed break follows a corrected spelling, and that a form only replaces what
+  it showed.
 
 The proofs about the list and its links need the entries' ids to be in order. That's proved of a new
 dictionary, the sample, an opened file, work that's read back from the browser and each change in
@@ -95,14 +118,13 @@ of choices.
   another entry if it marks other breaks, or if one list has it both with and without a break.
 - A line with a meaning but no word stays in the form. A spreadsheet's meaning that has several lines
   is put on one.
-- If another tab changes a word or the alphabet while its form is open, the form says so before it
-  replaces anything.
+- If another tab changes a word while its form is open, the form says so and changes nothing. The
+  alphabet's form says so too, and replaces the other tab's at a second press.
 - The page asks before Escape or a reload loses what's typed in a form, or work that couldn't be saved.
   Cancel doesn't ask.
 
-Tone and nasal marks have to be accents on a letter. Tones that are written as separate numbers can
-only be declared as letters. The page is in English. With 5,000 words, each change took about 0.7
-seconds on the machine that it was built on.
+Tone and nasal marks have to be accents on a letter. The page is in English. With 5,000 words, each
+change took about 0.7 seconds on the machine that it was built on.
 
 ## The code
 
