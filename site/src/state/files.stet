@@ -8,6 +8,9 @@ import ../rules/dictionary { Dictionary }
 import ./bench
 import ./work
 
+// A file that has been read, and is waiting for leave to replace the work.
+var offered: Dictionary? = none
+
 pub fn download_list() {
   Files.download(File([sorted_list_text(work.rows)], "word-list.txt"))
 }
@@ -29,7 +32,17 @@ pub action open_work(file: File) {
     return
   }
 
+  @offered = opened
+}
+
+// This can't be part of `open_work`. The file field is replaced once it has been used, and a
+// question that its handler had led to would then be withdrawn.
+task ask_about_file {
+  restart on @offered
+
+  opened = copy @offered else return
   if await may_replace("Open the file") { begin_with(opened) }
+  @offered = none
 }
 
 pub fn may_replace(accept: Str) -> Bool {

@@ -37,6 +37,9 @@ test "the work can be carried to another computer, trial and all" {
   expect other.has_text(css(".toast"), "nothing was changed")
   other.add_file("work.json", "application/json", tab.downloads()[0].body)
   other.type(css("input[type=file]"), "work.json")
+  other.click("Cancel")
+  expect other.is_visible("Moved 0")
+  other.type(css("input[type=file]"), "work.json")
   other.click("Open the file")
   expect first_words(other, 4) == "a'i, a'u, ai, akari" and other.is_visible("Moved 4")
 }
