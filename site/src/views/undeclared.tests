@@ -1,6 +1,6 @@
-import test_tabs { css, open_tab }
+import test_tabs { BrowserTab, css, open_tab }
 
-import ../looking { first_words }
+import ../looking { first_words, narration }
 
 test "undeclared characters are listed until each is declared" with test_tabs {
   set_time_limit(120s)
@@ -15,4 +15,56 @@ test "undeclared characters are listed until each is declared" with test_tabs {
   tab.click("Declare f as a letter")
   expect tab.texts(css(".letter")).last() == "f" and tab.count(css(".flags")) == 0
   expect tab.is_visible("Every character is declared.")
+}
+
+// A language that has no o, though its loanwords do.
+fn start_with(words: Str) -> BrowserTab {
+  tab = open_tab("/")
+  tab.click("Start your own")
+  tab.click("Start empty")
+  tab.type(css("#letters"), "a e i k m p r s t u")
+  tab.click("Use this alphabet")
+  tab.click("Add words")
+  tab.type(css("#new-words"), words.replace(", ", "\n"))
+  tab.click("Add to the list")
+  tab
+}
+
+const loanwords = "kóma, koma, kosa, kóka, máka, maku, kòta"
+
+test "tone on an undeclared letter only counts when the letters tie" with test_tabs {
+  set_time_limit(120s)
+  tab = start_with(loanwords)
+  expect first_words(tab, 9) == "kóka, koma, kóma, kosa, kòta, máka, maku"
+  expect tab.is_visible("Flagged 5")
+  tab.click("Why koma is after kóka")
+  expect narration(tab) == "‹k› (letter 4) comes before ‹m› (letter 5) in the alphabet."
+  tab.click("Why kóma is after koma")
+  expect narration(tab) == "‹o› (no tone) comes before ‹ó› (acute) in the order of the tone marks."
+  expect tab.texts(css(".ruler .has-first, .ruler .has-second")) == ["no mark", "acute"]
+}
+
+test "tone on an undeclared letter can make a new letter, or be ignored" with test_tabs {
+  set_time_limit(120s)
+  tab = start_with(loanwords)
+  tab.click("Tone marks: make new letters")
+  expect first_words(tab, 9) == "koma, kosa, kóka, kóma, kòta, maku, máka"
+  tab.click("Tone marks: ignored")
+  expect first_words(tab, 9) == "kóka, kóma, koma, kosa, kòta, máka, maku"
+  tab.click("Why koma is now after kóma")
+  expect narration(tab).starts_with("Every pass ties")
+}
+
+test "nasal and tone marks on an undeclared letter are weighed in turn" with test_tabs {
+  set_time_limit(120s)
+  tab = start_with("kõma, kóma, koma, kõka")
+  expect first_words(tab, 9) == "kõka, koma, kóma, kõma"
+  tab.click("Weigh first: tone marks")
+  expect first_words(tab, 9) == "kõka, koma, kõma, kóma"
+}
+
+test "an undeclared accent goes after every letter, and a tone on it breaks ties" with test_tabs {
+  set_time_limit(120s)
+  tab = start_with("pêru, pera, puma, pếka, pêka, pêma")
+  expect first_words(tab, 9) == "pera, puma, pêka, pếka, pêma, pêru"
 }
