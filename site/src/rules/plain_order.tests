@@ -60,9 +60,9 @@ fn by_letters(first: [PlainPiece], second: [PlainPiece], convention: Convention)
   for at in 0..min(first.size, second.size) {
     (a, b) = (first[at], second[at])
     var orders: List<Order> = [compared(place(a, convention), place(b, convention))]
-    if a.kind == :undeclared {
-      orders.push(compared(a.written[0].base, b.written[0].base))
-      orders.push(compared(a.written[0].marks, b.written[0].marks))
+    if a.kind == :undeclared and b.kind == :undeclared {
+      orders.push(compared(a.letter[0].base, b.letter[0].base))
+      orders.push(compared(a.letter[0].marks, b.letter[0].marks))
     }
 
     for pass in mark_passes(:own_letter, convention) {
@@ -144,6 +144,8 @@ const close_words: List<Text> = [
   "ana, Ana, anA, ána, aná, àna, ãna, anã, ąna, ãná, ánã, a'na, an|'a, a-na, anaɨ",
   "aa, áa, aá, ãa, aã, ãá, áã, Aa, aA, aan, a|a, a'a, a’á, Ã'a, a a",
   "n, ń, ñ, Ñ\u{301}, n', N’, ń', Ꞌn, 'n, -n, nx, nX, nâ, na, nã\u{301}, ná\u{303}, ná\u{300}, ná",
+  "xa, xn, xá, x\u{301}a, x\u{301}n, X\u{300}a, x\u{303}a, x\u{302}n, ân, ấa, á\u{302}a, ấn",
+  "n\u{302}a, ñ\u{302}n, ñ\u{303}a, '\u{301}n, '\u{300}a, -\u{301}n, -\u{300}a, a \u{301}n",
 ]
 
 test "every combination of choices orders close words as the plain model does" {
@@ -175,9 +177,24 @@ const vowels: List<Text> = [
   "ã\u{301}",
   "á\u{300}",
   "â",
+  "ấ",
 ]
 
-const joints: List<Text> = ["", "|", "'", "-", "n", "’", " ", "n'", "ń", "ñ", "x"]
+const joints: List<Text> = [
+  "",
+  "|",
+  "'",
+  "-",
+  "n",
+  "’",
+  " ",
+  "n'",
+  "ń",
+  "ñ",
+  "x",
+  "x\u{301}",
+  "x\u{303}",
+]
 
 // Words like these often tie, or nearly.
 pub data Sketch { start: u8, joint: u8, end: u8, is_longer: Bool }

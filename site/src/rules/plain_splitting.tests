@@ -41,6 +41,18 @@ const known: List<Character> = [
   Character { typed: " ", base: ' ' },
   Character { typed: "x", base: 'x' },
   Character { typed: "X", base: 'x', is_capital: true },
+  Character { typed: "x\u{301}", base: 'x', marks: [acute] },
+  Character { typed: "X\u{300}", base: 'x', marks: [grave], is_capital: true },
+  Character { typed: "x\u{303}", base: 'x', marks: [tilde] },
+  Character { typed: "x\u{302}", base: 'x', marks: [circumflex] },
+  Character { typed: "ấ", base: 'a', marks: [circumflex, acute] },
+  Character { typed: "á\u{302}", base: 'a', marks: [acute, circumflex] },
+  Character { typed: "n\u{302}", base: 'n', marks: [circumflex] },
+  Character { typed: "ñ\u{302}", base: 'n', marks: [tilde, circumflex] },
+  Character { typed: "'\u{300}", base: '\'', marks: [grave] },
+  Character { typed: "-\u{301}", base: '-', marks: [acute] },
+  Character { typed: "-\u{300}", base: '-', marks: [grave] },
+  Character { typed: " \u{301}", base: ' ', marks: [acute] },
 ]
 
 fn characters_of(text: Str) -> List<Character> {
@@ -50,7 +62,8 @@ fn characters_of(text: Str) -> List<Character> {
   [first] + characters_of(text[first.typed.size..])
 }
 
-// `letter` is the declared letter that `written` is a form of, and is empty if there's none.
+// `letter` is the declared letter that `written` is a form of, or what remains of an undeclared
+// character without its accents. It's empty for a glottal stop or a space.
 pub data PlainPiece { written: List<Character>, kind: Kind, letter: List<Character> = [] }
 
 // A word is cut at its breaks first, and each stretch is split by itself.
@@ -82,8 +95,7 @@ fn split_stretch(
   candidates.sort_by(
     it => (-it.letter.size, -it.letter.sum(part => part.marks.size), is_restacked(it))
   )
-  piece = candidates.first()
-    else PlainPiece { written: [rest[0]], kind: kind_alone(rest[0], convention) }
+  piece = candidates.first() else piece_alone(rest[0], letters, convention)
   [piece] + split_stretch(rest[piece.written.size..], letters, convention)
 }
 
@@ -101,13 +113,31 @@ fn is_form(
   letters: [List<Character>],
   convention: Convention,
 ) -> Bool {
-  accents = (convention.nasal_marks + convention.tone_marks).filter(
-    mark => not part.marks.has(mark)
-      and not letters.any(it => it is [only] and only.base == part.base and only.marks == [mark])
-  )
+  accents = accents_on(part.base, letters, convention).filter(mark => not part.marks.has(mark))
   are_stops = [written.base, part.base].all(base => convention.glottal_signs.has(base))
   (written.base == part.base or are_stops)
     and written.marks.filter(mark => not accents.has(mark)).sorted() == part.marks.sorted()
+}
+
+fn accents_on(base: Char, letters: [List<Character>], convention: Convention) -> List<Char> {
+  (convention.nasal_marks + convention.tone_marks).filter(
+    mark => not letters.any(it => it is [only] and only.base == base and only.marks == [mark])
+  )
+}
+
+fn piece_alone(
+  written: Character,
+  letters: [List<Character>],
+  convention: Convention,
+) -> PlainPiece {
+  kind = kind_alone(written, convention)
+  if kind != :undeclared { return PlainPiece { written: [written], kind } }
+  var remains = copy written
+  if not (convention.glottal_signs + [' ', '-']).has(written.base) {
+    remains.marks.retain(mark => not accents_on(written.base, letters, convention).has(mark))
+  }
+
+  PlainPiece { written: [written], kind, letter: [remains] }
 }
 
 fn kind_alone(character: Character, convention: Convention) -> Kind {

@@ -7,18 +7,37 @@ import ./splitting { Piece }
 import ./weighing { Pass }
 import ./weighing_spec {
   due_positions, due_weight, due_weights, is_own_mark, added_marks, glyph_numbers, mark_numbers,
-  is_skipped,
+  is_skipped, comes_off, remaining_codes, remaining_marks,
 }
 
 part proofs/precedence
 
 // The two pieces differ at most in their capitals, and in marks that don't make new letters.
-pub spec fn is_same_letter(a: Piece, b: Piece, convention: Convention) -> Bool {
-  a.kind == b.kind and match a.kind {
-    :letter(_) => (convention.nasal != :own_letter or have_same_marks(a, b, convention.nasal_marks))
-      and (convention.tone != :own_letter or have_same_marks(a, b, convention.tone_marks))
-    :undeclared => a.glyphs is [one] and b.glyphs is [other] and one.shape == other.shape
-    :glottal | :space => true
+pub spec fn is_same_letter(a: Piece, b: Piece, alphabet: Alphabet) -> Bool {
+  convention = alphabet.convention
+  has_same_marks = (convention.nasal != :own_letter
+      or have_same_marks(a, b, convention.nasal_marks))
+    and (convention.tone != :own_letter or have_same_marks(a, b, convention.tone_marks))
+  is_same_under_accents(a, b, alphabet) and (a.kind is :glottal | :space or has_same_marks)
+}
+
+pub spec fn is_same_under_accents(a: Piece, b: Piece, alphabet: Alphabet) -> Bool {
+  a.kind == b.kind
+    and if a.kind == :undeclared {
+      a.glyphs is [one]
+        and b.glyphs is [other]
+        and one.shape.base == other.shape.base
+        and remaining_marks(one.shape, alphabet) == remaining_marks(other.shape, alphabet)
+    }
+}
+
+// Letters go by the alphabet, and then undeclared characters go by their Unicode numbers.
+pub spec fn is_earlier_letter(a: Piece, b: Piece, alphabet: Alphabet) -> Bool {
+  match (a.kind, b.kind) {
+    (:letter(early), :letter(late)) => early < late
+    (:letter(_), :undeclared) => true
+    (:undeclared, :undeclared) => remaining_codes(a, alphabet) < remaining_codes(b, alphabet)
+    else => false
   }
 }
 
@@ -35,7 +54,7 @@ pub spec fn marks_among(glyph: Glyph, declared: [Char]) -> [Char] {
 // So tone can't decide the first pass when only nasal marks make letters, nor the other way round.
 pub proof fn same_letters_tie(a: [Piece], b: [Piece], alphabet: Alphabet) {
   require a.size == b.size
-  require every at in 0..a.size { is_same_letter(a[at], b[at], alphabet.convention) }
+  require every at in 0..a.size { is_same_letter(a[at], b[at], alphabet) }
   claim due_weights(a, :letters, alphabet) == due_weights(b, :letters, alphabet)
 
   prove every at in 0..a.size {
@@ -50,11 +69,12 @@ pub proof fn same_letters_tie(a: [Piece], b: [Piece], alphabet: Alphabet) {
   flat_map_same(a, piece => first_share(piece, alphabet), b, piece => first_share(piece, alphabet))
 }
 
-// Where two words first have different letters, the alphabet decides, whatever else they have.
+// Where two words first have different letters, those decide, whatever else they have. So a mark
+// that only breaks ties never outweighs a later letter, declared or not.
 pub proof fn earlier_letter_wins(a: [Piece], b: [Piece], at: Size, alphabet: Alphabet) {
   require at < a.size and at < b.size
-  require every before in 0..at { is_same_letter(a[before], b[before], alphabet.convention) }
-  require a[at].kind is :letter(early) and b[at].kind is :letter(late) and early < late
+  require every before in 0..at { is_same_letter(a[before], b[before], alphabet) }
+  require is_earlier_letter(a[at], b[at], alphabet)
   claim due_weights(a, :letters, alphabet) < due_weights(b, :letters, alphabet)
 
   same_letters_tie(a[..at], b[..at], alphabet)
@@ -74,7 +94,7 @@ pub proof fn signs_keep_their_places(a: Piece, b: Piece, alphabet: Alphabet) {
 
 // The pass for one kind of mark sees neither capitals nor the other kind.
 pub proof fn mark_passes_keep_apart(a: Piece, b: Piece, alphabet: Alphabet) {
-  require a.kind == b.kind
+  require is_same_under_accents(a, b, alphabet)
   claim if have_same_marks(a, b, alphabet.convention.nasal_marks) {
     due_weight(a, :nasal, alphabet) == due_weight(b, :nasal, alphabet)
   }
@@ -112,6 +132,19 @@ pub proof fn marks_go_as_listed(a: Piece, b: Piece, pass: Pass, alphabet: Alphab
       and declared.find(other) is some(late) {
     is_lighter == (early < late)
   }
+}
+
+// A mark that makes a new letter puts it after the bare one. `earlier_letter_wins` keeps it before
+// the next.
+pub proof fn new_letter_follows_bare(bare: Piece, marked: Piece, mark: Char, alphabet: Alphabet) {
+  spec convention = alphabet.convention
+
+  require is_same_under_accents(bare, marked, alphabet)
+  require added_marks(bare, alphabet) is [[]] and added_marks(marked, alphabet) == [[mark]]
+  require (convention.nasal == :own_letter and convention.nasal_marks.has(mark))
+    or (convention.tone == :own_letter and convention.tone_marks.has(mark))
+
+  claim due_weight(bare, :letters, alphabet) < due_weight(marked, :letters, alphabet)
 }
 
 pub proof fn capitals_go_as_chosen(small: Piece, capital: Piece, alphabet: Alphabet) {

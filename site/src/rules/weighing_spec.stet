@@ -2,6 +2,7 @@
 // functions, which call none of the code that they judge.
 import ./alphabet { Alphabet }
 import ./convention { Accents, Convention, Direction }
+import ./glyphs { Shape }
 import ./splitting { Kind, Piece }
 import ./weighing { Pass }
 
@@ -48,16 +49,38 @@ pub spec fn first_weight(piece: Piece, alphabet: Alphabet) -> [Int] {
   match piece.kind {
     :space => [0]
     :glottal if convention.glottal == :first_letter => [1]
-    :letter(rank) => {
-      nasal = if_own_letter(convention.nasal, piece, convention.nasal_marks, alphabet)
-      tone = if_own_letter(convention.tone, piece, convention.tone_marks, alphabet)
-      [2, rank] + (if convention.mark_order == :nasal_first { nasal + tone } else { tone + nasal })
-    }
+    :letter(rank) => [2, rank] + new_letter_numbers(piece, alphabet)
     :glottal => [3]
-    :undeclared => [4] + piece.glyphs.flat_map(
-      glyph => [Int(glyph.shape.base)] + glyph.shape.marks.map(mark => Int(mark))
-    )
+    :undeclared =>
+      [4] + remaining_codes(piece, alphabet) + [-1] + new_letter_numbers(piece, alphabet)
   }
+}
+
+// The Unicode numbers of what remains of an undeclared piece without its accents.
+pub spec fn remaining_codes(piece: Piece, alphabet: Alphabet) -> [Int] {
+  piece.glyphs.flat_map(
+    glyph => [Int(glyph.shape.base)] + remaining_marks(glyph.shape, alphabet).map(mark => Int(mark))
+  )
+}
+
+pub spec fn remaining_marks(shape: Shape, alphabet: Alphabet) -> [Char] {
+  shape.marks.filter(mark => not comes_off(mark, shape.base, alphabet))
+}
+
+// Whether a mark is an accent on an undeclared character, and not a part of it.
+pub spec fn comes_off(mark: Char, base: Char, alphabet: Alphabet) -> Bool {
+  convention = alphabet.convention
+  (convention.nasal_marks.has(mark) or convention.tone_marks.has(mark))
+    and not alphabet.letters.has([Shape { base, marks: [mark] }])
+    and not convention.glottal_signs.has(base)
+    and base is not ' ' | '-'
+}
+
+pub spec fn new_letter_numbers(piece: Piece, alphabet: Alphabet) -> [Int] {
+  convention = alphabet.convention
+  nasal = if_own_letter(convention.nasal, piece, convention.nasal_marks, alphabet)
+  tone = if_own_letter(convention.tone, piece, convention.tone_marks, alphabet)
+  if convention.mark_order == :nasal_first { nasal + tone } else { tone + nasal }
 }
 
 pub spec fn if_own_letter(
@@ -88,10 +111,15 @@ pub spec fn glyph_numbers(marks: [Char], declared: [Char]) -> [Int] {
 
 // A mark that the alphabet writes on a letter is no accent there.
 pub spec fn added_marks(piece: Piece, alphabet: Alphabet) -> [List<Char>] {
-  :letter(rank) = piece.kind else return []
-  range_list(0, piece.glyphs.size).map(
-    at => piece.glyphs[at].shape.marks.filter(mark => not is_own_mark(mark, rank, at, alphabet))
-  )
+  match piece.kind {
+    :letter(rank) => range_list(0, piece.glyphs.size).map(
+      at => piece.glyphs[at].shape.marks.filter(mark => not is_own_mark(mark, rank, at, alphabet))
+    )
+    :undeclared => piece.glyphs.map(
+      glyph => glyph.shape.marks.filter(mark => comes_off(mark, glyph.shape.base, alphabet))
+    )
+    :glottal | :space => []
+  }
 }
 
 pub spec fn is_own_mark(mark: Char, rank: Int, at: Int, alphabet: Alphabet) -> Bool {

@@ -2,7 +2,7 @@
 part of precedence
 
 proof fn same_letter_ties(a: Piece, b: Piece, alphabet: Alphabet) {
-  require is_same_letter(a, b, alphabet.convention)
+  require is_same_letter(a, b, alphabet)
   claim due_weight(a, :letters, alphabet) == due_weight(b, :letters, alphabet)
 
   same_marks_tie(a, b, alphabet.convention.nasal_marks, :from_start, alphabet)
@@ -18,7 +18,7 @@ proof fn same_marks_tie(
   direction: Direction,
   alphabet: Alphabet,
 ) {
-  claim if a.kind == b.kind and have_same_marks(a, b, declared) {
+  claim if is_same_under_accents(a, b, alphabet) and have_same_marks(a, b, declared) {
     mark_numbers(a, declared, direction, alphabet) == mark_numbers(b, declared, direction, alphabet)
   }
 
@@ -75,7 +75,7 @@ proof fn first_pass_up_to(pieces: [Piece], end: Int, alphabet: Alphabet) {
 }
 
 proof fn first_pass_around(pieces: [Piece], at: Size, alphabet: Alphabet) {
-  require at < pieces.size and pieces[at].kind is :letter(_)
+  require at < pieces.size and pieces[at].kind is :letter(_) | :undeclared
   claim due_weights(pieces, :letters, alphabet)
     == due_weights(pieces[..at], :letters, alphabet)
       + [due_weight(pieces[at], :letters, alphabet)]
