@@ -14,8 +14,7 @@ Chromium.
 ## Questions for the owner
 
 - **Should an undeclared accent send its whole letter to the end?** Now pêru sorts after every other
-  word in p, and if o isn't declared, the tone on ó counts before the letters after it. Both are
-  flagged. The alternative is to sort by the base, and let the accent break ties.
+  word in p, and is flagged. The alternative is to sort by the base, and let the accent break ties.
 - **Should "It's a letter" on ó declare ó, or o?** Now it declares ó, so that acute is no longer a
   tone mark. The alternative is to leave out the marks that are already declared.
 - **Do any of the communities write tone as numbers?** Now those can only be declared as letters, so
@@ -103,12 +102,16 @@ of choices.
 ## Where the brief was silent
 
 - An undeclared character sorts after every letter. A letter with an undeclared mark is flagged whole.
-- Among themselves, undeclared characters go by their Unicode numbers, marks included.
+- A declared tone or nasal mark counts on an undeclared character just as it does on a letter. What
+  remains of the character goes by its Unicode numbers, marks included. But an accent on a glottal
+  sign, a space or a hyphen makes it undeclared as a whole.
 - Of two letters with as many characters, the one with more marks of its own is taken, then the one
   whose marks are stacked as they're written, and then the earlier.
 - Marks that are read from the end are read that way inside a long letter too, so áa comes before aá.
   Marks that make new letters are always read from the start.
-- A mark that's written in the alphabet belongs to its letter, so a declared ñ is never a nasal n.
+- A mark that's written in the alphabet belongs to its letter, so a declared ñ is never a nasal n,
+  even under an undeclared accent. A mark inside a long letter, as in õi, only belongs to that letter,
+  so any other õ is a nasal o, whether or not o is declared.
 - A glottal stop that's typed into the alphabet is a letter at that place, whatever else is chosen.
 - A capital glottal sign, such as Ꞌ, counts as a capital unless the glottal stop is ignored.
 - Spaces and hyphens needn't be declared. They come before every letter, or are ignored.

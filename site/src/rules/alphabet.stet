@@ -122,6 +122,13 @@ pub spec fn Alphabet.is_stranger(self, shape: Shape) -> Bool {
   not (has_known_base and has_known_marks)
 }
 
+// What remains of an undeclared character without its accents. A glottal sign, a space or a hyphen
+// takes no accent, so one that has a mark is undeclared as a whole.
+pub fn Alphabet.bare(self, shape: Shape) -> Shape {
+  if @convention.glottal_signs.has(shape.base) or shape.base is ' ' | '-' { return shape }
+  Shape { base: shape.base, marks: shape.marks.filter(mark => not @is_accent(mark, shape.base)) }
+}
+
 // A written glyph needs all the marks of the letter's own, and may have accents besides.
 fn Alphabet.stands_for(self, written: Shape, part: Shape) -> Bool {
   claim if is_usual(part.base, @convention) { result == @is_form_of(written, part) }

@@ -7,7 +7,7 @@ import ./splitting { Piece }
 import ./weighing { Pass }
 import ./weighing_spec {
   due_positions, due_weight, due_weights, is_own_mark, added_marks, glyph_numbers, mark_numbers,
-  is_skipped, comes_off, remaining_codes, remaining_marks,
+  is_skipped, comes_off, remaining_codes, remaining_marks, new_letter_numbers,
 }
 
 part proofs/precedence
@@ -78,6 +78,7 @@ pub proof fn earlier_letter_wins(a: [Piece], b: [Piece], at: Size, alphabet: Alp
   claim due_weights(a, :letters, alphabet) < due_weights(b, :letters, alphabet)
 
   same_letters_tie(a[..at], b[..at], alphabet)
+  earlier_letter_is_lighter(a[at], b[at], alphabet)
   first_pass_around(a, at, alphabet)
   first_pass_around(b, at, alphabet)
 }

@@ -3,7 +3,7 @@ import ./alphabet { Alphabet }
 import ./convention { Convention, Direction }
 import ./weighing_spec {
   added_marks, due_passes, due_positions, due_weight, due_weights, first_weight, is_skipped,
-  mark_numbers,
+  mark_numbers, remaining_codes, remaining_marks,
 }
 import ./splitting { Piece, Word, split }
 
@@ -141,10 +141,26 @@ fn letter_weight(piece: Piece, alphabet: Alphabet) -> Weight {
   match piece.kind {
     :space => [0]
     :glottal => if convention.glottal == :first_letter { [1] } else { [3] }
-    :letter(rank) => [2, rank] + own_letter_marks(convention)
-      .flat_map(marks => mark_weight(piece, marks, :from_start, alphabet))
-    :undeclared => [4] + piece.glyphs.flat_map(glyph => glyph.shape.codes())
+    :letter(rank) => [2, rank] + own_letter_weight(piece, alphabet)
+    // The -1 is below any code, so an ó that's a new letter comes between o and ô.
+    :undeclared => [4] + bare_codes(piece, alphabet) + [-1] + own_letter_weight(piece, alphabet)
   }
+}
+
+// The Unicode numbers that an undeclared piece sorts by.
+pub fn bare_codes(piece: Piece, alphabet: Alphabet) -> List<Int> {
+  claim result == remaining_codes(piece, alphabet)
+
+  prove every glyph in piece.glyphs {
+    alphabet.bare(glyph.shape).marks == remaining_marks(glyph.shape, alphabet)
+  }
+
+  piece.glyphs.flat_map(glyph => alphabet.bare(glyph.shape).codes())
+}
+
+fn own_letter_weight(piece: Piece, alphabet: Alphabet) -> Weight {
+  own_letter_marks(alphabet.convention)
+    .flat_map(marks => mark_weight(piece, marks, :from_start, alphabet))
 }
 
 // The kinds of mark that make a letter of their own, the weightier kind first.
@@ -174,12 +190,18 @@ fn mark_weight(piece: Piece, declared: [Char], direction: Direction, alphabet: A
   weight
 }
 
-// The marks on each of a letter's glyphs, apart from those that belong to the letter itself.
+// The marks on each of a piece's glyphs, apart from those that belong to the letter itself.
 pub fn accents(piece: Piece, alphabet: Alphabet) -> List<List<Char>> {
   claim result == added_marks(piece, alphabet)
 
-  :letter(rank) = piece.kind else return []
-  List.filled_by(piece.glyphs.size, at => {
-    piece.glyphs[at].shape.marks.filter(mark => not alphabet.letters[rank][at].marks.has(mark))
-  })
+  match piece.kind {
+    :letter(rank) => List.filled_by(piece.glyphs.size, at => {
+      piece.glyphs[at].shape.marks.filter(mark => not alphabet.letters[rank][at].marks.has(mark))
+    })
+    :undeclared => piece.glyphs.map(glyph => {
+      bare = alphabet.bare(glyph.shape)
+      glyph.shape.marks.filter(mark => not bare.marks.has(mark))
+    })
+    :glottal | :space => []
+  }
 }

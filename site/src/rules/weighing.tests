@@ -91,3 +91,15 @@ test "spaces and hyphens come before every letter, or are passed over" {
 test "what isn't declared still counts, after everything that is" {
   expect ascends("p, pu, p', p7, pâ, pä, px", Convention { ..usual, glottal: :last_letter })
 }
+
+test "a mark that the alphabet writes on the same base is part of an undeclared character" {
+  expect ascends("n\u{302}u, ñ\u{302}a, ñ\u{302}\u{301}a, ñ\u{302}u", usual)
+
+  // Inside a long letter, it's no more part of the character than it would be of a declared o.
+  expect ascends("õa, ou", Convention { ..usual, letters: usual.letters + ["õi"] })
+}
+
+test "an accent on a glottal sign, a space or a hyphen makes it undeclared as a whole" {
+  sign = each("'", " ", "-")
+  expect ascends("pu, p{sign}\u{300}u, p{sign}\u{301}a", Convention { ..usual, tone: :ignored })
+}

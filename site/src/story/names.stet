@@ -60,15 +60,13 @@ pub fn caption(piece: Piece, pass: Pass, alphabet: Alphabet) -> Text {
 }
 
 fn letter_caption(piece: Piece, alphabet: Alphabet) -> Text {
+  marks = own_letter_marks(alphabet.convention).flat_map(kind => kind)
+  added = marks_caption(piece, marks, alphabet).map(names => " + {names}") else ""
   match piece.kind {
-    :letter(rank) => {
-      marks = own_letter_marks(alphabet.convention).flat_map(kind => kind)
-      added = marks_caption(piece, marks, alphabet).map(names => " + {names}")
-      "letter {rank + 1}{added else ""}"
-    }
+    :letter(rank) => "letter {rank + 1}{added}"
     :glottal => "glottal stop"
     :space => if piece.text() == "-" { "hyphen" } else { "space" }
-    :undeclared => "undeclared"
+    :undeclared => "undeclared{added}"
   }
 }
 

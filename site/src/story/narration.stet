@@ -1,9 +1,9 @@
 // Says in plain sentences what happens in each frame.
+import ../rules/alphabet { Alphabet }
 import ../rules/comparing { Step }
-import ../rules/convention { Convention }
 import ../rules/glyphs { glyphs_of }
-import ../rules/splitting { Kind, Piece, fits, longest_letter, merit }
-import ../rules/weighing { Pass, is_backward }
+import ../rules/splitting { Piece, fits, longest_letter, merit }
+import ../rules/weighing { Pass, bare_codes, is_backward }
 import ./names { caption, pass_name, visible }
 import ./walk { Frame, Side, Walk }
 
@@ -102,12 +102,13 @@ fn about_decision(walk: Walk, step: Step, winner: Side, loser: Side) -> Text {
 
   "{quoted(early)} ({caption(early, pass, walk.alphabet)}) comes before "
     + "{quoted(late)} ({caption(late, pass, walk.alphabet)})"
-    + reason(pass, early.kind, late.kind, walk.alphabet.convention)
+    + reason(pass, early, late, walk.alphabet)
 }
 
-fn reason(pass: Pass, early: Kind, late: Kind, convention: Convention) -> Text {
+fn reason(pass: Pass, early: Piece, late: Piece, alphabet: Alphabet) -> Text {
+  convention = alphabet.convention
   match pass {
-    :letters => letter_reason(early, late)
+    :letters => letter_reason(early, late, alphabet)
     :nasal | :tone if is_backward(pass, convention) => ", reading the {subject(pass)} from the end."
     :nasal | :tone => " in the order of the {subject(pass)}."
     :glottal => ", since the glottal stop breaks ties."
@@ -116,14 +117,16 @@ fn reason(pass: Pass, early: Kind, late: Kind, convention: Convention) -> Text {
   }
 }
 
-fn letter_reason(early: Kind, late: Kind) -> Text {
-  match (early, late) {
+fn letter_reason(early: Piece, late: Piece, alphabet: Alphabet) -> Text {
+  is_same_letter = early.kind == late.kind
+    and (early.kind != :undeclared or bare_codes(early, alphabet) == bare_codes(late, alphabet))
+  match (early.kind, late.kind) {
+    _ if is_same_letter => ", since these marks make a letter of their own."
     (:undeclared, _) => ", only by their Unicode numbers. Declare them to choose their order."
     (_, :undeclared) => ", since whatever isn't declared goes last."
     (:space, _) => ", since spaces and hyphens go before everything."
     (:glottal, _) => ", since the glottal stop is the first letter."
     (_, :glottal) => ", since the glottal stop is the last letter."
-    _ if early == late => ", since these marks make a letter of their own."
     else => " in the alphabet."
   }
 }

@@ -1,3 +1,5 @@
+import ../rules/convention { Convention }
+import ../rules/splitting { Kind }
 import ./examples { usual, walk_of }
 
 fn story(walk: Walk) -> List<Text> { walk.frames().map(frame => narrate(walk, frame)) }
@@ -75,6 +77,19 @@ test "a decision among letters gives the rule that made it" {
     .ends_with("before ‹'› (glottal stop), since the glottal stop is the last letter.")
   expect ending("ãi", "at", convention: Convention { ..usual, nasal: :own_letter })
     .starts_with("‹a› (letter 1) comes before ‹ã› (letter 1 + tilde), since these marks")
+}
+
+test "between undeclared characters, the reason is their marks only if nothing else differs" {
+  new_letters = Convention { ..usual, tone: :own_letter }
+  expect ending("ót", "ot", convention: new_letters)
+    == "‹o› (undeclared) comes before "
+      + "‹ó› (undeclared + acute), since these marks make a letter of their own."
+  expect ending("ò", "ó", convention: new_letters)
+    .ends_with("‹ò› (undeclared + grave), since these marks make a letter of their own.")
+  expect ending("ô", "ò", convention: new_letters)
+    .starts_with("‹ò› (undeclared + grave) comes before ‹ô› (undeclared), only by their Unicode")
+  expect ending("'\u{301}", "'\u{300}", convention: new_letters)
+    .contains("‹'\u{301}› (undeclared), only by their Unicode")
 }
 
 test "a tie that's broken gives the rule that broke it" {

@@ -31,6 +31,53 @@ proof fn same_marks_tie(
       other_marks_add_nothing(b.glyphs[at].shape.marks, declared, rank, at, alphabet)
     }
   }
+
+  if a.kind == :undeclared
+      and is_same_under_accents(a, b, alphabet)
+      and have_same_marks(a, b, declared) {
+    spec base = a.glyphs[0].shape.base
+    other_accents_add_nothing(a.glyphs[0].shape.marks, declared, base, alphabet)
+    other_accents_add_nothing(b.glyphs[0].shape.marks, declared, base, alphabet)
+    prove added_marks(a, alphabet)
+      == [a.glyphs[0].shape.marks.filter(mark => comes_off(mark, base, alphabet))]
+    prove added_marks(b, alphabet)
+      == [b.glyphs[0].shape.marks.filter(mark => comes_off(mark, base, alphabet))]
+    prove glyph_numbers(added_marks(a, alphabet)[0], declared)
+      == glyph_numbers(added_marks(b, alphabet)[0], declared)
+  }
+}
+
+proof fn other_accents_add_nothing(
+  marks: [Char],
+  declared: [Char],
+  base: Char,
+  alphabet: Alphabet,
+) {
+  claim glyph_numbers(marks.filter(mark => comes_off(mark, base, alphabet)), declared)
+    == glyph_numbers(
+      marks.filter(mark => declared.has(mark)).filter(mark => comes_off(mark, base, alphabet)),
+      declared,
+    )
+}
+
+proof fn earlier_letter_is_lighter(a: Piece, b: Piece, alphabet: Alphabet) {
+  require is_earlier_letter(a, b, alphabet)
+  claim due_weight(a, :letters, alphabet) < due_weight(b, :letters, alphabet)
+
+  if a.kind == :undeclared {
+    prove every code in remaining_codes(b, alphabet) { code >= 0 }
+    end_keeps_order(
+      remaining_codes(a, alphabet),
+      remaining_codes(b, alphabet),
+      new_letter_numbers(a, alphabet),
+      new_letter_numbers(b, alphabet),
+    )
+  }
+}
+
+proof fn end_keeps_order(a: [Int], b: [Int], after_a: [Int], after_b: [Int]) {
+  require a < b and every code in b { code >= 0 }
+  claim [4] + a + [-1] + after_a < [4] + b + [-1] + after_b
 }
 
 proof fn other_marks_add_nothing(
