@@ -67,4 +67,17 @@ test "an undeclared accent goes after every letter, and a tone on it breaks ties
   set_time_limit(120s)
   tab = start_with("pêru, pera, puma, pếka, pêka, pêma")
   expect first_words(tab, 9) == "pera, puma, pêka, pếka, pêma, pêru"
+  expect tab.texts(css(".character, .uses")) == ["ê", "in 4 words"]
+  expect tab.texts(css(".flags button"))
+    == ["It's a letter", "It's a tone mark", "It's a nasal mark"]
+}
+
+test "a letter is flagged once, and declared without its tones" with test_tabs {
+  set_time_limit(120s)
+  tab = start_with(loanwords)
+  expect tab.texts(css(".character, .uses")) == ["o", "in 5 words"]
+  expect tab.texts(css(".headword mark")) == ["ó", "o", "ó", "o", "ò"]
+  tab.click("Declare o as a letter")
+  expect tab.texts(css(".letter")).join(" ") == "a e i k m p r s t u o"
+  expect tab.is_visible("Flagged 0") and tab.is_visible("Moved 0")
 }
