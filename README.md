@@ -15,8 +15,6 @@ Chromium.
 
 - **Should an undeclared accent send its whole letter to the end?** Now pêru sorts after every other
   word in p, and is flagged. The alternative is to sort by the base, and let the accent break ties.
-- **Should "It's a letter" on ó declare ó, or o?** Now it declares ó, so that acute is no longer a
-  tone mark. The alternative is to leave out the marks that are already declared.
 - **Do any of the communities write tone as numbers?** Now those can only be declared as letters, so
   they count before the letters after them. The alternative is a list of tone signs.
 - **Should replaced work be kept?** After "Start your own" or "Open", only Undo brings it back, and
@@ -105,6 +103,8 @@ of choices.
 - A declared tone or nasal mark counts on an undeclared character just as it does on a letter. What
   remains of the character goes by its Unicode numbers, marks included. But an accent on a glottal
   sign, a space or a hyphen makes it undeclared as a whole.
+- Flags are gathered by what remains, so o, ò and ó have one flag, and its button declares o alone.
+  The word list highlights the whole character. To make ó a letter, type it into the alphabet.
 - Of two letters with as many characters, the one with more marks of its own is taken, then the one
   whose marks are stacked as they're written, and then the earlier.
 - Marks that are read from the end are read that way inside a long letter too, so áa comes before aá.

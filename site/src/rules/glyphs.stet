@@ -8,6 +8,8 @@ pub fn Shape.count(self, mark: Char) -> Int { @marks.count(other => other == mar
 
 pub fn Shape.codes(self) -> List<Int> { ([@base] + @marks).map(character => Int(character)) }
 
+pub fn Shape.text(self) -> Text { ([@base] + @marks).map(character => "{character}").join("") }
+
 // `text` is exactly what was typed.
 pub data Glyph { text: Text, shape: Shape, is_capital: Bool }
 

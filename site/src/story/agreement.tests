@@ -1,3 +1,4 @@
+import ../rules/alphabet { Alphabet }
 import ../rules/convention { Convention }
 import ../rules/notation { parse_lines }
 import ../rules/plain_order { Sketch, plain_order, with_plain_letters }
@@ -83,7 +84,7 @@ test "any words can be listed and stepped under any conventions" (
   var dictionary = Dictionary { ..Dictionary(agreed), trial }
   dictionary.add(parse_lines((typed + agreed.letters + trial.letters).join("\n")))
   rows = listing(dictionary)
-  expect flags(rows).is_empty() == rows.all(row => not row.is_flagged())
+  expect flags(rows, Alphabet(trial)).is_empty() == rows.all(row => not row.is_flagged())
   for at, row in rows {
     other = rows.get(row.partner(at)) else row
     walk = walk_between(:listed(row.entry.id), :listed(other.entry.id), dictionary, version)

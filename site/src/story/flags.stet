@@ -5,17 +5,17 @@ import ../rules/convention { Convention }
 import ../rules/declaring { declaration_of }
 import ../rules/glyphs { glyphs_of, small_form }
 import ../rules/listing { Row }
-import ../rules/splitting { Word, split }
+import ../rules/splitting { Piece, Word, split }
 
-// `words` is the number of entries that have the character.
+// `words` is the number of entries that have the character, with or without accents.
 pub data Flag { key character: Text, words: Int }
 
-pub fn flags(rows: [Row]) -> List<Flag> {
+pub fn flags(rows: [Row], alphabet: Alphabet) -> List<Flag> {
   // Each undeclared piece of each row has a flag.
   claim every row in rows {
     every piece in row.reading.pieces {
       if piece.kind == :undeclared {
-        any flag in result { flag.character == small_form(piece.text()) }
+        any flag in result { flag.character == flagged_as(piece, alphabet) }
       }
     }
   }
@@ -24,17 +24,17 @@ pub fn flags(rows: [Row]) -> List<Flag> {
   for done, row in rows {
     invariant every earlier in rows[..done] {
       every piece in earlier.reading.pieces {
-        if piece.kind == :undeclared { counts.has(small_form(piece.text())) }
+        if piece.kind == :undeclared { counts.has(flagged_as(piece, alphabet)) }
       }
     }
 
     var characters = Set<Text>()
     for at, piece in row.reading.pieces {
       invariant every earlier in row.reading.pieces[..at] {
-        if earlier.kind == :undeclared { characters.has(small_form(earlier.text())) }
+        if earlier.kind == :undeclared { characters.has(flagged_as(earlier, alphabet)) }
       }
 
-      if piece.kind == :undeclared { characters.add(small_form(piece.text())) }
+      if piece.kind == :undeclared { characters.add(flagged_as(piece, alphabet)) }
     }
 
     spec before = counts
@@ -47,6 +47,11 @@ pub fn flags(rows: [Row]) -> List<Flag> {
   }
 
   counts.map((character, words) => Flag { character, words })
+}
+
+// Accents are left off, so that declaring the character doesn't make them part of a letter.
+pub fn flagged_as(piece: Piece, alphabet: Alphabet) -> Text {
+  small_form(piece.glyphs.map(glyph => alphabet.bare(glyph.shape).text()).join(""))
 }
 
 pub table Remedy | label: Str {

@@ -6,14 +6,14 @@ import ./examples { usual }
 test "a character is counted once for each word, however it's written" {
   var dictionary = Dictionary(usual)
   dictionary.add(parse_lines("aââ\nsA\u{302}\ntx\ntá"))
-  expect flags(listing(dictionary))
+  expect flags(listing(dictionary), Alphabet(usual))
     == [Flag { character: "â", words: 2 }, Flag { character: "x", words: 1 }]
 }
 
 fn flags_of(words: [Text], convention: Convention) -> List<Flag> {
   var dictionary = Dictionary(convention)
   dictionary.add(parse_lines(words.join("\n")))
-  flags(listing(dictionary)).sorted_by(flag => flag.character)
+  flags(listing(dictionary), Alphabet(convention)).sorted_by(flag => flag.character)
 }
 
 // With ñ declared and n not, the tilde belongs to the last of these.

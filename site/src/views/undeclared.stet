@@ -1,5 +1,6 @@
 import icons { Icon }
 
+import ../rules/alphabet { Alphabet }
 import ../state/work
 import ../story/flags { Flag, Remedy, flags }
 import ../story/names { visible }
@@ -7,7 +8,7 @@ import ../story/names { visible }
 const most_shown = 8
 
 pub view Undeclared() {
-  live found = flags(work.rows)
+  live found = flags(work.rows, Alphabet(work.dictionary.trial))
 
   if @found.is_empty() { return }
   <div class="flags">

@@ -56,6 +56,6 @@ test "undeclared characters that are invisible, or too many to list, are still s
   set_time_limit(120s)
   tab = open_with("a\u{34f}, a\u{200b}\u{301}, an, nbcdefghi")
   expect tab.texts(css(".headword mark")).join(" ") == "U+200B◌\u{301} b c d e f g h i aU+034F"
-  expect tab.texts(css(".character")).join(" ") == "U+200B◌\u{301} b c d e f g h"
+  expect tab.texts(css(".character")).join(" ") == "U+200B b c d e f g h"
   expect tab.is_visible("…and 2 more, marked in the word list.") and tab.is_visible("Flagged 3")
 }
