@@ -1,4 +1,4 @@
-import test_tabs { css, open_tab, role }
+import test_tabs { BrowserTab, css, open_tab, role }
 
 import ../looking { narration, question, tiles }
 
@@ -62,4 +62,34 @@ test "an undeclared character keeps its tile, and is flagged there" {
   tab.type("First word", "a\u{200b} bê")
   expect tiles(tab, "first") == "a.U+200B.␣.b.ê"
   expect tab.texts(css(".tile.undeclared")) == ["U+200B", "b", "ê"]
+}
+
+fn at_glottal_pass(letters: Str, first: Str, second: Str) -> BrowserTab {
+  tab = open_tab("/")
+  tab.click("Edit letters and marks")
+  tab.type(css("#letters"), letters)
+  tab.click("Use this alphabet")
+  tab.type("First word", first)
+  tab.type("Second word", second)
+  tab.press("escape")
+  tab.click(css(".chapter .title", text: "Glottal stops"))
+  tab
+}
+
+test "a letter that has a glottal sign in it is said to be counted as a letter" {
+  set_time_limit(120s)
+  tab = at_glottal_pass("a i k k' r u", "k'a", "k'a'")
+  expect tab.texts(css(".is-first .caption")) == ["counted as a letter", "no stop"]
+  expect tab.texts(css(".is-second .caption")) == ["counted as a letter", "no stop", "glottal stop"]
+  expect question(tab) == "Why k'a comes before k'a'"
+}
+
+test "a glottal stop that's in the alphabet is said to be counted as a letter" {
+  set_time_limit(120s)
+  tab = at_glottal_pass("a i ’ k r u", "a'i", "A'i")
+  expect tab.texts(css(".is-first .caption")) == ["no stop", "counted as a letter", "no stop"]
+  expect tab.texts(css(".is-second .caption")) == ["no stop", "counted as a letter", "no stop"]
+  tab.click("Deciding moment")
+  expect question(tab) == "Why a'i comes before A'i"
+  expect narration(tab).ends_with("since small letters go first.")
 }
