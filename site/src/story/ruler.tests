@@ -1,5 +1,6 @@
 import ../rules/convention { Glottal }
 import ./examples { usual, walk_of }
+import ./names { caption }
 
 fn ruled(first: Str, second: Str, convention: Convention = usual) -> Text {
   walk = walk_of(first, second, convention: convention)
@@ -38,5 +39,26 @@ test "the letters on the ruler are in the order that they're stepped in" {
   shown = rungs(walk_of("a", "a", convention: convention), :cut(0))
   for at in 1..shown.size {
     expect walk_of(shown[at - 1].label, shown[at].label, convention: convention).order() == :first
+  }
+}
+
+test "wherever a glottal sign is declared, neither its caption nor its rung denies it" {
+  letters =
+    each("a k", "a ’ k", "a k k'", "a ʼk k", "a k a'a").words().list().map(letter => Text(letter))
+  sign = each(["'", "’", "ʼ", "Ꞌ"])
+  walk =
+    walk_of("k{sign}a{sign}a{sign}k", "k{sign}a{sign}a{sign}k", convention: Convention { letters })
+  for frame in walk.frames() {
+    :weigh(step) = frame else continue
+    if walk.passes[step.pass] != :glottal { continue }
+    piece = walk.piece(:first, step) else continue
+    wanted = match (piece.text().contains(sign), piece.kind) {
+      (false, _) => "no stop"
+      (true, :letter(_)) => "counted as a letter"
+      (true, _) => "glottal stop"
+    }
+
+    expect caption(piece, :glottal, walk.alphabet) == wanted
+    expect rungs(walk, frame).filter(rung => rung.has_first).map(rung => rung.label) == [wanted]
   }
 }
