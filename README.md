@@ -113,6 +113,7 @@ of choices.
   even under an undeclared accent. A mark inside a long letter, as in õi, only belongs to that letter,
   so any other õ is a nasal o, whether or not o is declared.
 - A glottal stop that's typed into the alphabet is a letter at that place, whatever else is chosen.
+  In the pass for glottal stops, it and a letter such as k' are shown as "counted as a letter".
 - A capital glottal sign, such as Ꞌ, counts as a capital unless the glottal stop is ignored.
 - Spaces and hyphens needn't be declared. They come before every letter, or are ignored.
 - A break belongs to one entry, and is on trial until it's agreed, like any other change. Correcting

@@ -54,7 +54,7 @@ pub fn caption(piece: Piece, pass: Pass, alphabet: Alphabet) -> Text {
     :letters => letter_caption(piece, alphabet)
     :nasal => marks_caption(piece, alphabet.convention.nasal_marks, alphabet) else "unmarked"
     :tone => marks_caption(piece, alphabet.convention.tone_marks, alphabet) else "no tone"
-    :glottal => if piece.kind == :glottal { "glottal stop" } else { "no stop" }
+    :glottal => stop_caption(piece, alphabet.convention.glottal_signs)
     :capitals => case_caption(piece)
   }
 }
@@ -76,6 +76,14 @@ fn marks_caption(piece: Piece, declared: [Char], alphabet: Alphabet) -> Text? {
   if found.all(marks => marks.is_empty()) { return none }
   names = found.map(marks => marks.map(mark_name).join(" + "))
   names.map(name => if name.is_empty() { "none" } else { name }).join(", ")
+}
+
+fn stop_caption(piece: Piece, signs: [Char]) -> Text {
+  match piece.kind {
+    :glottal => "glottal stop"
+    :letter(_) if piece.glyphs.any(glyph => signs.has(glyph.shape.base)) => "counted as a letter"
+    else => "no stop"
+  }
 }
 
 fn case_caption(piece: Piece) -> Text {

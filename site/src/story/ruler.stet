@@ -1,10 +1,9 @@
 // The order that a pass goes by, with the places of the two pieces that it's weighing.
 import ../rules/alphabet { Alphabet }
 import ../rules/comparing { Step }
-import ../rules/convention { Convention }
 import ../rules/splitting { Kind }
-import ../rules/weighing { Pass, Weight }
-import ./names { mark_name }
+import ../rules/weighing { Weight }
+import ./names { caption, mark_name }
 import ./walk { Frame, Side, Walk }
 
 pub data Rung { label: Text, has_first: Bool, has_second: Bool }
@@ -40,7 +39,7 @@ fn letter_rungs(found: [Kind?], alphabet: Alphabet) -> List<Rung> {
 fn tie_break_rungs(walk: Walk, step: Step) -> List<Rung> {
   weights = Side.all.map(side => weight_at(walk, side, step))
   at = telling_position(weights[0], weights[1])
-  labels = tie_break_labels(walk.passes[step.pass], walk.alphabet.convention)
+  labels = tie_break_labels(walk, step)
   List.filled_by(labels.size, rank => Rung {
     label: labels[rank],
     has_first: weights[0].get(at) == rank,
@@ -61,14 +60,25 @@ fn telling_position(first: Weight, second: Weight) -> Int {
   first.find_where(number => number > 0) else 0
 }
 
-fn tie_break_labels(pass: Pass, convention: Convention) -> List<Text> {
+fn tie_break_labels(walk: Walk, step: Step) -> List<Text> {
+  convention = walk.alphabet.convention
   unmarked: List<Text> = ["no mark"]
-  match pass {
+  match walk.passes[step.pass] {
     :letters => panic("letters have a ruler of their own")
     :nasal => unmarked + convention.nasal_marks.map(mark_name)
     :tone => unmarked + convention.tone_marks.map(mark_name)
-    :glottal => ["no stop", "glottal stop"]
+    :glottal => [stopless_label(walk, step), "glottal stop"]
     :capitals if convention.capitals == :small_first => ["small", "capital"]
     :capitals => ["capital", "small"]
   }
+}
+
+// A letter such as k' weighs as no stop does, but its rung mustn't say that it has none.
+fn stopless_label(walk: Walk, step: Step) -> Text {
+  for side in Side.all {
+    piece = walk.piece(side, step) else continue
+    if piece.kind != :glottal { return caption(piece, :glottal, walk.alphabet) }
+  }
+
+  "no stop"
 }

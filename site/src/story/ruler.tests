@@ -1,6 +1,5 @@
-import ../rules/convention { Glottal }
+import ../rules/convention { Convention, Glottal }
 import ./examples { usual, walk_of }
-import ./names { caption }
 
 fn ruled(first: Str, second: Str, convention: Convention = usual) -> Text {
   walk = walk_of(first, second, convention: convention)
