@@ -33,6 +33,35 @@ test "a meaning with no word stays in the form, to be given one" {
   expect first_words(tab, 3) == "acha, aha, ai" and tab.count(css("#new-words")) == 0
 }
 
+test "a row whose word's cell has several lines stays in the form" {
+  set_time_limit(120s)
+  tab = open_tab("/")
+  tab.click("Add words")
+  tab.paste(css("#new-words"), "\"acha\naha\"\taxe\nahi\tone\n")
+  tab.click("Add to the list")
+  expect tab.is_visible("Added 1 word.") and first_words(tab, 2) == "ahi, ai"
+  expect tab.texts(css(".gloss"))[0] == "one"
+  expect tab.value(css("#new-words")) == "\"acha\naha\"\taxe"
+  expect tab.texts(css("dialog .alert")) is [said]
+    and said.contains("a word's cell has several lines")
+
+  tab.type(css("#new-words"), "acha\taxe\naha\taxe")
+  tab.click("Add to the list")
+  expect first_words(tab, 3) == "acha, aha, ahi" and tab.count(css("#new-words")) == 0
+}
+
+test "quotes in the words of two rows are kept and flagged" {
+  set_time_limit(120s)
+  tab = open_tab("/")
+  tab.click("Add words")
+  tab.paste(css("#new-words"), "\"aki\tone\nuka\"\ttwo\n")
+  tab.click("Add to the list")
+  expect tab.is_visible("Added 2 words.") and tab.count(css("#new-words")) == 0
+  tab.click("Flagged 4")
+  expect first_words(tab, 9) == `kafé, pêru, uka", "aki`
+  expect tab.texts(css(".gloss"))[2..] == ["two", "one"]
+}
+
 test "Escape doesn't throw away the words that have been typed" {
   set_time_limit(120s)
   tab = open_tab("/")
