@@ -62,3 +62,47 @@ test "whichever cells are blank, each word comes in as it was, with its own mean
 
   expect parse_lines(text).map(line => (write_word(line.word), line.meaning)) == wanted
 }
+
+// These are words' cells of several lines, as a spreadsheet copies them.
+const tall_cells: List<Text> = [
+  "\"acha\naha\"",
+  "\"\nacha\"",
+  "\"acha\n\"",
+  "\"a\n\nb\nc=d\"",
+  "\"\"\"a\"\"\n\"\"b\"\"\"",
+]
+
+test "no part of a row whose word has several lines comes in, and every other row does" (
+  rows: List<(u8, u8)>,
+  ending: u8,
+) {
+  line_end = ["\n", "\r\n", "\r"][ending % 3]
+  cells = word_cells + tall_cells
+  var text = "", wanted = List<(Text, Text)>()
+  for (word_at, meaning_at) in rows {
+    word = cells[Int(word_at) % cells.size]
+    (copied, meaning) = meaning_cells[Int(meaning_at) % meaning_cells.size]
+    row = "{word}\t{copied}".replace("\n", line_end)
+    text.add("{row}{line_end}")
+    if not tall_cells.has(word) and not word.is_empty() { wanted.push((word, meaning)) }
+  }
+
+  expect parse_lines(text).map(line => (write_word(line.word), line.meaning)) == wanted
+}
+
+fn words_in(text: Str) -> Text { parse_lines(text).map(line => line.word.spelling).join(", ") }
+
+// In each of these, some part of the rule for a cell of several lines isn't met.
+test words_in {
+  " \"a\nb\"\tone"      => `"a, b"`
+  "\"a = one\nb\"\ttwo" => `"a, b"`
+  "\"a\nb = c\"\tone"   => `"a, b = c"`
+  "\"a\tone\nb\"\ttwo"  => `"a, b"`
+  "\"a\"\tone"          => `"a"`
+  "\"a\"\n\"b\"\tone"   => `"a", "b"`
+  "\"a\nb\"\nc\tone"    => `"a, b", c`
+  "\"a\nb\" \tone"      => `"a, b"`
+  "\"a\nb\"\"\tone"     => `"a, b""`
+  "\"a\nb\""            => `"a, b"`
+  "\"a\nb\tone"         => `"a, b`
+}
