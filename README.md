@@ -122,6 +122,10 @@ of choices.
   another entry if it marks other breaks, or if one list has it both with and without a break.
 - A line with a meaning but no word stays in the form. A spreadsheet's meaning that has several lines
   is put on one.
+- A spreadsheet's word cell that has several lines may be one word or two, so its row stays in the
+  form as it was pasted, and the other rows are added. Such a cell begins a line with a double quote,
+  has no tab or " = " in it, and closes its quote on a later line, just before a tab. A doubled quote
+  inside it doesn't close it. Any other quote in a word is part of its spelling.
 - If another tab changes a word while its form is open, the form says so and changes nothing. The
   alphabet's form says so too, and replaces the other tab's at a second press.
 - The page asks before Escape or a reload loses what's typed in a form, or work that couldn't be saved.

@@ -8,6 +8,11 @@ pub const break_sign = "|"
 
 pub data Line { word: Word, meaning: Text }
 
+// A tall cell is one that has several lines. A tall word may be one word or two, so it isn't read.
+type Row = line(Line) | tall_word(typed: Text)
+
+pub data Leftovers { text: Text = "", has_wordless_line: Bool = false, has_tall_word: Bool = false }
+
 pub fn parse_word(text: Str) -> Word {
   // Between the trimmed ends, all that's taken out is one bar for each break.
   spec typed = unicode.trim(text).bytes
@@ -53,33 +58,89 @@ pub fn write_word(word: Word) -> Text {
 // A line has a word, and may have its meaning after " = ", or after a tab as a spreadsheet pastes
 // it.
 pub fn parse_lines(text: Str) -> List<Line> {
-  all_lines(text).filter(line => not line.word.spelling.is_empty())
+  rows_of(text).filter_map(row => match row {
+    :line(line) if not line.word.spelling.is_empty() => some(line)
+    else => none
+  })
 }
 
-// The lines that `parse_lines` leaves out, apart from blank ones.
-pub fn wordless_lines(text: Str) -> List<Line> {
-  all_lines(text).filter(line => line.word.spelling.is_empty() and not line.meaning.is_empty())
-}
-
-fn all_lines(text: Str) -> List<Line> {
-  var joined = ""
-  for at, stretch in text.replace("\r", "\n").split('\t').list() {
-    joined.add(if at == 0 { stretch } else { "\t{with_cell_on_one_line(stretch)}" })
+// The rows that `parse_lines` leaves out, apart from blank ones.
+pub fn leftovers_of(text: Str) -> Leftovers {
+  var left = Leftovers {}, line_break = ""
+  for row in rows_of(text) {
+    match row {
+      :tall_word(typed) => {
+        left.text.add("{line_break}{typed}")
+        left.has_tall_word = true
+        line_break = "\n"
+      }
+      :line(line) => if line.word.spelling.is_empty() and not line.meaning.is_empty() {
+        left.text.add("{line_break}{write_lines([line])}")
+        left.has_wordless_line = true
+        line_break = ""
+      }
+    }
   }
 
-  joined.lines().map(parse_line)
+  left
 }
 
-// A spreadsheet puts quotes round a cell that has several lines, and `text` may begin with one.
-// This isn't left to a CSV reader, since any other quote may be part of a word and has to stay.
-fn with_cell_on_one_line(text: Str) -> Text {
+fn rows_of(typed: Str) -> List<Row> {
+  text = typed.replace("\r", "\n")
+  var rows = List<Row>(), start = 0
+  while start < text.size {
+    word_size = tall_word_size(text[start..])
+    end = row_end(text, start + (word_size else 0))
+    if word_size is none {
+      cells = text[start..end].split('\t').list().map(on_one_line)
+      rows.push(:line(parse_line(cells.join("\t"))))
+    } else {
+      rows.push(:tall_word(typed[start..end]))
+    }
+
+    start = end + 1
+  }
+
+  rows
+}
+
+// A row ends with its line, unless that's in the middle of a tall meaning.
+fn row_end(text: Str, from: Size) -> Size {
+  var end = from
+  while end < text.size and text[end] != '\n' {
+    end += 1
+    if text[end - 1] == '\t' { end += tall_meaning_size(text[end..].cut('\t').0) else 0 }
+  }
+
+  end
+}
+
+// A spreadsheet puts quotes round a tall cell, and doubles those inside it. `text` may begin with
+// one. This isn't left to a CSV reader, since any other quote may be part of a word and has to
+// stay.
+fn tall_word_size(text: Str) -> Size? {
+  if not text.starts_with(`"`) { return none }
+
+  // Each turn takes a quote and all up to the next, so a doubled one doesn't close the cell.
+  var size = 0
+  while text[size..].starts_with(`"`) { size += 2 + (try text[size + 1..].find('"')) }
+
+  cell = text[..size]
+  is_one_cell = text[size..].starts_with("\t") and not cell.has('\t') and not cell.contains(" = ")
+  if is_one_cell and cell.has('\n') { size } else { none }
+}
+
+// `text` runs from one tab to the next.
+fn tall_meaning_size(text: Str) -> Size? {
   lines = text.split('\n').list()
-  if lines[0].bytes is not ['"', _, ..] or not has_unpaired_quote(lines[0]) { return text }
-  size = 2 + (lines[1..].find_where(has_unpaired_quote) else return text)
-  quoted = lines[..size].join("\n")
-  cell = quoted[1..].strip_suffix(`"`) else return text
-  cell.lines().filter(line => not line.is_blank()).join(" ").replace(`""`, `"`)
-    + text[quoted.size..]
+  if lines[0].bytes is not ['"', _, ..] or not has_unpaired_quote(lines[0]) { return none }
+  cell = lines[..2 + (try lines[1..].find_where(has_unpaired_quote))].join("\n")
+  if cell.ends_with(`"`) { cell.size } else { none }
+}
+
+fn on_one_line(cell: Str) -> Text {
+  if not cell.has('\n') { return cell }
+  cell[1..cell.size - 1].lines().filter(line => not line.is_blank()).join(" ").replace(`""`, `"`)
 }
 
 fn has_unpaired_quote(line: Str) -> Bool { line.bytes.count(byte => byte == '"') % 2 == 1 }

@@ -72,22 +72,40 @@ const tall_cells: List<Text> = [
   "\"\"\"a\"\"\n\"\"b\"\"\"",
 ]
 
-test "no part of a row whose word has several lines comes in, and every other row does" (
+test "a row whose word has several lines is left just as it was, and every other comes in" (
   rows: List<(u8, u8)>,
   ending: u8,
 ) {
   line_end = ["\n", "\r\n", "\r"][ending % 3]
   cells = word_cells + tall_cells
-  var text = "", wanted = List<(Text, Text)>()
+  var text = "", wanted = List<(Text, Text)>(), left = List<Text>()
   for (word_at, meaning_at) in rows {
     word = cells[Int(word_at) % cells.size]
     (copied, meaning) = meaning_cells[Int(meaning_at) % meaning_cells.size]
     row = "{word}\t{copied}".replace("\n", line_end)
     text.add("{row}{line_end}")
-    if not tall_cells.has(word) and not word.is_empty() { wanted.push((word, meaning)) }
+    if tall_cells.has(word) {
+      left.push(row)
+    } else if not word.is_empty() {
+      wanted.push((word, meaning))
+    } else if not meaning.is_empty() {
+      left.push("\t{meaning}")
+    }
   }
 
   expect parse_lines(text).map(line => (write_word(line.word), line.meaning)) == wanted
+  leftovers = leftovers_of(text)
+  expect (leftovers.text.strip_suffix("\n") else leftovers.text) == left.join("\n")
+  expect leftovers.has_tall_word == left.any(row => row.starts_with(`"`))
+  expect leftovers.has_wordless_line == left.any(row => row.starts_with("\t"))
+
+  // Pressing the button again adds nothing, and loses nothing.
+  expect parse_lines(leftovers.text).is_empty() and leftovers_of(leftovers.text) == leftovers
+}
+
+test "a stray quote before a cell of several lines isn't taken for its start" {
+  text = "\"aki\n\"acha\naha\"\taxe"
+  expect words_in(text) == `"aki` and leftovers_of(text).text == "\"acha\naha\"\taxe"
 }
 
 fn words_in(text: Str) -> Text { parse_lines(text).map(line => line.word.spelling).join(", ") }

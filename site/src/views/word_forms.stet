@@ -2,14 +2,14 @@ import unicode
 import widgets/toasts
 
 import ../rules/dictionary { Entry }
-import ../rules/notation { Line, parse_lines, parse_word, wordless_lines, write_lines, write_word }
+import ../rules/notation { Leftovers, Line, leftovers_of, parse_lines, parse_word, write_word }
 import ../state/bench
 import ../state/work
 import ./form_dialog { FormDialog }
 
 pub view AddWordsForm(on.close) {
   var typed = ""
-  var has_leftovers = false
+  var leftovers = Leftovers {}
 
   fn submit() {
     lines = parse_lines(@typed)
@@ -24,9 +24,9 @@ pub view AddWordsForm(on.close) {
     toasts.show("Added {added.with_noun("word", "words")}.{left_out}")
     if bench.current_walk is none { bench.suggest_pair() }
 
-    @typed = write_lines(wordless_lines(@typed))
-    @has_leftovers = not @typed.is_empty()
-    if not @has_leftovers { on.close() }
+    @leftovers = leftovers_of(@typed)
+    @typed = @leftovers.text
+    if @typed.is_empty() { on.close() }
   }
 
   <FormDialog label="New words" is_changed={not @typed.is_blank()} on.close={on.close()}>
@@ -47,9 +47,14 @@ pub view AddWordsForm(on.close) {
           "Put a meaning after “ = ”, or paste two columns from a spreadsheet. A bar marks a break, so pat|sa has t and s, not ts."
         </small>
       </label>
-      if @has_leftovers {
+      if @leftovers.has_wordless_line {
         <p class="alert" role="alert">
           "These lines have a meaning but no word, so they weren't added."
+        </p>
+      }
+      if @leftovers.has_tall_word {
+        <p class="alert" role="alert">
+          "Where a word's cell has several lines, the row wasn't added, since it could be one word or several. Give each word one line, without the quotes."
         </p>
       }
       <footer>
