@@ -11,16 +11,6 @@ Chromium.
     stet run --watch    # serves it, and prints the address
     stet release        # writes the site to site/dist
 
-## Questions for the owner
-
-- **Should an undeclared accent send its whole letter to the end?** Now pêru sorts after every other
-  word in p, and is flagged. The alternative is to sort by the base, and let the accent break ties.
-- **Do any of the communities write tone as numbers?** Now those can only be declared as letters, so
-  they count before the letters after them. The alternative is a list of tone signs.
-- **Should replaced work be kept?** After "Start your own" or "Open", only Undo brings it back, and
-  that ends at a reload, after 100 changes, or at a change in another tab. The alternative is to keep
-  a second copy in the browser, which would halve the room.
-
 ## Using it
 
 1. **Start your own.** Type the letters in order, such as `a ch e ɨ n ñ ng`, then the tone marks,
@@ -53,13 +43,17 @@ are checked at run time. To check it all, run `stet prove --thorough` and
 **Marks and capitals only count when the letters tie** (rules/weighing.stet, rules/precedence.stet).
 - Proved: for every combination of choices, which passes there are, and which pieces each one weighs,
   in what order and how heavily. A pass is only reached if all before it tied.
-- Proved: the first pass sees no capital, and sees an accent on a declared letter only if that very
-  kind of mark makes new letters. Where two words first differ by two declared letters, the alphabet
-  decides. Spaces, undeclared characters, a glottal stop that's the first or last letter, a single
-  mark and a leading capital each weigh as the committee chose. The pass for capitals skips only
+- Proved: the first pass sees no capital, and sees an accent only if that very kind of mark makes new
+  letters, whether or not the character under it is declared. Where two words first differ by two
+  letters or undeclared characters, those decide. So an accent that only breaks ties never outweighs
+  a later letter. An accent is a declared tone or nasal mark that isn't part of its character, by the
+  rules below.
+- Proved: spaces, undeclared characters, a glottal stop that's the first or last letter, a single
+  accent and a leading capital each weigh as the committee chose. The pass for capitals skips only
   the signs that the committee chose to ignore.
 - Only tested: that those weights give the intended order to stacked marks, marks inside a long letter,
-  marks that make letters, and glottal stops that break ties; and that each button makes its own choice.
+  two marks that both make letters, and glottal stops that break ties; and that each button makes its
+  own choice.
 
 **The list agrees with the stepped comparison** (rules/listing.stet, story/agreement.stet).
 - Proved: every entry is listed once. Stepping any two of them on trial gives the list's order, and
@@ -76,8 +70,9 @@ are checked at run time. To check it all, run `stet prove --thorough` and
 
 **Undeclared characters are flagged and never dropped** (rules/splitting.stet, story/flags.stet).
 - Proved: a base or a mark that wasn't declared makes its piece undeclared, and no pass skips such a
-  piece. Its row counts as flagged, and its character is among the flags.
-- Only tested: counting the words for each flag, drawing the flags, and naming invisible characters.
+  piece. Its row counts as flagged, and it has a flag.
+- Only tested: that the flag names the character without its accents, what its buttons declare,
+  counting the words for each flag, drawing the flags, and naming invisible characters.
 
 **Adding and editing lose no work** (rules/dictionary.stet, rules/archive.stet).
 - Proved: each added word is there afterwards, with its meaning and any breaks that it marks. An edit
@@ -131,8 +126,19 @@ of choices.
 - The page asks before Escape or a reload loses what's typed in a form, or work that couldn't be saved.
   Cancel doesn't ask.
 
-Tone and nasal marks have to be accents on a letter. The page is in English. With 5,000 words, each
-change took about 0.7 seconds on the machine that it was built on.
+## Limits
+
+- An undeclared accent sends its letter after every declared letter, so pêru follows puma. The page
+  doesn't guess whether ê is a letter or a tone.
+- Tone and nasal marks have to be accents on a letter. Tone that's written as numbers can only be
+  declared as letters, so it counts before the letters after it.
+- No second copy is kept of work that "Open" or "Start your own" replaces. Only Undo brings it back,
+  and that ends at a reload, after 100 changes, or at a change in another tab.
+- A word's cell of several lines is only known by the rule above. If it's pasted with no column after
+  it, or has a tab or " = " in it, its lines are read as rows, quotes and all. And two typed lines that
+  happen to meet the rule are held back as one cell.
+- The page is in English. With 5,000 words, each change took about 0.7 seconds on the machine that it
+  was built on.
 
 ## The code
 
