@@ -7,7 +7,7 @@ import ./splitting { Piece }
 import ./weighing { Pass }
 import ./weighing_spec {
   due_positions, due_weight, due_weights, is_own_mark, added_marks, glyph_numbers, mark_numbers,
-  is_skipped, comes_off, remaining_codes, remaining_marks, new_letter_numbers,
+  is_skipped, comes_off, remaining_codes, remaining_marks,
 }
 
 part proofs/precedence

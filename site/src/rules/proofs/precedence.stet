@@ -38,12 +38,6 @@ proof fn same_marks_tie(
     spec base = a.glyphs[0].shape.base
     other_accents_add_nothing(a.glyphs[0].shape.marks, declared, base, alphabet)
     other_accents_add_nothing(b.glyphs[0].shape.marks, declared, base, alphabet)
-    prove added_marks(a, alphabet)
-      == [a.glyphs[0].shape.marks.filter(mark => comes_off(mark, base, alphabet))]
-    prove added_marks(b, alphabet)
-      == [b.glyphs[0].shape.marks.filter(mark => comes_off(mark, base, alphabet))]
-    prove glyph_numbers(added_marks(a, alphabet)[0], declared)
-      == glyph_numbers(added_marks(b, alphabet)[0], declared)
   }
 }
 
@@ -66,18 +60,7 @@ proof fn earlier_letter_is_lighter(a: Piece, b: Piece, alphabet: Alphabet) {
 
   if a.kind == :undeclared {
     prove every code in remaining_codes(b, alphabet) { code >= 0 }
-    end_keeps_order(
-      remaining_codes(a, alphabet),
-      remaining_codes(b, alphabet),
-      new_letter_numbers(a, alphabet),
-      new_letter_numbers(b, alphabet),
-    )
   }
-}
-
-proof fn end_keeps_order(a: [Int], b: [Int], after_a: [Int], after_b: [Int]) {
-  require a < b and every code in b { code >= 0 }
-  claim [4] + a + [-1] + after_a < [4] + b + [-1] + after_b
 }
 
 proof fn other_marks_add_nothing(
