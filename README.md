@@ -22,6 +22,21 @@ Chromium.
    and letters can be dragged. Each word that moves links to one that it changed sides with, and
    you can step that pair both as agreed and on trial. Then agree to the trial, or go back.
 5. **Download** the list as it's now sorted, or all the work to open on another computer.
+6. **Dictionary** shows the finished book, as agreed. Give it a title there, and print it.
+
+## The book
+
+It has every entry once, in the order that stepping them as agreed gives. A trial changes nothing
+that's printed, and a notice on the screen says that it's left out.
+
+- **The title** is "Dictionary" until one is typed. It's kept with the work, and is never on trial.
+- **A word's heading** is the first thing that the pass for letters weighs in it, or "Signs only" if
+  that pass weighs nothing. No heading comes twice.
+- **Entries with the same spelling** are numbered in the book's order, however their accents are
+  stored. If a break changes how a word splits, its letters follow it, as in patsa (p·a·t·s·a).
+- **"How to find a word"** says only what's true of this book. Each pass that breaks ties has the
+  first two neighbours whom it decides as its example, and on the screen that opens the stepper.
+- **On paper** there's only the book, black on white, with the entries in two columns.
 
 ## The rules that it keeps
 
