@@ -41,6 +41,7 @@ pub fn read_saved(text: Str) -> Dictionary? {
 pub spec fn is_same_work(a: Dictionary, b: Dictionary) -> Bool {
   a.agreed == b.agreed
     and a.trial == b.trial
+    and a.title == b.title
     and a.entries.size == b.entries.size
     and every at, entry in a.entries { entry == Entry { ..b.entries[at], id: entry.id } }
 }

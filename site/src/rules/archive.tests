@@ -6,8 +6,9 @@ test "whatever the forms accept can be saved and opened again" (
   letters: Text,
   sign: Char,
   words: List<Text>,
+  title: Text,
 ) {
-  var dictionary = sample()
+  var dictionary = Dictionary { ..sample(), title }
   typed = Declaration { letters, nasal: "ę", tone: "á ǎ", glottal: "{sign}" }
   dictionary.propose(typed.applied_to(dictionary.trial) catch _ { dictionary.trial })
   dictionary.add(parse_lines(words.join("|")))
@@ -22,4 +23,24 @@ test "a damaged file is refused" {
 
 test "entries that share an id are told apart" {
   expect read_dictionary(write_dictionary(sample()).replace(`"id":1,`, `"id":0,`)) == sample()
+}
+
+// The page wrote this before it had titles.
+const older_convention = `{"letters":["t","s"],"nasal_marks":["\u0303"],`
+  + `"tone_marks":["\u0301","\u0300"],"glottal_signs":["'","’","ʼ","ꞌ"],"nasal":"tie_break",`
+  + `"tone":"tie_break","glottal":"tie_break","mark_order":"nasal_first","direction":"from_start",`
+  + `"capitals":"small_first","spaces":"before_letters"}`
+
+pub const untitled_file =
+  `{"entries":[{"id":0,"spelling":"ts","meaning":"hush","agreed_breaks":[1],"trial_breaks":[1]}],`
+    + `"agreed":`
+    + older_convention
+    + `,"trial":`
+    + older_convention
+    + `,"next_id":1}`
+
+test "work from before there were titles still opens" {
+  opened =
+    each(read_dictionary(untitled_file), read_saved(untitled_file)) else panic("it's refused")
+  expect opened.shown_title() == "Dictionary" and opened.entries[0].word(:agreed).breaks == [1]
 }

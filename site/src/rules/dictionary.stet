@@ -1,10 +1,13 @@
 // A committee's work: its words, the convention that it has agreed, and the one that it's trying.
 import json { Json }
+import unicode
 
 import ./convention { Convention }
 import ./glyphs { glyphs_of }
 import ./notation { Line }
 import ./splitting { Word }
+
+pub const usual_title = "Dictionary"
 
 pub type Version = agreed | trial
 
@@ -50,7 +53,14 @@ fn entry_of(id: Int, line: Line) -> Entry {
 }
 
 // The entries are in the order that they were entered, which is also that of their ids.
-pub data Dictionary { entries: List<Entry>, agreed: Convention, trial: Convention, next_id: Int }
+pub data Dictionary {
+  entries: List<Entry>,
+  agreed: Convention,
+  trial: Convention,
+  next_id: Int,
+  // This is as it was typed, so it may be blank.
+  title: Text = "",
+}
 
 pub Dictionary is Json
 
@@ -72,6 +82,7 @@ pub spec fn Dictionary.breaks(self, version: Version) -> [List<Int>] {
 pub spec fn Dictionary.has_only_changed(self, id: Int, before: Dictionary) -> Bool {
   @agreed == before.agreed
     and @trial == before.trial
+    and @title == before.title
     and @entries.size == before.entries.size
     and every at, entry in before.entries {
       if entry.id == id { @entries[at].id == id } else { @entries[at] == entry }
@@ -94,13 +105,18 @@ pub fn Dictionary.convention(self, version: Version) -> Convention {
   if version == :agreed { @agreed } else { @trial }
 }
 
+pub fn Dictionary.shown_title(self) -> Text {
+  trimmed = unicode.trim(@title)
+  if trimmed.is_empty() { usual_title } else { trimmed }
+}
+
 pub fn Dictionary.is_on_trial(self) -> Bool {
   @agreed != @trial or @entries.any(entry => entry.agreed_breaks != entry.trial_breaks)
 }
 
 // The first alphabet has nothing to be tried against, so it's agreed at once.
 pub fn Dictionary.propose(edit self, convention: Convention) {
-  claim @trial == convention and @texts() == (old self).texts()
+  claim @trial == convention and @texts() == (old self).texts() and @title == old @title
   claim if (old @agreed).letters.is_empty() {
     not @is_on_trial() and @breaks(:trial) == (old self).breaks(:trial)
   } else {
@@ -115,7 +131,7 @@ pub fn Dictionary.propose(edit self, convention: Convention) {
 
 pub fn Dictionary.adopt(edit self) {
   // What was on trial becomes what's agreed, and no word is lost.
-  claim not @is_on_trial() and @texts() == (old self).texts()
+  claim not @is_on_trial() and @texts() == (old self).texts() and @title == old @title
   claim @agreed == old @trial and @breaks(:agreed) == (old self).breaks(:trial)
   claim if (old self).is_numbered() { @is_numbered() }
 
@@ -125,7 +141,7 @@ pub fn Dictionary.adopt(edit self) {
 
 pub fn Dictionary.abandon(edit self) {
   // What was agreed comes back exactly, and no word is lost.
-  claim not @is_on_trial() and @texts() == (old self).texts()
+  claim not @is_on_trial() and @texts() == (old self).texts() and @title == old @title
   claim @trial == old @agreed and @breaks(:trial) == (old self).breaks(:agreed)
   claim if (old self).is_numbered() { @is_numbered() }
 
@@ -142,7 +158,7 @@ pub fn Dictionary.add(edit self, lines: [Line]) -> ignorable Int {
   }
 
   claim (old @entries).is_prefix_of(@entries) and result == @entries.size - (old @entries).size
-  claim @agreed == old @agreed and @trial == old @trial
+  claim @agreed == old @agreed and @trial == old @trial and @title == old @title
   claim if (old self).is_numbered() { @is_numbered() }
 
   var known = Set.of(@entries.flat_map(repeats_of))
@@ -220,7 +236,7 @@ fn seams(spelling: Str) -> Map<Int, (Char, Char)> {
 
 pub fn Dictionary.remove(edit self, id: Int) {
   claim @entries == (old @entries).filter(entry => entry.id != id)
-  claim @agreed == old @agreed and @trial == old @trial
+  claim @agreed == old @agreed and @trial == old @trial and @title == old @title
   claim if (old self).is_numbered() { @is_numbered() }
 
   @entries.retain(entry => entry.id != id)

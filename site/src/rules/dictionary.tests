@@ -71,3 +71,9 @@ test "however the rest of a word is corrected, its break stays agreed or not as 
   dictionary.abandon()
   expect dictionary.entries == dictionary_of(with_ts(after.0, is_agreed, after.1)).entries
 }
+
+test "a title is never on trial, and a blank one is Dictionary" {
+  (title, shown) = each(("", "Dictionary"), (" \u{a0}", "Dictionary"), (" Wasi yura ", "Wasi yura"))
+  dictionary = Dictionary { ..dictionary_of("pa"), title }
+  expect dictionary.shown_title() == shown and not dictionary.is_on_trial()
+}
