@@ -31,6 +31,7 @@ const known: List<Character> = [
   Character { typed: "N", base: 'n', is_capital: true },
   Character { typed: "ń", base: 'n', marks: [acute] },
   Character { typed: "ñ", base: 'n', marks: [tilde] },
+  Character { typed: "ñ\u{301}", base: 'n', marks: [tilde, acute] },
   Character { typed: "Ñ\u{301}", base: 'n', marks: [tilde, acute], is_capital: true },
   Character { typed: "ñ\u{303}", base: 'n', marks: [tilde, tilde] },
   Character { typed: "'", base: '\'' },
@@ -42,6 +43,7 @@ const known: List<Character> = [
   Character { typed: "x", base: 'x' },
   Character { typed: "X", base: 'x', is_capital: true },
   Character { typed: "x\u{301}", base: 'x', marks: [acute] },
+  Character { typed: "x\u{300}", base: 'x', marks: [grave] },
   Character { typed: "X\u{300}", base: 'x', marks: [grave], is_capital: true },
   Character { typed: "x\u{303}", base: 'x', marks: [tilde] },
   Character { typed: "x\u{302}", base: 'x', marks: [circumflex] },
