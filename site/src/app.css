@@ -17,6 +17,7 @@ hgroup p { margin: 0; color: #bcd3c5 }
 
 .alert { margin: 0.9rem 1.25rem 0 }
 main { display: grid; grid-template-columns: minmax(0, 1fr); align-items: start; gap: 1rem; max-width: 90rem; margin-inline: auto; padding: 0.9rem 1.25rem 2rem }
+main[hidden] { display: none }
 
 @media screen and (min-width: 64rem) {
   main { grid-template-columns: minmax(0, 1fr) clamp(25rem, 37vw, 32rem); grid-template-rows: auto auto 1fr }

@@ -6,6 +6,7 @@ import widgets/tooltips
 import ./state/bench
 import ./state/work
 import ./views/alphabet_form { AlphabetForm }
+import ./views/book { BookScreen }
 import ./views/comparison { Comparison }
 import ./views/conventions { Conventions }
 import ./views/letters { Letters }
@@ -33,21 +34,43 @@ fn run_command(command: Command) {
 view Page() {
   var listener = shortcuts.Listener()
   var is_declaring = false
+  var is_book_open = false
 
-  <div on.keydown={if @listener.press(event, commands) is some(command) { run_command(command) }}>
+  // The arrow keys are left to the browser while the stepper is out of sight.
+  live usable = commands.filter(command => not @is_book_open or command.id is :undo | :redo)
+
+  fn open_book() {
+    @is_book_open = true
+    Window.focus("book")
+    Window.scroll("html", 0, 0)
+  }
+
+  fn close_book() {
+    @is_book_open = false
+    Window.focus("open-book")
+  }
+
+  fn declare_first_alphabet() {
+    @is_book_open = false
+    @is_declaring = true
+  }
+
+  <div on.keydown={if @listener.press(event, @usable) is some(command) { run_command(command) }}>
     <header class="masthead">
       <hgroup>
         <h1>"Why This Word Comes First"</h1>
         <p>"Your community's own alphabetical order, one step at a time"</p>
       </hgroup>
-      <Toolbar on.start={@is_declaring = true}/>
+      <Toolbar is_book_open={@is_book_open} on.start={declare_first_alphabet()} on.open_book={open_book()}/>
     </header>
     if work.is_unreadable {
       <p class="alert danger" role="alert">
         "The work saved in this browser couldn't be read, so this is the sample. If you downloaded your work, open that file."
       </p>
     }
-    <main>
+    if @is_book_open { <BookScreen on.close={close_book()}/> }
+    // This is only hidden, so that the word list keeps its search and its filter.
+    <main hidden={@is_book_open}>
       <Comparison/>
       <WordList/>
       <Letters on.revise={@is_declaring = true}/>

@@ -7,7 +7,7 @@ import ../rules/dictionary { Dictionary }
 import ../state/files
 import ../state/work
 
-pub view Toolbar(on.start) {
+pub view Toolbar(is_book_open: Bool, on.start, on.open_book) {
   action start_empty() {
     skip if running
 
@@ -50,6 +50,11 @@ pub view Toolbar(on.start) {
         "All the work, to open later"
       </menus.MenuItem>
     </menus.Menu>
+    if not is_book_open {
+      <button id="open-book" class="ghost tool" on.click={on.open_book()}>
+        <Icon name={icons.book_open}/>"Dictionary"
+      </button>
+    }
     <button class="ghost tool outlined" on.click={start_empty()}>"Start your own"</button>
   </div>
 }

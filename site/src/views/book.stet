@@ -1,0 +1,68 @@
+// The finished dictionary, and the controls that only the screen has.
+import icons { Icon }
+
+import ../rules/book { Article, Book, book_of }
+import ../state/work
+import ../story/headings { Heading, heading_of, undeclared_note }
+
+pub view BookScreen(on.close) {
+  live book = book_of(work.dictionary)
+  live headings = @book.sections.map(section => heading_of(section, @book.alphabet))
+
+  <main id="book" tabindex="-1">
+    <div class="row controls">
+      <button on.click={on.close()}><Icon name={icons.arrow_left}/>"Back to our work"</button>
+    </div>
+    if work.is_on_trial {
+      <p class="alert notice" role="status">
+        "What you're trying is left out. This book has only what has been agreed."
+      </p>
+    }
+    if not @headings.is_empty() { <Jumps headings={@headings}/> }
+    <article class="book word">
+      <h2>{work.dictionary.shown_title()}</h2>
+      <Entries book={@book} headings={@headings}/>
+    </article>
+  </main>
+}
+
+view Jumps(headings: [Heading]) {
+  <nav class="jumps" aria-label="Headings">
+    for at, heading in headings key at {
+      <button
+        class="ghost word"
+        class.undeclared={heading.is_undeclared}
+        aria-label="Go to {heading.text()}"
+        on.click={
+          Window.scroll_to("heading-{at}")
+          Window.focus("heading-{at}")
+        }
+      >
+        {heading.name}
+      </button>
+    }
+  </nav>
+}
+
+view Entries(book: Book, headings: [Heading]) {
+  if book.sections.is_empty() { <p class="no-words">"This dictionary has no words yet."</p> }
+  <div class="entries">
+    for at, section in book.sections key at {
+      heading = headings.get(at) else continue
+      <section>
+        <h3 id="heading-{at}" tabindex="-1">
+          <bdi>{heading.name}</bdi>
+          if heading.is_undeclared { <small>", {undeclared_note}"</small> }
+        </h3>
+        for article in section.articles key article.entry.id { <EntryLine article={article}/> }
+      </section>
+    }
+  </div>
+}
+
+view EntryLine(article: Article) {
+  <p class="entry">
+    <bdi class="spelling">{article.entry.spelling}</bdi>
+    " {article.entry.meaning}"
+  </p>
+}

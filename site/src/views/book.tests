@@ -1,0 +1,112 @@
+import test_tabs { BrowserTab, css, open_tab }
+
+import ../looking { first_words }
+
+with test_tabs
+
+fn open_book() -> BrowserTab {
+  tab = open_tab("/")
+  tab.click("Dictionary")
+  tab
+}
+
+fn start_own(letters: Str, lines: Str) -> BrowserTab {
+  tab = open_tab("/")
+  tab.click("Start your own")
+  tab.click("Start empty")
+  tab.type(css("#letters"), letters)
+  tab.click("Use this alphabet")
+  tab.click("Add words")
+  tab.type(css("#new-words"), lines)
+  tab.click("Add to the list")
+  tab.click("Dictionary")
+  tab
+}
+
+fn agree_to(tab: BrowserTab, choices: [Str]) {
+  tab.click("Back to our work")
+  for choice in choices { tab.click(choice) }
+
+  tab.click("Agree to this")
+  tab.click("Dictionary")
+}
+
+fn headings(tab: BrowserTab) -> Text { tab.texts(css(".entries h3")).join(" / ") }
+
+fn under(tab: BrowserTab, heading: Str, part: Str = ".spelling") -> Text {
+  at = tab.texts(css(".entries h3")).find(heading) else panic("there's no such heading")
+  tab.texts(css(".entries section:nth-of-type({at + 1}) {part}")).join(", ")
+}
+
+test "the sample's book has every entry, whatever the list is filtered by" {
+  set_time_limit(120s)
+  tab = open_tab("/")
+  tab.type("Find a word", "pat")
+  tab.click("Dictionary")
+  expect tab.texts(css(".book h2")) == ["Dictionary"] and tab.count(css(".book .entry")) == 30
+  expect headings(tab).replace(" / ", " ") == "a ch h i ɨ k m n ñ ng p s sh t ts w y"
+  expect under(tab, "a", part: ".entry")
+    == "ai ouch!, a'i palm fibre, akari armoured catfish, a'u sloth"
+  expect under(tab, "p") == "patsa, patu, patsi, pêru"
+  expect tab.bounding_box(css(".masthead")).y == 0.0 and tab.is_focused(css("#book"))
+  expect not tab.is_visible(css("#comparison")) and not tab.is_visible(css(".notice"))
+
+  // The work is as it was left.
+  tab.press("left")
+  tab.click("Back to our work")
+  expect first_words(tab, 9) == "patsa, patu, patsi" and tab.is_visible("Step 22 of 22")
+  expect not tab.is_visible(css(".book")) and tab.is_focused("Dictionary")
+}
+
+test "a trial is left out of the book, with a notice, until it's agreed" {
+  set_time_limit(120s)
+  tab = open_book()
+  before = tab.texts(css(".book"))
+  tab.click("Back to our work")
+  tab.click("Glottal stop: last letter")
+  tab.click("Weigh first: tone marks")
+  tab.click("Dictionary")
+  expect tab.texts(css(".book")) == before and tab.has_text(css(".notice"), "left out")
+
+  agree_to(tab, [])
+  expect under(tab, "a") == "ai, akari, a'i, a'u" and under(tab, "m") == "mãru, marú, máru"
+  expect not tab.is_visible(css(".notice"))
+}
+
+const few_letters = "a ch e i k m r s t ts u"
+
+test "a heading says if its character isn't in the alphabet" {
+  set_time_limit(120s)
+  words = "'aka ’ima Ãma ãka áma ama Chama cama ómi oka -re '"
+  tab = start_own(few_letters, words.replace(" ", "\n"))
+  expect headings(tab)
+    == "Signs only / - / a / ch / i / c, not in the alphabet / o, not in the alphabet"
+  expect under(tab, "a") == "'aka, ãka, ama, áma, Ãma"
+  expect tab.texts(css(".jumps button")) == ["Signs only", "-", "a", "ch", "i", "c", "o"]
+
+  agree_to(tab, ["Nasal marks: make new letters", "Glottal stop: first letter"])
+  expect under(tab, "'") == "', 'aka, ’ima" and under(tab, "ã") == "ãka, Ãma"
+}
+
+test "on a phone the book fits, and each heading can be jumped to" {
+  set_time_limit(120s)
+  words = List.filled_by(75, n => "{["a", "k", "u"][n % 3]}ma = {n}") + ["m".repeat(40)]
+  tab = start_own(few_letters, words.join("\n"))
+  tab.resize(360, 640)
+  expect not tab.overflows_horizontally(css("html"))
+  for name in ["u", "a", "k"] {
+    tab.click("Go to {name}")
+    (row, heading) = (tab.bounding_box(css(".jumps")), tab.bounding_box(css("h3", text: name)))
+    expect row.y >= 0.0 and row.y + row.height <= heading.y and heading.y < 150.0
+  }
+}
+
+test "a book with no words says so" {
+  set_time_limit(120s)
+  tab = open_book()
+  tab.click("Start your own")
+  tab.click("Start empty")
+  tab.click("Cancel")
+  tab.click("Dictionary")
+  expect tab.is_visible("This dictionary has no words yet.") and tab.count(css(".jumps")) == 0
+}
