@@ -31,7 +31,7 @@ pub fn show_version(wanted: Version) {
 
 // Every change is made to the trial, so that's where its effect can be seen.
 task follow_changes {
-  restart on work.dictionary
+  restart on work.untitled
 
   @version = :trial
 }

@@ -14,6 +14,9 @@ import ../story/choices { Choice }
 
 pub var history = undo.History<Dictionary>.new(max_steps: 100)
 
+// All that's typed on one visit to the title's field is undone together.
+var is_title_under_way = false
+
 // Once another tab has made a change, undoing this tab's would erase it.
 live saved = storage.slot(
   "dictionary",
@@ -26,7 +29,10 @@ live saved = storage.slot(
 pub live dictionary: Dictionary = @saved.value
 pub live is_unreadable = @saved.is_unreadable
 pub live is_on_trial = @dictionary.is_on_trial()
-pub live rows = listing(@dictionary)
+
+// What's sorted follows this, so that no word is sorted again as the title is typed.
+pub live untitled = Dictionary { ..@dictionary, title: "" }
+pub live rows = listing(@untitled)
 
 // Each of a Dictionary's own changes is proved to keep this, but a handler could go around them.
 tested claim @dictionary.is_numbered()
@@ -38,12 +44,14 @@ task guard_unsaved_work {
 }
 
 // Every change goes through here.
-fn change(make_change: fn(edit Dictionary)) {
+fn change(make_change: fn(edit Dictionary), is_to_title: Bool = false) {
   @saved.read_again()
   var changed = copy @dictionary
   make_change(edit changed)
   if changed == @dictionary { return }
-  @history.record(@dictionary)
+  is_same_step = is_to_title and @is_title_under_way and @history.can_undo()
+  if not is_same_step { @history.record(@dictionary) }
+  @is_title_under_way = is_to_title
   @saved.set(changed)
 }
 
@@ -87,6 +95,10 @@ pub fn remove(shown: Entry) -> Bool {
 pub fn declare(shown: Declaration, convention: Convention) -> Bool {
   change_if(it => declaration_of(it.trial) == shown, it => it.propose(convention))
 }
+
+pub fn begin_title() { @is_title_under_way = false }
+
+pub fn retitle(title: Str) { change(it => it.title = title, is_to_title: true) }
 
 pub fn toggle_break(id: Int, at: Int) { change(it => it.toggle_break(id, at)) }
 

@@ -1,4 +1,6 @@
 main { display: flex; flex-direction: column; gap: 0.75rem; max-width: 50rem; margin-inline: auto; padding: 0.9rem 1.25rem 2rem; outline: none }
+.title { display: flex; flex: 1 1 16rem; align-items: center; gap: 0.5rem; min-width: 0 }
+.title input { flex: 1; min-width: 0; font-size: 1.1rem }
 .notice { margin: 0; border-color: var(--gold); background: var(--gold-wash) }
 
 .jumps { position: sticky; top: 0; z-index: 1; display: flex; flex-wrap: wrap; max-height: 6.5rem; overflow: auto; padding: 0.25rem; background: var(--paper) }

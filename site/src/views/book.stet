@@ -2,16 +2,28 @@
 import icons { Icon }
 
 import ../rules/book { Article, Book, book_of }
+import ../rules/dictionary { usual_title }
 import ../state/work
 import ../story/headings { Heading, heading_of, undeclared_note }
 
 pub view BookScreen(on.close) {
-  live book = book_of(work.dictionary)
+  live book = book_of(work.untitled)
   live headings = @book.sections.map(section => heading_of(section, @book.alphabet))
 
   <main id="book" tabindex="-1">
     <div class="row controls">
       <button on.click={on.close()}><Icon name={icons.arrow_left}/>"Back to our work"</button>
+      <label class="title">
+        "Title"
+        <input
+          class="word"
+          spellcheck="false"
+          placeholder={usual_title}
+          value={work.dictionary.title}
+          on.focus={work.begin_title()}
+          on.input={work.retitle(value)}
+        />
+      </label>
     </div>
     if work.is_on_trial {
       <p class="alert notice" role="status">

@@ -1,6 +1,7 @@
-import test_tabs { BrowserTab, css, open_tab }
+import test_tabs { BrowserTab, becomes_true, css, open_tab }
 
 import ../looking { first_words }
+import ../rules/archive { untitled_file }
 
 with test_tabs
 
@@ -31,6 +32,8 @@ fn agree_to(tab: BrowserTab, choices: [Str]) {
   tab.click("Dictionary")
 }
 
+fn title(tab: BrowserTab) -> Text { tab.texts(css(".book h2")).join("") }
+
 fn headings(tab: BrowserTab) -> Text { tab.texts(css(".entries h3")).join(" / ") }
 
 fn under(tab: BrowserTab, heading: Str, part: Str = ".spelling") -> Text {
@@ -43,7 +46,7 @@ test "the sample's book has every entry, whatever the list is filtered by" {
   tab = open_tab("/")
   tab.type("Find a word", "pat")
   tab.click("Dictionary")
-  expect tab.texts(css(".book h2")) == ["Dictionary"] and tab.count(css(".book .entry")) == 30
+  expect title(tab) == "Dictionary" and tab.count(css(".book .entry")) == 30
   expect headings(tab).replace(" / ", " ") == "a ch h i ɨ k m n ñ ng p s sh t ts w y"
   expect under(tab, "a", part: ".entry")
     == "ai ouch!, a'i palm fibre, akari armoured catfish, a'u sloth"
@@ -101,12 +104,73 @@ test "on a phone the book fits, and each heading can be jumped to" {
   }
 }
 
-test "a book with no words says so" {
+test "starting again gives a book with the usual title and no words" {
   set_time_limit(120s)
   tab = open_book()
+  tab.type("Title", "Wasi yura")
   tab.click("Start your own")
   tab.click("Start empty")
   tab.click("Cancel")
   tab.click("Dictionary")
   expect tab.is_visible("This dictionary has no words yet.") and tab.count(css(".jumps")) == 0
+  expect title(tab) == "Dictionary"
+}
+
+fn open_file(tab: BrowserTab, contents: [u8]) {
+  tab.add_file("work.json", "application/json", contents)
+  tab.type(css("input[type=file]"), "work.json")
+  tab.click("Open the file")
+}
+
+test "the title is kept in the browser and in the file, and an older file has the usual one" {
+  set_time_limit(120s)
+  tab = open_book()
+  tab.type("Title", "Wasi yura")
+  expect title(tab) == "Wasi yura" and not tab.is_visible(css(".notice"))
+  tab.reload()
+  expect tab.count(css(".trial")) == 0
+  tab.click("Dictionary")
+  expect title(tab) == "Wasi yura"
+  tab.click("Download")
+  tab.click("All the work, to open later")
+
+  other = open_tab("/", browser: "laptop")
+  open_file(other, tab.downloads()[0].body)
+  other.click("Dictionary")
+  expect title(other) == "Wasi yura"
+  open_file(other, untitled_file.bytes)
+  expect title(other) == "Dictionary" and other.texts(css(".book .spelling")) == ["ts"]
+}
+
+test "a title is undone whole, and going back from a trial leaves it" {
+  set_time_limit(120s)
+  tab = open_tab("/")
+  tab.click("Glottal stop: last letter")
+  tab.click("Dictionary")
+  tab.focus("Title")
+  for key in ["a", "space", "i"] { tab.press(key) }
+
+  tab.focus("Back to our work")
+  tab.type("Title", "Yura")
+  tab.click("Undo")
+  expect title(tab) == "a i" and tab.value("Title") == "a i"
+  tab.click("Undo")
+  expect title(tab) == "Dictionary" and tab.is_visible(css(".notice"))
+  tab.click("Redo")
+  tab.click("Back to our work")
+  tab.click("Go back to what was agreed")
+  tab.click("Dictionary")
+  expect title(tab) == "a i"
+}
+
+test "a title that's typed while another tab works loses none of that work" {
+  set_time_limit(120s)
+  tab = open_book()
+  tab.type("Title", "Wasi")
+  other = open_tab("/")
+  other.click("Glottal stop: last letter")
+  expect becomes_true(5s, () => tab.is_visible(css(".notice")))
+  tab.type("Title", "Wasi yura")
+  tab.click("Undo")
+  expect title(tab) == "Wasi" and tab.is_visible(css(".notice")) and tab.is_disabled("Undo")
 }
