@@ -1,11 +1,15 @@
 // The finished dictionary: every entry in the agreed order, under its heading.
+import unicode
+
 import ./alphabet { Alphabet }
 import ./dictionary { Dictionary, Entry }
 import ./listing { Row, listing }
+import ./splitting { Word, split }
 import ./weighing { Reading, Weight }
 
-// An entry as the book has it.
-pub data Article { entry: Entry, reading: Frozen<Reading> }
+// An entry as the book has it. It has a number if another has the same spelling, and shows its
+// letters if a break changes how it splits.
+pub data Article { entry: Entry, reading: Frozen<Reading>, number: Int?, shows_letters: Bool }
 
 // `opening` is the first weight that the pass for letters gives each of these words. It's none for
 // the words in which that pass weighs nothing.
@@ -14,8 +18,9 @@ pub data Section { opening: Weight?, articles: List<Article> }
 pub data Book { alphabet: Alphabet, sections: List<Section> }
 
 pub fn book_of(dictionary: Dictionary) -> Book {
-  articles = articles_of(listing(as_agreed(dictionary)))
-  Book { alphabet: Alphabet(dictionary.agreed), sections: sections_of(articles) }
+  alphabet = Alphabet(dictionary.agreed)
+  articles = articles_of(listing(as_agreed(dictionary)), alphabet)
+  Book { alphabet, sections: sections_of(articles) }
 }
 
 // The book is made from this, so nothing that's on trial can get into it.
@@ -27,8 +32,34 @@ fn as_agreed(dictionary: Dictionary) -> Dictionary {
   }
 }
 
-fn articles_of(rows: [Row]) -> List<Article> {
-  rows.map(row => Article { entry: row.entry, reading: row.reading })
+fn articles_of(rows: [Row], alphabet: Alphabet) -> List<Article> {
+  numbers = numbers_of(rows.map(row => unicode.nfc(row.entry.spelling)))
+  List.filled_by(rows.size, at => Article {
+    entry: rows[at].entry,
+    reading: rows[at].reading,
+    number: numbers[at],
+    shows_letters: is_split_by_a_break(rows[at], alphabet),
+  })
+}
+
+fn numbers_of(spellings: [Text]) -> List<Int?> {
+  var counts = Map<Text, Int>(), turns = List<Int>()
+  for spelling in spellings {
+    turn = (counts.get(spelling) else 0) + 1
+    counts[spelling] = turn
+    turns.push(turn)
+  }
+
+  List.filled_by(spellings.size, at => if counts.get(spellings[at]) == 1 {
+    none
+  } else {
+    some(turns[at])
+  })
+}
+
+fn is_split_by_a_break(row: Row, alphabet: Alphabet) -> Bool {
+  not row.entry.agreed_breaks.is_empty()
+    and row.reading.pieces != split(Word { spelling: row.entry.spelling }, alphabet)
 }
 
 fn Article.opening(self) -> Weight? { (try @reading.sort_key.first()).first() }

@@ -48,6 +48,8 @@ pub fn visible(text: Str) -> Text {
   shown
 }
 
+pub fn dotted(pieces: [Piece]) -> Text { pieces.map(piece => visible(piece.text())).join("·") }
+
 // Says in a word or two what a pass sees in a piece.
 pub fn caption(piece: Piece, pass: Pass, alphabet: Alphabet) -> Text {
   match pass {

@@ -15,6 +15,7 @@ h3 { margin: 1em 0 0.3em; border-bottom: 1px solid; font-size: 1.5em; letter-spa
 h3 small { color: inherit; font-size: 0.6em; font-style: italic; font-weight: 400 }
 .entry { margin: 0 0 0.2em; padding-inline-start: 1.2em; text-indent: -1.2em }
 .spelling { font-weight: 700; white-space: pre-wrap }
+sub { font-size: 0.7em; line-height: 0 }
 
 @media screen and (max-width: 40rem) {
   main { padding-inline: 0.5rem }

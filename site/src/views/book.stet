@@ -5,6 +5,7 @@ import ../rules/book { Article, Book, book_of }
 import ../rules/dictionary { usual_title }
 import ../state/work
 import ../story/headings { Heading, heading_of, undeclared_note }
+import ../story/names { dotted }
 
 pub view BookScreen(on.close) {
   live book = book_of(work.untitled)
@@ -74,7 +75,13 @@ view Entries(book: Book, headings: [Heading]) {
 
 view EntryLine(article: Article) {
   <p class="entry">
-    <bdi class="spelling">{article.entry.spelling}</bdi>
+    <Headword article={article}/>
+    if article.shows_letters { " (" <bdi>{dotted(article.reading.pieces)}</bdi> ")" }
     " {article.entry.meaning}"
   </p>
+}
+
+view Headword(article: Article) {
+  <bdi class="spelling">{article.entry.spelling}</bdi>
+  if article.number is some(number) { <sub>"{number}"</sub> }
 }

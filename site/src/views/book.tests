@@ -50,7 +50,8 @@ test "the sample's book has every entry, whatever the list is filtered by" {
   expect headings(tab).replace(" / ", " ") == "a ch h i ɨ k m n ñ ng p s sh t ts w y"
   expect under(tab, "a", part: ".entry")
     == "ai ouch!, a'i palm fibre, akari armoured catfish, a'u sloth"
-  expect under(tab, "p") == "patsa, patu, patsi, pêru"
+  expect under(tab, "p", part: ".entry")
+    == "patsa (p·a·t·s·a) footpath, patu duck, patsi pepper, pêru firefly"
   expect tab.bounding_box(css(".masthead")).y == 0.0 and tab.is_focused(css("#book"))
   expect not tab.is_visible(css("#comparison")) and not tab.is_visible(css(".notice"))
 
@@ -89,6 +90,17 @@ test "a heading says if its character isn't in the alphabet" {
 
   agree_to(tab, ["Nasal marks: make new letters", "Glottal stop: first letter"])
   expect under(tab, "'") == "', 'aka, ’ima" and under(tab, "ã") == "ãka, Ãma"
+}
+
+test "entries that are spelled alike are numbered, and a break that matters is shown" {
+  set_time_limit(120s)
+  lines = "ma = hand\nmá = mother\nma = water\ntsa = leaf\nt|sa = path\na|ta = egg"
+  tab = start_own(few_letters, lines)
+  expect tab.texts(css(".entries section"))
+    == ["a ata egg", "m ma1 hand ma2 water má mother", "t tsa1 (t·s·a) path", "ts tsa2 leaf"]
+  expect tab.texts(css(".entries sub")) == ["1", "2", "1", "2"]
+  agree_to(tab, ["Tone marks: ignored"])
+  expect under(tab, "m", part: ".entry") == "ma1 hand, má mother, ma2 water"
 }
 
 test "on a phone the book fits, and each heading can be jumped to" {
