@@ -23,6 +23,10 @@ pub fn book_of(dictionary: Dictionary) -> Book {
   Book { alphabet, sections: sections_of(articles) }
 }
 
+pub fn Book.has_article(self, test: fn(Article) -> Bool) -> Bool {
+  @sections.any(section => section.articles.any(article => test(article)))
+}
+
 // The book is made from this, so nothing that's on trial can get into it.
 fn as_agreed(dictionary: Dictionary) -> Dictionary {
   Dictionary {

@@ -8,6 +8,7 @@ import ../rules/splitting { Piece, Word, split }
 import ../rules/weighing { accents, own_letter_marks, weigh }
 import ./names { visible }
 
+pub const signs_only = "Signs only"
 pub const undeclared_note = "not in the alphabet"
 
 pub data Heading { name: Text, is_undeclared: Bool = false }
@@ -18,13 +19,13 @@ pub fn Heading.text(self) -> Text {
 
 pub fn heading_of(section: Section, alphabet: Alphabet) -> Heading {
   pieces = section.articles[0].reading.pieces
-  first = weigh(pieces, :letters, alphabet).first() else return Heading { name: "Signs only" }
+  first = weigh(pieces, :letters, alphabet).first() else return Heading { name: signs_only }
   piece = pieces[first.piece]
   Heading { name: letter_name(piece, alphabet), is_undeclared: piece.kind == :undeclared }
 }
 
 // Writes all that the pass for letters sees in a piece, and nothing else.
-fn letter_name(piece: Piece, alphabet: Alphabet) -> Text {
+pub fn letter_name(piece: Piece, alphabet: Alphabet) -> Text {
   match piece.kind {
     :glottal => "{alphabet.convention.glottal_signs[0]}"
     // A hyphen that's declared as a letter or a glottal stop has that heading to itself.
@@ -47,7 +48,7 @@ fn letter_name(piece: Piece, alphabet: Alphabet) -> Text {
   }
 }
 
-fn is_hyphen_a_space(alphabet: Alphabet) -> Bool {
+pub fn is_hyphen_a_space(alphabet: Alphabet) -> Bool {
   split(Word { spelling: "-" }, alphabet)[0].kind == :space
 }
 

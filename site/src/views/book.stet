@@ -4,6 +4,7 @@ import icons { Icon }
 import ../rules/book { Article, Book, book_of }
 import ../rules/dictionary { usual_title }
 import ../state/work
+import ../story/guide { about_ties, guide_to }
 import ../story/headings { Heading, heading_of, undeclared_note }
 import ../story/names { dotted }
 
@@ -34,6 +35,7 @@ pub view BookScreen(on.close) {
     if not @headings.is_empty() { <Jumps headings={@headings}/> }
     <article class="book word">
       <h2>{work.dictionary.shown_title()}</h2>
+      <HowToFind book={@book}/>
       <Entries book={@book} headings={@headings}/>
     </article>
   </main>
@@ -55,6 +57,20 @@ view Jumps(headings: [Heading]) {
       </button>
     }
   </nav>
+}
+
+view HowToFind(book: Book) {
+  live guide = guide_to(book)
+
+  <section class="guide">
+    <h3>"How to find a word"</h3>
+    for at, paragraph in @guide.opening key at { <p>{paragraph}</p> }
+    <p>{about_ties}</p>
+    <ol>
+      for tie_break in @guide.tie_breaks { <li>{tie_break.rule}</li> }
+    </ol>
+    <p>{@guide.closing}</p>
+  </section>
 }
 
 view Entries(book: Book, headings: [Heading]) {

@@ -36,6 +36,11 @@ fn title(tab: BrowserTab) -> Text { tab.texts(css(".book h2")).join("") }
 
 fn headings(tab: BrowserTab) -> Text { tab.texts(css(".entries h3")).join(" / ") }
 
+// The first word of each thing that's said to break ties.
+fn ties(tab: BrowserTab) -> List<Text> {
+  tab.texts(css(".guide li")).map(rule => Text(rule.cut(' ').0))
+}
+
 fn under(tab: BrowserTab, heading: Str, part: Str = ".spelling") -> Text {
   at = tab.texts(css(".entries h3")).find(heading) else panic("there's no such heading")
   tab.texts(css(".entries section:nth-of-type({at + 1}) {part}")).join(", ")
@@ -52,6 +57,9 @@ test "the sample's book has every entry, whatever the list is filtered by" {
     == "ai ouch!, a'i palm fibre, akari armoured catfish, a'u sloth"
   expect under(tab, "p", part: ".entry")
     == "patsa (p·a·t·s·a) footpath, patu duck, patsi pepper, pêru firefly"
+  expect tab.texts(css(".book h2, .book h3"))[..3] == ["Dictionary", "How to find a word", "a"]
+  expect tab.has_text(css(".guide"), "21 letters") and tab.has_text(css(".guide"), "‹ê› and ‹f›")
+  expect ties(tab) == ["Nasal", "Tone", "Glottal", "Capitals"]
   expect tab.bounding_box(css(".masthead")).y == 0.0 and tab.is_focused(css("#book"))
   expect not tab.is_visible(css("#comparison")) and not tab.is_visible(css(".notice"))
 
@@ -75,6 +83,11 @@ test "a trial is left out of the book, with a notice, until it's agreed" {
   agree_to(tab, [])
   expect under(tab, "a") == "ai, akari, a'i, a'u" and under(tab, "m") == "mãru, marú, máru"
   expect not tab.is_visible(css(".notice"))
+  expect tab.has_text(
+    css(".guide"),
+    "It counts as a letter, and comes after every letter of the alphabet.",
+  )
+  expect ties(tab) == ["Tone", "Nasal", "Capitals"]
 }
 
 const few_letters = "a ch e i k m r s t ts u"
