@@ -50,6 +50,11 @@ view Page() {
     Window.focus("open-book")
   }
 
+  fn follow(first_id: Int, second_id: Int) {
+    @is_book_open = false
+    bench.explain(first_id, second_id, wanted: :agreed)
+  }
+
   fn declare_first_alphabet() {
     @is_book_open = false
     @is_declaring = true
@@ -61,14 +66,20 @@ view Page() {
         <h1>"Why This Word Comes First"</h1>
         <p>"Your community's own alphabetical order, one step at a time"</p>
       </hgroup>
-      <Toolbar is_book_open={@is_book_open} on.start={declare_first_alphabet()} on.open_book={open_book()}/>
+      <Toolbar
+        is_book_open={@is_book_open}
+        on.start={declare_first_alphabet()}
+        on.open_book={open_book()}
+      />
     </header>
     if work.is_unreadable {
       <p class="alert danger" role="alert">
         "The work saved in this browser couldn't be read, so this is the sample. If you downloaded your work, open that file."
       </p>
     }
-    if @is_book_open { <BookScreen on.close={close_book()}/> }
+    if @is_book_open {
+      <BookScreen on.close={close_book()} on.follow={follow(value.0, value.1)}/>
+    }
     // This is only hidden, so that the word list keeps its search and its filter.
     <main hidden={@is_book_open}>
       <Comparison/>

@@ -2,10 +2,11 @@
 import unicode
 
 import ./alphabet { Alphabet }
+import ./comparing { steps }
 import ./dictionary { Dictionary, Entry }
 import ./listing { Row, listing }
 import ./splitting { Word, split }
-import ./weighing { Reading, Weight }
+import ./weighing { Pass, Reading, Weight, passes }
 
 // An entry as the book has it. It has a number if another has the same spelling, and shows its
 // letters if a break changes how it splits.
@@ -15,12 +16,19 @@ pub data Article { entry: Entry, reading: Frozen<Reading>, number: Int?, shows_l
 // the words in which that pass weighs nothing.
 pub data Section { opening: Weight?, articles: List<Article> }
 
-pub data Book { alphabet: Alphabet, sections: List<Section> }
+// The first two neighbours whom a pass decides.
+pub data Example { pass: Pass, first: Article, second: Article }
+
+pub data Book { alphabet: Alphabet, sections: List<Section>, examples: List<Example> }
 
 pub fn book_of(dictionary: Dictionary) -> Book {
   alphabet = Alphabet(dictionary.agreed)
   articles = articles_of(listing(as_agreed(dictionary)), alphabet)
-  Book { alphabet, sections: sections_of(articles) }
+  Book {
+    alphabet,
+    sections: sections_of(articles),
+    examples: examples_of(articles, passes(dictionary.agreed)),
+  }
 }
 
 pub fn Book.has_article(self, test: fn(Article) -> Bool) -> Bool {
@@ -80,4 +88,17 @@ fn sections_of(articles: [Article]) -> List<Section> {
   }
 
   sections
+}
+
+fn examples_of(articles: [Article], in_turn: [Pass]) -> List<Example> {
+  var examples = List<Example>()
+  for at in 1..articles.size {
+    (first, second) = (articles[at - 1], articles[at])
+    last = steps(first.reading.sort_key, second.reading.sort_key).last() else continue
+    pass = in_turn[last.pass]
+    if last.order == :tie or pass == :letters { continue }
+    if not examples.any(it => it.pass == pass) { examples.push(Example { pass, first, second }) }
+  }
+
+  examples
 }

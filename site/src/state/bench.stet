@@ -46,9 +46,11 @@ pub fn suggest_pair() {
   go_to_decision()
 }
 
-pub fn explain(first_id: Int, second_id: Int) {
+pub fn explain(first_id: Int, second_id: Int, wanted: Version = :trial) {
   @picks = [:listed(first_id), :listed(second_id)]
-  @version = :trial
+
+  // With nothing on trial the two are the same, and breaks can only be marked on the trial.
+  @version = if work.is_on_trial { wanted } else { :trial }
   go_to_decision()
   Window.scroll_to("comparison")
   Window.focus("comparison")

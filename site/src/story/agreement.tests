@@ -1,8 +1,10 @@
 import ../rules/alphabet { Alphabet }
+import ../rules/book { book_of }
 import ../rules/convention { Convention }
 import ../rules/notation { parse_lines }
 import ../rules/plain_order { Sketch, plain_order, with_plain_letters }
 import ../rules/plain_splitting { plain_split }
+import ../rules/weighing { Pass }
 import ./choices { Choice }
 import ./flags { flags }
 import ./narration { narrate }
@@ -71,6 +73,32 @@ test "after any changes, the list and its former places are the plain model's" (
     agreed = plain_list(dictionary, :agreed)
     for row in rows { expect agreed[row.former] == row.entry.id }
   }
+}
+
+test "after any changes, the book and its examples are the plain model's, as agreed" (
+  words: Sketches,
+  choices: Convention,
+  changes: Changes,
+) {
+  set_time_limit(120s)
+  var dictionary = Dictionary(with_plain_letters(choices))
+  for word in words { make_change(edit dictionary, :add(word)) }
+
+  for change in changes { make_change(edit dictionary, change) }
+
+  book = book_of(dictionary)
+  entries = book.sections.flat_map(section => section.articles.map(article => article.entry))
+  expect entries.map(entry => entry.id) == plain_list(dictionary, :agreed)
+
+  pieces = entries.map(entry => plain_split(entry.word(:agreed), dictionary.agreed))
+  var due = List<(Pass, Int, Int)>()
+  for at in 1..entries.size {
+    pass = plain_order(pieces[at - 1], pieces[at], dictionary.agreed).1 else continue
+    if pass == :letters or due.any(it => it.0 == pass) { continue }
+    due.push((pass, entries[at - 1].id, entries[at].id))
+  }
+
+  expect book.examples.map(it => (it.pass, it.first.entry.id, it.second.entry.id)) == due
 }
 
 // The proofs only cover calls that return, so this looks for one that doesn't.

@@ -1,7 +1,14 @@
+import unicode
+
 import ../rules/book { book_of }
 import ../rules/convention { Glottal }
+import ../rules/declaring { Declaration }
+import ../rules/dictionary { Dictionary }
+import ../rules/notation { parse_lines }
+import ../rules/plain_order { with_plain_letters }
 import ../rules/sample { sample }
 import ./examples { dictionary_of }
+import ./headings { heading_of }
 
 fn guide_of(letters: Str, lines: Str = "", choices: Convention = Convention {}) -> Guide {
   guide_to(book_of(dictionary_of(letters, lines, choices: choices)))
@@ -120,4 +127,35 @@ test "undeclared characters are named once each, as their headings would be" {
   expect guide_of("a o", lines: words).says("The character ‹x› is")
   expect guide_of("a", lines: words, choices: Convention { tone: :own_letter })
     .says("‹o›, ‹ó› and ‹x›")
+}
+
+type Few = List<Text> where it.size <= 6
+
+// The proofs only cover calls that return, so this looks for one that doesn't.
+test "any words under any alphabet that the form accepts make a book" (
+  typed: Few,
+  letters: Few,
+  signs: List<Char>,
+  choices: Convention,
+) {
+  set_time_limit(120s)
+  glottal = signs[..min(signs.size, 2)].map(sign => "{sign}").join(" ")
+  declaration = Declaration { letters: letters.join(" "), nasal: "ã", tone: "á à", glottal }
+  convention = declaration.applied_to(choices) catch _ { with_plain_letters(choices) }
+  var dictionary = Dictionary(convention)
+  for text in typed + letters + [glottal] {
+    dictionary.add(parse_lines("{text}\n{unicode.upper(text)}"))
+    for character in text.first_bytes(8).chars {
+      dictionary.add(
+        parse_lines("{character}\n{character}\u{301}\n{character}\u{303}\n{character}'")
+      )
+    }
+  }
+
+  book = book_of(dictionary)
+  guide = guide_to(book)
+  for example in book.examples { expect guide.passes().has(example.pass) }
+
+  headings = book.sections.map(section => heading_of(section, book.alphabet).text())
+  expect Set.of(headings).size == headings.size
 }

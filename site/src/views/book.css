@@ -11,6 +11,7 @@ main { display: flex; flex-direction: column; gap: 0.75rem; max-width: 50rem; ma
 h2 { margin: 0 0 1em; font-size: 2.2em; letter-spacing: 0; text-align: center }
 .guide { margin-bottom: 2em }
 .guide p, .guide ol, .guide li { margin: 0.5em 0 }
+.example { font: inherit; text-align: start; text-decoration: underline; white-space: normal }
 .no-words { font-style: italic; text-align: center }
 
 h3 { margin: 1em 0 0.3em; border-bottom: 1px solid; font-size: 1.5em; letter-spacing: 0; outline: none; scroll-margin-top: 7rem }

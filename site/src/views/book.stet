@@ -1,14 +1,15 @@
 // The finished dictionary, and the controls that only the screen has.
 import icons { Icon }
 
-import ../rules/book { Article, Book, book_of }
+import ../rules/book { Article, Book, Example, book_of }
 import ../rules/dictionary { usual_title }
 import ../state/work
 import ../story/guide { about_ties, guide_to }
 import ../story/headings { Heading, heading_of, undeclared_note }
 import ../story/names { dotted }
 
-pub view BookScreen(on.close) {
+// `on.follow` gets the ids of an example's two entries.
+pub view BookScreen(on.close, on.follow: (Int, Int)) {
   live book = book_of(work.untitled)
   live headings = @book.sections.map(section => heading_of(section, @book.alphabet))
 
@@ -35,7 +36,7 @@ pub view BookScreen(on.close) {
     if not @headings.is_empty() { <Jumps headings={@headings}/> }
     <article class="book word">
       <h2>{work.dictionary.shown_title()}</h2>
-      <HowToFind book={@book}/>
+      <HowToFind book={@book} on.follow={on.follow((value.first.entry.id, value.second.entry.id))}/>
       <Entries book={@book} headings={@headings}/>
     </article>
   </main>
@@ -59,7 +60,7 @@ view Jumps(headings: [Heading]) {
   </nav>
 }
 
-view HowToFind(book: Book) {
+view HowToFind(book: Book, on.follow: Example) {
   live guide = guide_to(book)
 
   <section class="guide">
@@ -67,10 +68,25 @@ view HowToFind(book: Book) {
     for at, paragraph in @guide.opening key at { <p>{paragraph}</p> }
     <p>{about_ties}</p>
     <ol>
-      for tie_break in @guide.tie_breaks { <li>{tie_break.rule}</li> }
+      for tie_break in @guide.tie_breaks {
+        <li>
+          {tie_break.rule}
+          if book.examples.first_where(it => it.pass == tie_break.pass) is some(example) {
+            " For example, "
+            <button class="link example" on.click={on.follow(example)}>
+              <Pair example={example}/>
+            </button>
+            "."
+          }
+        </li>
+      }
     </ol>
     <p>{@guide.closing}</p>
   </section>
+}
+
+view Pair(example: Example) {
+  <Headword article={example.first}/> " comes before " <Headword article={example.second}/>
 }
 
 view Entries(book: Book, headings: [Heading]) {

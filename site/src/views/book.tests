@@ -1,6 +1,6 @@
 import test_tabs { BrowserTab, becomes_true, css, open_tab }
 
-import ../looking { first_words }
+import ../looking { first_words, narration, question }
 import ../rules/archive { untitled_file }
 
 with test_tabs
@@ -88,6 +88,46 @@ test "a trial is left out of the book, with a notice, until it's agreed" {
     "It counts as a letter, and comes after every letter of the alphabet.",
   )
   expect ties(tab) == ["Tone", "Nasal", "Capitals"]
+  expect tab.texts(css(".example")) == ["mãru comes before marú", "ɨa comes before Ɨa"]
+  expect tab.count(css(".guide li:nth-child(2) .example")) == 0
+}
+
+test "an example opens the stepper on its two entries" {
+  set_time_limit(120s)
+  tab = open_book()
+  expect tab.texts(css(".example")) == [
+    "máru comes before mãru",
+    "marú comes before máru",
+    "ai comes before a'i",
+    "ɨa comes before Ɨa",
+  ]
+
+  tab.click(css(".guide li:first-child .example"))
+  expect question(tab) == "Why máru comes before mãru" and tab.is_focused(css("#comparison"))
+  expect narration(tab).ends_with("in the order of the nasal marks.")
+
+  // Nothing is on trial, so the stepper isn't left where no break can be marked.
+  tab.type("First word", "patsi")
+  tab.press("escape")
+  expect tab.is_enabled("Mark a break before s in the first word")
+}
+
+test "an example is stepped as agreed, though the trial turns it round" {
+  set_time_limit(120s)
+  tab = open_tab("/")
+  tab.click("Weigh first: tone marks")
+  tab.click("Dictionary")
+  tab.type("Title", "Wasi yura")
+  tab.click(css(".guide li:first-child .example"))
+  expect question(tab) == "Why máru comes before mãru"
+  expect tab.texts(css(".version[aria-pressed=true]")) == ["As agreed máru first, on nasal marks"]
+}
+
+test "a glottal sign that's in the alphabet heads its words, and breaks no tie" {
+  set_time_limit(120s)
+  tab = start_own("a i ’ k r u", "'aka\n’ira\nika\nkara")
+  expect tab.texts(css(".entries section")) == ["i ika", "’ 'aka ’ira", "k kara"]
+  expect ties(tab) == ["Nasal", "Tone", "Capitals"] and tab.count(css(".example")) == 0
 }
 
 const few_letters = "a ch e i k m r s t ts u"
