@@ -12,6 +12,7 @@ h2 { margin: 0 0 1em; font-size: 2.2em; letter-spacing: 0; text-align: center }
 .guide { margin-bottom: 2em }
 .guide p, .guide ol, .guide li { margin: 0.5em 0 }
 .example { font: inherit; text-align: start; text-decoration: underline; white-space: normal }
+.on-paper { display: none }
 .no-words { font-style: italic; text-align: center }
 
 h3 { margin: 1em 0 0.3em; border-bottom: 1px solid; font-size: 1.5em; letter-spacing: 0; outline: none; scroll-margin-top: 7rem }
@@ -26,4 +27,16 @@ sub { font-size: 0.7em; line-height: 0 }
   .book { padding: 1.5rem 1rem }
   h2 { font-size: 1.7em }
   h3 { scroll-margin-top: 4.5rem }
+}
+
+@media print {
+  main { display: block; max-width: none; padding: 0 }
+  .controls, .notice, .jumps, .example { display: none }
+  .on-paper { display: inline }
+  .book { padding: 0; border: 0; background: none; color: #000; font-size: 11pt }
+  .book * { color: inherit }
+  .entries { columns: 2; column-gap: 2em }
+  .lead, .entry, li { break-inside: avoid }
+  h3 { break-after: avoid }
+  .entries section:first-child h3 { margin-top: 0 }
 }

@@ -13,6 +13,8 @@ pub view BookScreen(on.close, on.follow: (Int, Int)) {
   live book = book_of(work.untitled)
   live headings = @book.sections.map(section => heading_of(section, @book.alphabet))
 
+  // A browser writes this in the paper's margin, and names a PDF by it.
+  <title>{work.dictionary.shown_title()}</title>
   <main id="book" tabindex="-1">
     <div class="row controls">
       <button on.click={on.close()}><Icon name={icons.arrow_left}/>"Back to our work"</button>
@@ -27,6 +29,7 @@ pub view BookScreen(on.close, on.follow: (Int, Int)) {
           on.input={work.retitle(value)}
         />
       </label>
+      <button class="primary" on.click={Window.print()}><Icon name={icons.printer}/>"Print"</button>
     </div>
     if work.is_on_trial {
       <p class="alert notice" role="status">
@@ -76,6 +79,7 @@ view HowToFind(book: Book, on.follow: Example) {
             <button class="link example" on.click={on.follow(example)}>
               <Pair example={example}/>
             </button>
+            <span class="on-paper"><Pair example={example}/></span>
             "."
           }
         </li>
@@ -95,11 +99,15 @@ view Entries(book: Book, headings: [Heading]) {
     for at, section in book.sections key at {
       heading = headings.get(at) else continue
       <section>
-        <h3 id="heading-{at}" tabindex="-1">
-          <bdi>{heading.name}</bdi>
-          if heading.is_undeclared { <small>", {undeclared_note}"</small> }
-        </h3>
-        for article in section.articles key article.entry.id { <EntryLine article={article}/> }
+        // Not every browser heeds `break-after: avoid`, so a heading shares a box with an entry.
+        <div class="lead">
+          <h3 id="heading-{at}" tabindex="-1">
+            <bdi>{heading.name}</bdi>
+            if heading.is_undeclared { <small>", {undeclared_note}"</small> }
+          </h3>
+          <EntryLine article={section.articles[0]}/>
+        </div>
+        for article in section.articles[1..] key article.entry.id { <EntryLine article={article}/> }
       </section>
     }
   </div>

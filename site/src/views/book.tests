@@ -18,7 +18,7 @@ fn start_own(letters: Str, lines: Str) -> BrowserTab {
   tab.type(css("#letters"), letters)
   tab.click("Use this alphabet")
   tab.click("Add words")
-  tab.type(css("#new-words"), lines)
+  tab.paste(css("#new-words"), lines)
   tab.click("Add to the list")
   tab.click("Dictionary")
   tab
@@ -238,4 +238,66 @@ test "a title that's typed while another tab works loses none of that work" {
   tab.type("Title", "Wasi yura")
   tab.click("Undo")
   expect title(tab) == "Wasi" and tab.is_visible(css(".notice")) and tab.is_disabled("Undo")
+}
+
+fn printout(tab: BrowserTab) -> List<Text> {
+  tab.set_printing(true)
+  expect tab.texts(css("body")) == tab.texts(css(".book")) and tab.texts(css("button")).is_empty()
+  printed = tab.texts(css("body"))
+  tab.set_printing(false)
+  printed
+}
+
+test "only the book is printed, examples and all, and a trial changes none of it" {
+  set_time_limit(120s)
+  tab = open_book()
+  before = printout(tab)
+  expect before[0].contains("For example, máru comes before mãru.") and tab.title() == "Dictionary"
+  tab.click("Back to our work")
+  expect tab.title() == "Why This Word Comes First"
+  tab.click("Glottal stop: last letter")
+  tab.click("Weigh first: tone marks")
+  tab.click("Declare f as a letter")
+  tab.click("Dictionary")
+  tab.click("Print")
+  expect printout(tab) == before and tab.is_visible(css(".notice"))
+}
+
+test "the printed entries are in two columns, and no heading ends a column" {
+  set_time_limit(120s)
+
+  // Left alone, the heading u would just fit at the foot of the first column for some of these.
+  count = each(4, 5, 6)
+  words = List.filled_by(count, n => "a = {n}") + List.filled_by(8, n => "u = {n}")
+  tab = start_own(few_letters, words.join("\n"))
+  tab.set_printing(true)
+  entries = tab.bounding_boxes(css(".book .entry"))
+  expect Set.of(entries.map(box => box.x.to_int())).size == 2
+  heading = tab.bounding_boxes(css(".entries h3"))[1]
+  expect entries[count].x == heading.x and entries[count].y > heading.y
+}
+
+test "5,000 words are all printed, though the list is searched and filtered" {
+  set_time_limit(10m)
+  tab = open_tab("/")
+  syllables = ["ka", "chi", "mu", "ñe", "ngo", "pɨ", "sha", "tsi", "wá", "yũ"]
+  words =
+    List.filled_by(5000, n => n.zero_pad(4).bytes.map(it => syllables[Int(it - '0')]).join(""))
+  tab.click("Add words")
+  tab.paste(css("#new-words"), words.join("\n"))
+  tab.click(css("dialog .primary"))
+  tab.type(css(".filters input"), "ka")
+  tab.click(css(".filters .segmented button:last-child"))
+  tab.click(css("#open-book"))
+  tab.set_printing(true)
+
+  printed = tab.texts(css(".entry .spelling"))
+  found = Set.of(printed)
+  expect printed.size == 5030 and words.all(word => found.has(word))
+  expect tab.texts(css("#comparison, .toolbar, .jumps, .toast")).is_empty()
+
+  // No box cuts the entries off.
+  page = tab.bounding_box(css("html"))
+  last = tab.bounding_box(css(".entries section:last-child .entry"))
+  expect printed.last() == "yura" and last.y + last.height <= page.y + page.height + 1.0
 }
