@@ -47,8 +47,6 @@ dialog .word { font-size: 1.25rem }
   .panel { padding: 0.9rem 0.75rem }
 }
 
-/* While the book is open, nothing else is printed, unless a dialog stands in its place. */
 @media print {
-  html:has(#book), html:has(#book) body { background: #fff; color-scheme: light }
-  :has(> #book) > :not(#book, dialog) { display: none }
+  :root:has(#book) { --paper: #fff }
 }

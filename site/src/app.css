@@ -26,3 +26,8 @@ main[hidden] { display: none }
 @media (max-width: 40rem) {
   main { padding-inline: 0.5rem }
 }
+
+/* While the book is open, nothing else is printed, unless a dialog stands in its place. */
+@media print {
+  .shows-book > :global(:not(#book, dialog)) { display: none }
+}

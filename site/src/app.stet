@@ -60,7 +60,10 @@ view Page() {
     @is_declaring = true
   }
 
-  <div on.keydown={if @listener.press(event, @usable) is some(command) { run_command(command) }}>
+  <div
+    class.shows-book={@is_book_open}
+    on.keydown={if @listener.press(event, @usable) is some(command) { run_command(command) }}
+  >
     <header class="masthead">
       <hgroup>
         <h1>"Why This Word Comes First"</h1>
