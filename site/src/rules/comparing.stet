@@ -21,6 +21,11 @@ pub fn steps(first: SortKey, second: SortKey) -> List<Step> {
     step.pass < first.size and every pass in 0..step.pass { first[pass] == second[pass] }
   }
 
+  // A word is put first by a pass in which it's the lighter.
+  claim if result.last() is some(step) and step.order == :first {
+    first[step.pass] < second[step.pass]
+  }
+
   var taken = List<Step>()
   for pass in 0..first.size {
     invariant every earlier in 0..pass { first[earlier] == second[earlier] }

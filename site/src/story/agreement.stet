@@ -1,7 +1,9 @@
-// Joins the list that's shown to the comparison that's stepped. The page gets the one from
-// `listing` and the other from `walk_between`, and these rules are about just those two calls.
+// Joins the list and the book that are shown to the comparison that's stepped. The page gets them
+// from `listing`, `book_of` and `walk_between`, and these rules are about just those calls.
+import ../rules/book { Book, Example, book_of, in_order, is_decided_by, without_trial }
 import ../rules/dictionary { Dictionary, Entry, Version }
-import ../rules/listing { Row, listing, may_precede }
+import ../rules/listing { Row, listing, may_precede, reading_of }
+import ../rules/weighing { passes }
 import ./choosing { Pick, walk_between }
 import ./walk { Walk }
 
@@ -64,6 +66,76 @@ pub proof fn every_move_is_explained(dictionary: Dictionary, rows: [Row], a: Siz
 pub proof fn every_row_has_a_link(dictionary: Dictionary, rows: [Row], at: Size) {
   require rows == listing(dictionary) and at < rows.size and rows.size > 1
   claim 0 <= rows[at].partner(at) < rows.size and rows[at].partner(at) != at
+}
+
+// Stepping any two of the book's entries as agreed gives the order that they have there.
+pub proof fn book_agrees_with_steps(dictionary: Dictionary, book: Book, a: Size, b: Size) {
+  require dictionary.is_numbered() and book == book_of(dictionary)
+  require a < b < in_order(book.sections).size
+
+  spec first = in_order(book.sections)[a].entry
+  spec second = in_order(book.sections)[b].entry
+  claim if walk_between(link(first), link(second), dictionary, :agreed) returns shown {
+    shown is some(walk)
+      and is_about(walk, first, second, :agreed)
+      and puts_first(walk, first, second)
+  }
+
+  prove dictionary.entries.map(without_trial).has(first)
+  prove dictionary.entries.map(without_trial).has(second)
+  id_finds_agreed_word(dictionary, first)
+  id_finds_agreed_word(dictionary, second)
+}
+
+// Following an example steps its two entries, and its own pass puts the first one first.
+pub proof fn stepper_bears_out_example(dictionary: Dictionary, book: Book, example: Example) {
+  require dictionary.is_numbered() and book == book_of(dictionary) and book.examples.has(example)
+
+  spec first = example.first.entry
+  spec second = example.second.entry
+  claim if walk_between(link(first), link(second), dictionary, :agreed) returns shown {
+    shown is some(walk)
+      and is_about(walk, first, second, :agreed)
+      and walk.order() == :first
+      and if walk.last_step() returns step { walk.passes.get(step.pass) == example.pass }
+  }
+
+  prove dictionary.entries.map(without_trial).has(first)
+  prove dictionary.entries.map(without_trial).has(second)
+  id_finds_agreed_word(dictionary, first)
+  id_finds_agreed_word(dictionary, second)
+  prove example.first.reading.value == reading_of(first, dictionary, :agreed)
+  prove example.second.reading.value == reading_of(second, dictionary, :agreed)
+  prove every turn in 0..passes(dictionary.agreed).size {
+    if is_decided_by(turn, example.first, example.second)
+        and Walk(first.word(:agreed), second.word(:agreed), dictionary.agreed) returns walk {
+      walk.order() == :first and if walk.last_step() returns step { step.pass == turn }
+    }
+  } by {
+    first_difference_decides(example, turn, dictionary)
+  }
+}
+
+proof fn first_difference_decides(example: Example, turn: Int, dictionary: Dictionary) {
+  spec first = example.first.entry
+  spec second = example.second.entry
+
+  require example.first.reading.value == reading_of(first, dictionary, :agreed)
+  require example.second.reading.value == reading_of(second, dictionary, :agreed)
+
+  claim if is_decided_by(turn, example.first, example.second)
+      and Walk(first.word(:agreed), second.word(:agreed), dictionary.agreed) returns walk {
+    walk.order() == :first and if walk.last_step() returns step { step.pass == turn }
+  }
+}
+
+proof fn id_finds_agreed_word(dictionary: Dictionary, entry: Entry) {
+  require dictionary.is_numbered() and dictionary.entries.map(without_trial).has(entry)
+  claim link(entry).word(dictionary.entries, :agreed) == entry.word(:agreed)
+
+  prove every own in dictionary.entries { link(own).entry(dictionary.entries) == own } by {
+    id_finds_its_entry(dictionary, own)
+  }
 }
 
 proof fn link_goes_by_keys(a: Entry, b: Entry, dictionary: Dictionary, version: Version) {
