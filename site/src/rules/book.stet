@@ -78,6 +78,9 @@ pub proof fn trial_changes_nothing(a: Dictionary, b: Dictionary) {
   }
 
   claim if book_of(a) returns one and book_of(b) returns other { one == other }
+
+  // Both books are made from the same entries.
+  prove a.entries.map(without_trial) == b.entries.map(without_trial)
 }
 
 // An entry's number is its turn among those with its spelling. One that has no like has none.

@@ -132,10 +132,6 @@ proof fn first_difference_decides(example: Example, turn: Int, dictionary: Dicti
 proof fn id_finds_agreed_word(dictionary: Dictionary, entry: Entry) {
   require dictionary.is_numbered() and dictionary.entries.map(without_trial).has(entry)
   claim link(entry).word(dictionary.entries, :agreed) == entry.word(:agreed)
-
-  prove every own in dictionary.entries { link(own).entry(dictionary.entries) == own } by {
-    id_finds_its_entry(dictionary, own)
-  }
 }
 
 proof fn link_goes_by_keys(a: Entry, b: Entry, dictionary: Dictionary, version: Version) {
@@ -148,6 +144,8 @@ proof fn link_goes_by_keys(a: Entry, b: Entry, dictionary: Dictionary, version: 
 
   // The link only carries ids, so each has to lead back to its own entry.
   id_finds_its_entry(dictionary, a)
+
+  // So does the second.
   id_finds_its_entry(dictionary, b)
 }
 
