@@ -89,6 +89,18 @@ are checked at run time. To check it all, run `stet prove --thorough` and
 - Only tested: that the flag names the character without its accents, what its buttons declare,
   counting the words for each flag, drawing the flags, and naming invisible characters.
 
+**The book agrees with the stepper, as agreed** (rules/book.stet, story/agreement.stet).
+- Proved: it has every entry once, and stepping any two of them as agreed gives its order. No
+  convention or break on trial changes its entries, their groups or its examples.
+- Proved: two words are in one group just if the pass for letters begins alike in them, and no group
+  is empty. Entries with the same spelling are numbered from 1 in the book's order, and no others.
+- Proved: an example's entries are neighbours, and stepping them as agreed puts the first one first,
+  in that very pass.
+- Only tested: how each group's heading is written, and so that no two read alike; that a pass has
+  an example if it can, and that it's the first; which words show their letters; the sentences of
+  "How to find a word"; following an example; and what's drawn and printed. The tests see the print
+  styles on one long sheet, so the breaks between sheets were only looked at, in Chromium's PDF.
+
 **Adding and editing lose no work** (rules/dictionary.stet, rules/archive.stet).
 - Proved: each added word is there afterwards, with its meaning and any breaks that it marks. An edit
   changes no other entry, and never adds to the number of agreed breaks. Work that's opened or read
@@ -96,7 +108,7 @@ are checked at run time. To check it all, run `stet prove --thorough` and
 - Only tested: that an agreed break follows a corrected spelling, and that a form only replaces what
   it showed.
 
-The proofs about the list and its links need the entries' ids to be in order. That's proved of a new
+The proofs about the list, the book and their links need the entries' ids to be in order. That's proved of a new
 dictionary, the sample, an opened file, work that's read back from the browser and each change in
 rules/dictionary.stet. That no handler goes around those is a `tested claim`. An alphabet that's typed
 and a file that's opened are checked at run time, and refused if they're wrong. The browser's copy is
@@ -140,6 +152,15 @@ of choices.
   alphabet's form says so too, and replaces the other tab's at a second press.
 - The page asks before Escape or a reload loses what's typed in a form, or work that couldn't be saved.
   Cancel doesn't ask.
+- The title is saved at each key, and all that's typed on one visit to its field is undone together.
+  A blank one is "Dictionary". "Start your own" closes the book, and so does a reload.
+- The book is one column on the screen, so that it can be scrolled through from a heading.
+- If the hyphen is declared as a letter or a glottal stop, it has the heading "-" to itself, and a
+  space that counts has "Space". An undeclared mark on nothing, or on a space, is headed as in
+  "◌̂ alone", since another word may begin with the ◌ itself. Either way, no heading comes twice.
+- "How to find a word" names undeclared characters as their headings would, in the order that they
+  sort. It shows each mark on a vowel of the alphabet that makes no other letter, or else on ◌.
+- Two ways of writing the glottal stop are two spellings, so 'a and ’a aren't numbered.
 
 ## Limits
 
@@ -153,17 +174,20 @@ of choices.
   it, or has a tab or " = " in it, its lines are read as rows, quotes and all. And two typed lines that
   happen to meet the rule are held back as one cell.
 - The page is in English. With 5,000 words, each change took about 0.7 seconds on the machine that it
-  was built on.
+  was built on. Opening their book takes about as long, and making its 63 sheets some 6 seconds.
 
 ## The code
 
-In site/src, rules/ splits, weighs and sorts, and story/ turns a comparison into frames and
-sentences. Neither has vars or views. state/ has the vars, and views/ draws them.
+In site/src, rules/ splits, weighs, sorts and makes the book, and story/ turns a comparison into
+frames and sentences, and words the book's headings and guide. Neither has vars or views. state/ has
+the vars, and views/ draws them.
 
 It uses Stet's look, data_table, sortable, undo, combobox, dialog, menus, toasts, tooltips,
 shortcuts, uploads and icons. These parts might have fitted, and were left:
 
-- **tabs,** since the passes are places on one timeline, and the arrow keys move by a step.
+- **tabs,** since the passes are places on one timeline, and the arrow keys move by a step. The
+  book is opened by a button, and its row of headings jumps within one text.
+- **data_table** for the book, since its entries are running text that flows into columns.
 - **MultiSelect,** since an alphabet is an ordered list that's easiest to type and correct as text.
 - **diff_view,** since it shows a move as a change of text, with no place for a link to its reason.
 - **panes,** since the page scrolls as a whole, and is one column on a phone.
