@@ -24,6 +24,21 @@ Chromium.
 5. **Download** the list as it's now sorted, or all the work to open on another computer.
 6. **Dictionary** shows the finished book, as agreed. Give it a title there, and print it.
 
+## Prefixes and suffixes
+
+"Affixes" is "as written" in the sample, in new work and in older work. With "by their letters":
+
+- **A word is filed from its first letter to its last,** so -re stands beside re. The spaces and
+  hyphens before and after those are passed over, and the ones between them count as chosen.
+- **A glottal stop is taken for a letter** here, and then counts as chosen. A word that has only spaces
+  and hyphens has nothing passed over.
+- **An undeclared character is taken for a letter too,** so it's never passed over. The ticket passes
+  over "whatever" is outside the letters, but no pass may skip what's undeclared, and that rule was
+  kept. So if f and = aren't declared, fa, -fa and -f are under f, and =ka is under =.
+- **What's passed over is the last thing that breaks ties,** after capitals, even if spaces and hyphens
+  are ignored: ma, ma-, -ma, -ma-. It doesn't matter how much there is, so --ma ties with -ma.
+- **A hyphen that's declared** as a letter or a glottal stop is one, and isn't passed over.
+
 ## The book
 
 It has every entry once, in the order that stepping them as agreed gives. A trial changes nothing
