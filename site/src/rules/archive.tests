@@ -44,3 +44,18 @@ test "work from before there were titles still opens" {
     each(read_dictionary(untitled_file), read_saved(untitled_file)) else panic("it's refused")
   expect opened.shown_title() == "Dictionary" and opened.entries[0].word(:agreed).breaks == [1]
 }
+
+// The page wrote this before there was a choice about affixes.
+pub const file_without_affixes =
+  `{"entries":[{"id":0,"spelling":"ts","meaning":"","agreed_breaks":[],"trial_breaks":[]},`
+    + `{"id":1,"spelling":"-s","meaning":"","agreed_breaks":[],"trial_breaks":[]}],"agreed":`
+    + older_convention
+    + `,"trial":`
+    + older_convention
+    + `,"next_id":2,"title":"Hush"}`
+
+test "older work has its affixes as written, and nothing on trial" {
+  text = each(untitled_file, file_without_affixes)
+  opened = each(read_dictionary(text), read_saved(text)) else panic("it's refused")
+  expect opened.agreed.affixes == :as_written and not opened.is_on_trial()
+}

@@ -8,6 +8,7 @@ pub type MarkOrder = nasal_first | tone_first
 pub type Direction = from_start | from_end
 pub type Capitals = small_first | capital_first
 pub type Spaces = before_letters | ignored
+pub type Affixes = as_written | by_letters
 
 pub data Convention {
   letters: List<Text> = [],
@@ -23,6 +24,7 @@ pub data Convention {
   direction: Direction = :from_start,
   capitals: Capitals = :small_first,
   spaces: Spaces = :before_letters,
+  affixes: Affixes = :as_written,
 }
 
 pub Convention is Json
