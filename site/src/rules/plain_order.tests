@@ -2,7 +2,9 @@
 // and shares no code with the real one.
 import ./alphabet { Alphabet }
 import ./comparing { Order, steps }
-import ./convention { Accents, Capitals, Convention, Direction, Glottal, MarkOrder, Spaces }
+import ./convention {
+  Accents, Affixes, Capitals, Convention, Direction, Glottal, MarkOrder, Spaces,
+}
 import ./notation { parse_word }
 import ./plain_splitting { PlainPiece, acute, grave, ogonek, plain_split, tilde }
 import ./weighing { Pass, passes, read_word }
@@ -51,9 +53,20 @@ fn mark_passes(choice: Accents, convention: Convention) -> List<Pass> {
 fn seen(pieces: [PlainPiece], pass: Pass, convention: Convention) -> List<PlainPiece> {
   hides_stops = convention.glottal == :ignored
     or (convention.glottal == :tie_break and pass is not :glottal | :capitals)
-  pieces
+  trimmed(pieces, convention)
     .filter(it => not (it.kind == :glottal and hides_stops))
     .filter(it => not (it.kind == :space and convention.spaces == :ignored))
+}
+
+// The word from its first letter to its last, if that's how it is filed.
+pub fn trimmed(pieces: [PlainPiece], convention: Convention) -> List<PlainPiece> {
+  if convention.affixes == :as_written or pieces.all(it => it.kind == :space) { return pieces }
+  var kept: List<PlainPiece> = pieces
+  while kept[0].kind == :space { kept.remove(0) }
+
+  while kept[kept.size - 1].kind == :space { kept.pop() }
+
+  kept
 }
 
 fn by_letters(first: [PlainPiece], second: [PlainPiece], convention: Convention) -> Order {
@@ -146,6 +159,7 @@ const close_words: List<Text> = [
   "n, ń, ñ, Ñ\u{301}, n', N’, ń', Ꞌn, 'n, -n, nx, nX, nâ, na, nã\u{301}, ná\u{303}, ná\u{300}, ná",
   "xa, xn, xá, x\u{301}a, x\u{301}n, X\u{300}a, x\u{303}a, x\u{302}n, ân, ấa, á\u{302}a, ấn",
   "n\u{302}a, ñ\u{302}n, ñ\u{303}a, '\u{301}n, '\u{300}a, -\u{301}n, -\u{300}a, a \u{301}n",
+  "-na-, -na, na-, na, --na, - na, Na-, -ná, -n-a, -'a, '-a, 'a-, -, --, ', '-, -', '-', -x, x-a",
 ]
 
 test "every combination of choices orders close words as the plain model does" {
@@ -158,6 +172,7 @@ test "every combination of choices orders close words as the plain model does" {
     direction: each(Direction.all),
     capitals: each(Capitals.all),
     spaces: each(Spaces.all),
+    affixes: each(Affixes.all),
   }
 
   for group in close_words {
@@ -197,11 +212,12 @@ const joints: List<Text> = [
 ]
 
 // Words like these often tie, or nearly.
-pub data Sketch { start: u8, joint: u8, end: u8, is_longer: Bool }
+pub data Sketch { start: u8, joint: u8, end: u8, is_longer: Bool, is_suffix: Bool, is_prefix: Bool }
 
 pub fn Sketch.typed(self) -> Text {
-  "{vowels[Int(@start) % vowels.size]}{joints[Int(@joint) % joints.size]}"
+  word = "{vowels[Int(@start) % vowels.size]}{joints[Int(@joint) % joints.size]}"
     + "{vowels[Int(@end) % vowels.size]}{if @is_longer { "ɨ" } else { "" }}"
+  "{if @is_suffix { "-" } else { "" }}{word}{if @is_prefix { "-" } else { "" }}"
 }
 
 test "generated words are ordered as the plain model does" (

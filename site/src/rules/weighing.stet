@@ -2,8 +2,8 @@
 import ./alphabet { Alphabet }
 import ./convention { Convention, Direction }
 import ./weighing_spec {
-  added_marks, due_passes, due_positions, due_weight, due_weights, first_weight, is_skipped,
-  mark_numbers, remaining_codes, remaining_marks,
+  added_marks, due_passes, due_positions, due_weight, due_weights, first_weight, is_passed_over,
+  is_weighed, mark_numbers, remaining_codes, remaining_marks,
 }
 import ./splitting { Piece, Word, split }
 
@@ -17,6 +17,9 @@ pub type SortKey = List<List<Weight>>
 
 // `piece` is a position among the word's pieces.
 pub data Weighed { piece: Size, weight: Weight }
+
+// The pieces that a word is filed by. Those before `from`, and from `to` on, are passed over.
+data Filed { from: Size, to: Size }
 
 // A word as one convention reads it.
 pub data Reading { pieces: List<Piece>, sort_key: SortKey }
@@ -66,10 +69,11 @@ pub fn weigh(pieces: [Piece], pass: Pass, alphabet: Alphabet) -> List<Weighed> {
     }
   }
 
-  // No capital goes unseen, unless the committee chose to ignore the sign that has it.
+  // No capital goes unseen, unless the committee chose to ignore or pass over the sign that has it.
   claim every position, piece in pieces {
     is_ignored = (piece.kind == :glottal and alphabet.convention.glottal == :ignored)
       or (piece.kind == :space and alphabet.convention.spaces == :ignored)
+      or (piece.kind == :space and is_passed_over(pieces, position, alphabet.convention))
     if pass == :capitals and not is_ignored {
       any found in result { found.piece == position }
     }
@@ -81,12 +85,13 @@ pub fn weigh(pieces: [Piece], pass: Pass, alphabet: Alphabet) -> List<Weighed> {
     found.piece < pieces.size and found.weight == due_weight(pieces[found.piece], pass, alphabet)
   }
 
+  filed = filed_part(pieces, alphabet.convention)
   var found = List<Weighed>()
   for position, piece in pieces {
-    invariant found.map(it => Int(it.piece)) == range_list(0, position)
-      .filter(at => not is_skipped(pieces[at].kind, pass, alphabet.convention))
+    invariant found.map(it => Int(it.piece))
+      == range_list(0, position).filter(at => is_weighed(pieces, at, pass, alphabet.convention))
 
-    if counts(piece, pass, alphabet.convention) {
+    if filed.from <= position < filed.to and counts(piece, pass, alphabet.convention) {
       found.push(Weighed { piece: position, weight: weight_of(piece, pass, alphabet) })
     }
   }
@@ -98,7 +103,23 @@ pub fn is_backward(pass: Pass, convention: Convention) -> Bool {
   pass is :nasal | :tone and convention.direction == :from_end
 }
 
-pub fn counts(piece: Piece, pass: Pass, convention: Convention) -> Bool {
+// A glottal stop is taken for a letter here. So is an undeclared character, which is never skipped.
+fn filed_part(pieces: [Piece], convention: Convention) -> Filed {
+  claim result.from <= result.to <= pieces.size
+  claim every at in 0..pieces.size {
+    is_passed_over(pieces, at, convention) == (at < result.from or at >= result.to)
+  }
+
+  if convention.affixes == :by_letters
+      and pieces.find_where(piece => piece.kind != :space) is some(first)
+      and pieces.find_last_where(piece => piece.kind != :space) is some(last) {
+    return Filed { from: first, to: last + 1 }
+  }
+
+  Filed { from: 0, to: pieces.size }
+}
+
+fn counts(piece: Piece, pass: Pass, convention: Convention) -> Bool {
   match piece.kind {
     :letter(_) | :undeclared => true
     :glottal => match convention.glottal {

@@ -103,3 +103,28 @@ test "an accent on a glottal sign, a space or a hyphen makes it undeclared as a 
   sign = each("'", " ", "-")
   expect ascends("pu, p{sign}\u{300}u, p{sign}\u{301}a", Convention { ..usual, tone: :ignored })
 }
+
+const by_letters = Convention { ..usual, affixes: :by_letters }
+
+test "an affix is filed as it's written, or from its first letter to its last" {
+  expect ascends("-pu, a, pa, pa i, pa-u, paca", usual)
+  expect ascends("a, pa-, -pa i, pa-u, paca, - pu", by_letters)
+}
+
+test "a glottal stop ends what's passed over, and a word with no letter is filed as written" {
+  expect ascends("-', -, --, '-u, -a", Convention { ..by_letters, glottal: :ignored })
+  expect ascends("-, -'u, a", Convention { ..by_letters, glottal: :first_letter })
+}
+
+test "an undeclared character is never passed over, and ends what is" {
+  expect ascends("a, a x, ai, a=, -u, =a, -x, x-u, -xa", by_letters)
+}
+
+test "a hyphen that's a letter or a glottal stop isn't passed over" {
+  expect ascends("a, u, -a", Convention { ..by_letters, letters: ["a", "u", "-"] })
+  expect ascends("a, u, -a", Convention {
+    ..by_letters,
+    glottal_signs: ['-'],
+    glottal: :last_letter,
+  })
+}

@@ -24,11 +24,22 @@ pub spec fn is_skipped(kind: Kind, pass: Pass, convention: Convention) -> Bool {
     or (kind == :glottal and convention.glottal == :tie_break and pass is :letters | :nasal | :tone)
 }
 
+// The word has a letter or the like, and this piece is before the first of those or after the last.
+pub spec fn is_passed_over(pieces: [Piece], at: Int, convention: Convention) -> Bool {
+  has_begun = any other, piece in pieces { other <= at and piece.kind != :space }
+  has_more = any other, piece in pieces { other >= at and piece.kind != :space }
+  convention.affixes == :by_letters and has_begun != has_more
+}
+
+pub spec fn is_weighed(pieces: [Piece], at: Int, pass: Pass, convention: Convention) -> Bool {
+  not is_passed_over(pieces, at, convention) and not is_skipped(pieces[at].kind, pass, convention)
+}
+
 // The positions of the pieces that a pass weighs, in the order that it reads them.
 pub spec fn due_positions(pieces: [Piece], pass: Pass, convention: Convention) -> [Int] {
   claim every at in result { 0 <= at < pieces.size }
 
-  kept = range_list(0, pieces.size).filter(at => not is_skipped(pieces[at].kind, pass, convention))
+  kept = range_list(0, pieces.size).filter(at => is_weighed(pieces, at, pass, convention))
   if pass is :nasal | :tone and convention.direction == :from_end { kept.reversed() } else { kept }
 }
 

@@ -2,7 +2,7 @@ import ../rules/book { book_of }
 import ../rules/convention { Convention }
 import ../rules/dictionary { Dictionary }
 import ../rules/notation { parse_lines }
-import ../rules/plain_order { Sketch, plain_order, with_plain_letters }
+import ../rules/plain_order { Sketch, plain_order, trimmed, with_plain_letters }
 import ../rules/plain_splitting { PlainPiece, plain_split }
 import ../rules/weighing { Pass }
 import ./examples { dictionary_of }
@@ -81,14 +81,16 @@ test "things that would be written alike still get different headings" {
 
 // The word as far as the first piece that the plain model's pass for letters doesn't skip.
 fn plain_opening(word: Word, convention: Convention) -> List<PlainPiece> {
-  pieces = plain_split(word, convention)
+  pieces = trimmed(plain_split(word, convention), convention)
   at = pieces.find_where(piece => plain_order([], [piece], convention).1 == Pass.letters)
   pieces[..(at.map(it => it + 1) else 0)]
 }
 
 fn is_same_opening(a: Word, b: Word, convention: Convention) -> Bool {
   (first, second) = (plain_opening(a, convention), plain_opening(b, convention))
-  plain_order(first, second, convention).1 != Pass.letters
+
+  // An opening may stop at a hyphen that's inside its word, so nothing more is passed over.
+  plain_order(first, second, Convention { ..convention, affixes: :as_written }).1 != Pass.letters
 }
 
 const prefixes: List<Text> = [

@@ -1,7 +1,7 @@
 // Lays two words out in columns, as one frame of their comparison shows them.
 import ../rules/comparing { Order, Step }
 import ../rules/splitting { Piece }
-import ../rules/weighing { Pass, counts, is_backward }
+import ../rules/weighing { Pass, is_backward, weigh }
 import ./names { caption }
 import ./walk { Frame, Side, Walk }
 
@@ -66,13 +66,14 @@ fn pass_columns(walk: Walk, step: Step) -> List<Column> {
 
 // A word's tiles as a stack, with the one that the pass reads first on top.
 fn waiting_tiles(walk: Walk, side: Side, pass: Pass) -> List<Tile> {
-  convention = walk.alphabet.convention
-  var tiles = walk.reading(side).pieces.map(piece => {
-    if not counts(piece, pass, convention) { return Tile.skipped(piece) }
-    Tile.counted(piece, caption(piece, pass, walk.alphabet))
-  })
+  pieces = walk.reading(side).pieces
+  var tiles = pieces.map(piece => Tile.skipped(piece))
+  for weighed in weigh(pieces, pass, walk.alphabet) {
+    piece = pieces[weighed.piece]
+    tiles[weighed.piece] = :counted(piece, caption(piece, pass, walk.alphabet))
+  }
 
-  if not is_backward(pass, convention) { tiles.reverse() }
+  if not is_backward(pass, walk.alphabet.convention) { tiles.reverse() }
   tiles.insert(0, :end)
   tiles
 }

@@ -31,6 +31,11 @@ test "a skipped glottal stop stays in sight, and the letters after it stay in li
   expect decided(walk_of("a'i", "ai")) == "a=a '>i! i/$ $/_"
 }
 
+test "what's passed over stays in sight, and a hyphen inside the word still counts" {
+  by_letters = Convention { ..usual, affixes: :by_letters }
+  expect decided(walk_of("-a-t", "at-", convention: by_letters)) == "(-)/_ a=a -<t! _/(-) t/$ $/_"
+}
+
 test "a pass from the end runs from right to left" {
   backward = Convention { ..usual, direction: :from_end }
   expect decided(walk_of("tás", "tas", convention: backward)) == "$/$ t/t á>a! s=s"
@@ -43,7 +48,8 @@ test "every frame shows both words whole, and lights the pieces that its step we
   b: (u8, u8),
   choices: Convention,
 ) {
-  first = "t{parts[a.0 % 9]}{parts[a.1 % 9]}{parts[a.2 % 9]}"
+  start = each("", "-")
+  first = "{start}t{parts[a.0 % 9]}{parts[a.1 % 9]}{parts[a.2 % 9]}"
   second = "t{parts[b.0 % 9]}{parts[b.1 % 9]}"
   walk = walk_of(first, second, convention: Convention {
     ..choices,
