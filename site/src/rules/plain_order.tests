@@ -19,6 +19,7 @@ pub fn plain_order(
   tried += mark_passes(:tie_break, convention)
   if convention.glottal == :tie_break { tried.push(:glottal) }
   tried.push(:capitals)
+  if convention.affixes == :by_letters { tried.push(:affixes) }
 
   for pass in tried {
     (a, b) = (seen(first, pass, convention), seen(second, pass, convention))
@@ -28,6 +29,7 @@ pub fn plain_order(
       :glottal => compared(a.map(it => it.kind == :glottal), b.map(it => it.kind == :glottal))
       :capitals if convention.capitals == :small_first => compared(cases(a), cases(b))
       :capitals => compared(cases(b), cases(a))
+      :affixes => compared(loose_ends(first), loose_ends(second))
     }
 
     if order != :tie { return (order, pass) }
@@ -67,6 +69,12 @@ pub fn trimmed(pieces: [PlainPiece], convention: Convention) -> List<PlainPiece>
   while kept[kept.size - 1].kind == :space { kept.pop() }
 
   kept
+}
+
+// Whether something is passed over at the start, and whether at the end.
+fn loose_ends(pieces: [PlainPiece]) -> (Bool, Bool) {
+  if pieces.all(it => it.kind == :space) { return (false, false) }
+  (pieces[0].kind == :space, pieces[pieces.size - 1].kind == :space)
 }
 
 fn by_letters(first: [PlainPiece], second: [PlainPiece], convention: Convention) -> Order {

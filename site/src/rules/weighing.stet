@@ -7,7 +7,10 @@ import ./weighing_spec {
 }
 import ./splitting { Piece, Word, split }
 
-pub type Pass = letters | nasal | tone | glottal | capitals
+pub type Pass = letters | nasal | tone | glottal | capitals | affixes
+
+// Where a word has something passed over.
+pub type Outside = nowhere | at_end | at_start | at_both
 
 // Weights are compared number by number, as lists are.
 pub type Weight = List<Int>
@@ -37,8 +40,13 @@ pub fn read_word(word: Word, alphabet: Alphabet) -> Reading {
 }
 
 pub fn passes(convention: Convention) -> List<Pass> {
-  // Letters are always compared first and capitals last, with the marks in between.
-  claim result.first() == Pass.letters and result.last() == Pass.capitals
+  // Letters are always compared first, then marks, and then capitals. Only affixes come later.
+  claim result.first() == Pass.letters
+  claim match convention.affixes {
+    :as_written => result.last() == Pass.capitals and not result.has(:affixes)
+    :by_letters => result is [.., :capitals, :affixes]
+  }
+
   claim result.has(:nasal) == (convention.nasal == :tie_break)
   claim result.has(:tone) == (convention.tone == :tie_break)
   claim result.has(:glottal) == (convention.glottal == :tie_break)
@@ -51,6 +59,7 @@ pub fn passes(convention: Convention) -> List<Pass> {
   if has_tone and convention.mark_order == :nasal_first { found.push(:tone) }
   if convention.glottal == :tie_break { found.push(:glottal) }
   found.push(:capitals)
+  if convention.affixes == :by_letters { found.push(:affixes) }
   found
 }
 
@@ -91,7 +100,14 @@ pub fn weigh(pieces: [Piece], pass: Pass, alphabet: Alphabet) -> List<Weighed> {
     invariant found.map(it => Int(it.piece))
       == range_list(0, position).filter(at => is_weighed(pieces, at, pass, alphabet.convention))
 
-    if filed.from <= position < filed.to and counts(piece, pass, alphabet.convention) {
+    is_counted = if filed.from <= position < filed.to {
+      counts(piece, pass, alphabet.convention)
+    } else {
+      // However much is passed over at an end, the outermost piece stands for it all.
+      pass == :affixes and (position == 0 or position == pieces.size - 1)
+    }
+
+    if is_counted {
       found.push(Weighed { piece: position, weight: weight_of(piece, pass, alphabet) })
     }
   }
@@ -119,6 +135,16 @@ fn filed_part(pieces: [Piece], convention: Convention) -> Filed {
   Filed { from: 0, to: pieces.size }
 }
 
+pub fn outside_of(pieces: [Piece], convention: Convention) -> Outside {
+  filed = filed_part(pieces, convention)
+  match (filed.from > 0, filed.to < pieces.size) {
+    (false, false) => :nowhere
+    (false, true) => :at_end
+    (true, false) => :at_start
+    (true, true) => :at_both
+  }
+}
+
 fn counts(piece: Piece, pass: Pass, convention: Convention) -> Bool {
   match piece.kind {
     :letter(_) | :undeclared => true
@@ -127,7 +153,7 @@ fn counts(piece: Piece, pass: Pass, convention: Convention) -> Bool {
       :tie_break => pass is :glottal | :capitals
       :ignored => false
     }
-    :space => convention.spaces == :before_letters
+    :space => convention.spaces == :before_letters and pass != :affixes
   }
 }
 
@@ -151,6 +177,8 @@ fn weight_of(piece: Piece, pass: Pass, alphabet: Alphabet) -> Weight {
       capitals_lead = convention.capitals == :capital_first
       piece.glyphs.map(glyph => if glyph.is_capital == capitals_lead { 0 } else { 1 })
     }
+    // Words that get this far have the same letters, so only their ends can differ.
+    :affixes => [if piece.kind != :space { 0 } else if piece.start > 0 { 1 } else { 2 }]
   }
 }
 

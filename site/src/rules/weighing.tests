@@ -128,3 +128,10 @@ test "a hyphen that's a letter or a glottal stop isn't passed over" {
     glottal: :last_letter,
   })
 }
+
+test "what's passed over breaks ties last, whether or not spaces and hyphens count" {
+  convention = Convention { ..by_letters, spaces: each(:before_letters, :ignored) }
+  expect ascends("pa, pa-, -pa, -pa-, Pa, -Pa-, pa', pá, -pá, paca", convention)
+  expect ascends("', '-, -', -'-", Convention { ..convention, glottal: :ignored })
+  expect key_of("- pa--", convention) == key_of("-pa-", convention)
+}

@@ -11,7 +11,8 @@ pub spec fn due_passes(convention: Convention) -> [Pass] {
   tone = if convention.tone == :tie_break { [Pass.tone] } else { [] }
   marks = if convention.mark_order == :nasal_first { nasal + tone } else { tone + nasal }
   glottal = if convention.glottal == :tie_break { [Pass.glottal] } else { [] }
-  [Pass.letters] + marks + glottal + [Pass.capitals]
+  affixes = if convention.affixes == :by_letters { [Pass.affixes] } else { [] }
+  [Pass.letters] + marks + glottal + [Pass.capitals] + affixes
 }
 
 pub spec fn due_weights(pieces: [Piece], pass: Pass, alphabet: Alphabet) -> [List<Int>] {
@@ -19,9 +20,9 @@ pub spec fn due_weights(pieces: [Piece], pass: Pass, alphabet: Alphabet) -> [Lis
 }
 
 pub spec fn is_skipped(kind: Kind, pass: Pass, convention: Convention) -> Bool {
-  (kind == :space and convention.spaces == :ignored)
+  (kind == :space and (convention.spaces == :ignored or pass == :affixes))
     or (kind == :glottal and convention.glottal == :ignored)
-    or (kind == :glottal and convention.glottal == :tie_break and pass is :letters | :nasal | :tone)
+    or (kind == :glottal and convention.glottal == :tie_break and pass is not :glottal | :capitals)
 }
 
 // The word has a letter or the like, and this piece is before the first of those or after the last.
@@ -32,7 +33,9 @@ pub spec fn is_passed_over(pieces: [Piece], at: Int, convention: Convention) -> 
 }
 
 pub spec fn is_weighed(pieces: [Piece], at: Int, pass: Pass, convention: Convention) -> Bool {
-  not is_passed_over(pieces, at, convention) and not is_skipped(pieces[at].kind, pass, convention)
+  is_outermost = at == 0 or at == pieces.size - 1
+  if is_passed_over(pieces, at, convention) { return pass == :affixes and is_outermost }
+  not is_skipped(pieces[at].kind, pass, convention)
 }
 
 // The positions of the pieces that a pass weighs, in the order that it reads them.
@@ -51,6 +54,8 @@ pub spec fn due_weight(piece: Piece, pass: Pass, alphabet: Alphabet) -> [Int] {
     :tone => mark_numbers(piece, convention.tone_marks, convention.direction, alphabet)
     :glottal => if piece.kind == :glottal { [1] } else { [0] }
     :capitals => piece.glyphs.map(glyph => case_number(glyph.is_capital, convention))
+    :affixes if piece.kind == :space => if piece.start == 0 { [2] } else { [1] }
+    :affixes => [0]
   }
 }
 

@@ -12,6 +12,9 @@ import ./names { mark_name, pass_name }
 pub const about_ties = "When two words have the same letters, the first of these that tells them "
   + "apart decides their order."
 
+const about_affix_ties = "Affixes go by what was passed over. The bare word comes first, then one "
+  + "with something passed over at its end, then at its start, and then at both."
+
 pub data TieBreak { key pass: Pass, rule: Text }
 
 // `opening` has the paragraphs that come before the ties, and `closing` follows them.
@@ -243,6 +246,7 @@ fn tie_break(pass: Pass, alphabet: Alphabet) -> TieBreak? {
     :glottal => "word with no glottal stop there comes first."
     :capitals if convention.capitals == :small_first => "small letter comes before a capital."
     :capitals => "capital comes before a small letter."
+    :affixes => return TieBreak { pass, rule: about_affix_ties }
   }
 
   end = if is_backward(pass, convention) { "end" } else { "start" }

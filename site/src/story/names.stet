@@ -4,7 +4,7 @@ import unicode
 import ../rules/alphabet { Alphabet }
 import ../rules/glyphs { is_mark }
 import ../rules/splitting { Piece }
-import ../rules/weighing { Pass, accents, own_letter_marks }
+import ../rules/weighing { Outside, Pass, accents, own_letter_marks }
 
 pub table pass_name(pass: Pass) -> Str {
   :letters  => "Letters"
@@ -12,6 +12,14 @@ pub table pass_name(pass: Pass) -> Str {
   :tone     => "Tone marks"
   :glottal  => "Glottal stops"
   :capitals => "Capitals"
+  :affixes  => "Affixes"
+}
+
+pub table outside_name(outside: Outside) -> Str {
+  :nowhere  => "bare"
+  :at_end   => "at the end"
+  :at_start => "at the start"
+  :at_both  => "at both ends"
 }
 
 pub fn mark_name(mark: Char) -> Text {
@@ -58,6 +66,8 @@ pub fn caption(piece: Piece, pass: Pass, alphabet: Alphabet) -> Text {
     :tone => marks_caption(piece, alphabet.convention.tone_marks, alphabet) else "no tone"
     :glottal => stop_caption(piece, alphabet.convention.glottal_signs)
     :capitals => case_caption(piece)
+    :affixes if piece.kind != :space => "in the word"
+    :affixes => outside_name(if piece.start == 0 { :at_start } else { :at_end })
   }
 }
 

@@ -4,7 +4,7 @@ import ../rules/comparing { Step }
 import ../rules/glyphs { glyphs_of }
 import ../rules/splitting { Piece, fits, longest_letter, merit }
 import ../rules/weighing { Pass, bare_codes, is_backward }
-import ./names { caption, pass_name, visible }
+import ./names { caption, outside_name, pass_name, visible }
 import ./walk { Frame, Side, Walk }
 
 pub fn narrate(walk: Walk, frame: Frame) -> Text {
@@ -95,6 +95,11 @@ fn about_end_of_pass(walk: Walk, step: Step) -> Text {
 
 fn about_decision(walk: Walk, step: Step, winner: Side, loser: Side) -> Text {
   pass = walk.passes[step.pass]
+  if pass == :affixes {
+    return "Only what was passed over tells these words apart, so "
+      + "{with_outside(walk, winner)} comes before {with_outside(walk, loser)}."
+  }
+
   late = walk.piece(loser, step) else panic("a word that has ended never comes second")
   early = walk.piece(winner, step)
     else return "‹{walk.word(winner).spelling}› has ended, and ‹{walk.word(loser).spelling}› "
@@ -103,6 +108,10 @@ fn about_decision(walk: Walk, step: Step, winner: Side, loser: Side) -> Text {
   "{quoted(early)} ({caption(early, pass, walk.alphabet)}) comes before "
     + "{quoted(late)} ({caption(late, pass, walk.alphabet)})"
     + reason(pass, early, late, walk.alphabet)
+}
+
+fn with_outside(walk: Walk, side: Side) -> Text {
+  "‹{walk.word(side).spelling}› ({outside_name(walk.outside(side))})"
 }
 
 fn reason(pass: Pass, early: Piece, late: Piece, alphabet: Alphabet) -> Text {
@@ -114,6 +123,7 @@ fn reason(pass: Pass, early: Piece, late: Piece, alphabet: Alphabet) -> Text {
     :glottal => ", since the glottal stop breaks ties."
     :capitals if convention.capitals == :small_first => ", since small letters go first."
     :capitals => ", since capitals go first."
+    :affixes => panic("affixes are told word by word")
   }
 }
 

@@ -105,3 +105,19 @@ test "a tie that's broken gives the rule that broke it" {
     == "‹T› (capital) comes before ‹t› (small), since capitals go first."
   expect ending("a'", "a’").starts_with("Every pass ties")
 }
+
+test "affixes are weighed after capitals, and told by what each word has passed over" {
+  by_letters = Convention { ..usual, affixes: :by_letters }
+  told = story(walk_of("-a-", "-a", convention: by_letters))
+  expect told[told.size - 4..] == [
+    "The capitals tie all the way, so now the affixes are weighed.",
+    "Both words have ‹-› here. Keep going.",
+    "Both words have ‹a› here. Keep going.",
+    "Only what was passed over tells these words apart, so ‹-a› (at the start) comes before "
+      + "‹-a-› (at both ends).",
+  ]
+
+  expect ending("a", "a-", convention: by_letters)
+    .ends_with("(bare) comes before ‹a-› (at the end).")
+  expect ending("-a", "--a", convention: by_letters).starts_with("Every pass ties")
+}

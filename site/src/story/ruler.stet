@@ -2,8 +2,8 @@
 import ../rules/alphabet { Alphabet }
 import ../rules/comparing { Step }
 import ../rules/splitting { Kind }
-import ../rules/weighing { Weight }
-import ./names { caption, mark_name }
+import ../rules/weighing { Outside, Weight }
+import ./names { caption, mark_name, outside_name }
 import ./walk { Frame, Side, Walk }
 
 pub data Rung { label: Text, has_first: Bool, has_second: Bool }
@@ -14,6 +14,11 @@ pub fn rungs(walk: Walk, frame: Frame) -> List<Rung> {
       letter_rungs(Side.all.map(side => walk.reading(side).pieces.get(at)?.kind), walk.alphabet)
     :weigh(step) if walk.passes[step.pass] == :letters =>
       letter_rungs(Side.all.map(side => walk.piece(side, step)?.kind), walk.alphabet)
+    :weigh(step) if walk.passes[step.pass] == :affixes => Outside.all.map(outside => Rung {
+      label: outside_name(outside),
+      has_first: walk.outside(:first) == outside,
+      has_second: walk.outside(:second) == outside,
+    })
     :weigh(step) => tie_break_rungs(walk, step)
   }
 }
@@ -64,7 +69,7 @@ fn tie_break_labels(walk: Walk, step: Step) -> List<Text> {
   convention = walk.alphabet.convention
   unmarked: List<Text> = ["no mark"]
   match walk.passes[step.pass] {
-    :letters => panic("letters have a ruler of their own")
+    :letters | :affixes => panic("these have rulers of their own")
     :nasal => unmarked + convention.nasal_marks.map(mark_name)
     :tone => unmarked + convention.tone_marks.map(mark_name)
     :glottal => [stopless_label(walk, step), "glottal stop"]

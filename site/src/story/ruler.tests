@@ -27,6 +27,12 @@ expect ruled("a", "A", convention: Convention { ..usual, capitals: :capital_firs
 expect ruled("áa", "aà", convention: Convention { ..usual, direction: :from_end })
   == "no mark¹ acute grave²"
 
+test "the ruler for affixes has the place of each whole word" {
+  by_letters = Convention { ..usual, affixes: :by_letters }
+  expect ruled("a-", "a", convention: by_letters) == "bare² at the end¹ at the start at both ends"
+  expect ruled("-a", "-a-", convention: by_letters) == "bare at the end at the start¹ at both ends²"
+}
+
 test "a glottal stop that's in the alphabet is on the ruler just there" {
   convention = Convention { letters: ["a", "'", "i"], glottal: :first_letter }
   expect ruled("'", "i", convention: convention) == "a '¹ i²"

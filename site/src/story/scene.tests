@@ -34,6 +34,7 @@ test "a skipped glottal stop stays in sight, and the letters after it stay in li
 test "what's passed over stays in sight, and a hyphen inside the word still counts" {
   by_letters = Convention { ..usual, affixes: :by_letters }
   expect decided(walk_of("-a-t", "at-", convention: by_letters)) == "(-)/_ a=a -<t! _/(-) t/$ $/_"
+  expect decided(walk_of("--at", "-at-", convention: by_letters)) == "-=- (-)/_ a=a t=t $<-! _/$"
 }
 
 test "a pass from the end runs from right to left" {

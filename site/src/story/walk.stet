@@ -3,7 +3,7 @@ import ../rules/alphabet { Alphabet }
 import ../rules/comparing { Order, Step, steps, verdict }
 import ../rules/convention { Convention }
 import ../rules/splitting { Piece, Word }
-import ../rules/weighing { Pass, Reading, passes, read_word, weigh }
+import ../rules/weighing { Outside, Pass, Reading, outside_of, passes, read_word, weigh }
 import ../rules/weighing_spec { due_passes, due_weight, due_weights }
 
 pub table Side | label: Str {
@@ -50,6 +50,10 @@ pub fn Walk.new(first: Word, second: Word, convention: Convention) -> Walk {
 pub fn Walk.word(self, side: Side) -> read Word { @words[Int(side)] }
 
 pub fn Walk.reading(self, side: Side) -> read Reading { @readings[Int(side)] }
+
+pub fn Walk.outside(self, side: Side) -> Outside {
+  outside_of(@reading(side).pieces, @alphabet.convention)
+}
 
 pub spec fn Walk.key(self, side: Side) -> [List<List<Int>>] { @reading(side).sort_key }
 
