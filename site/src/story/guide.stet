@@ -27,7 +27,7 @@ pub fn guide_to(book: Book) -> Guide {
   alphabet = book.alphabet
   paragraphs = [about_alphabet(book), about_glottal(alphabet)]
     + mark_kinds(alphabet.convention).map(kind => about_marks(kind, alphabet))
-    + [about_two_marks(alphabet), about_spaces(book), about_undeclared(book)]
+    + [about_two_marks(alphabet), about_affixes(book), about_spaces(book), about_undeclared(book)]
 
   Guide {
     opening: paragraphs.filter(sentences => not sentences.is_empty()).map(it => it.join(" ")),
@@ -189,6 +189,36 @@ fn about_two_marks(alphabet: Alphabet) -> List<Text> {
   ]
 }
 
+fn space_or_hyphen(alphabet: Alphabet) -> Text {
+  if is_hyphen_a_space(alphabet) { "space or a hyphen" } else { "space" }
+}
+
+fn about_affixes(book: Book) -> List<Text> {
+  alphabet = book.alphabet
+  if alphabet.convention.affixes == :as_written { return [] }
+  var sentences: List<Text> = [
+    "A word is filed from its first letter to its last, even if it is a prefix or a suffix.",
+    "A {space_or_hyphen(alphabet)} before the first or after the last is passed over, and only "
+      + "counts when nothing else tells two words apart.",
+  ]
+
+  var like_letters = List<Text>()
+  if has_glottal_stop(alphabet) { like_letters.push("a glottal stop") }
+  if book.has_article(it => it.reading.pieces.any(piece => piece.kind == :undeclared)) {
+    like_letters.push("a character that is not in the alphabet")
+  }
+
+  if not like_letters.is_empty() {
+    sentences.push("Here {in_prose(like_letters, "or")} is taken for a letter.")
+  }
+
+  if book.has_article(it => it.reading.pieces.all(piece => piece.kind == :space)) {
+    sentences.push("Nothing is passed over in a word that has no letter.")
+  }
+
+  sentences
+}
+
 fn about_spaces(book: Book) -> List<Text> {
   alphabet = book.alphabet
   rule = match alphabet.convention.spaces {
@@ -196,10 +226,10 @@ fn about_spaces(book: Book) -> List<Text> {
     :ignored => "is always skipped"
   }
 
-  var sentences: List<Text> = if is_hyphen_a_space(alphabet) {
-    ["A space or a hyphen {rule}."] + exception("hyphen", alphabet, part => part.base == '-')
-  } else {
-    ["A space {rule}."]
+  start = if alphabet.convention.affixes == :as_written { "A" } else { "Anywhere else, a" }
+  var sentences: List<Text> = ["{start} {space_or_hyphen(alphabet)} {rule}."]
+  if is_hyphen_a_space(alphabet) {
+    sentences += exception("hyphen", alphabet, part => part.base == '-')
   }
 
   if book.sections.any(section => section.opening is none) {

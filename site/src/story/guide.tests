@@ -80,6 +80,10 @@ test "each choice is said just when it's made" (drawn: Convention) {
   expect guide.says("‹ã› comes before ‹á›") == (are_letters and choices.mark_order == :tone_first)
   expect guide.says("hyphen is always skipped") == (choices.spaces == :ignored)
   expect guide.says("hyphen comes before every letter") == (choices.spaces == :before_letters)
+  for words in ["passed over", "first letter to its last", "Anywhere else", "Affixes"] {
+    expect guide.says(words) == (choices.affixes == :by_letters)
+  }
+
   expect guide.says("a capital comes before") == (choices.capitals == :capital_first)
   expect guide.says("Capitals are read from the start")
     and not guide.says("stops are read from the end")
@@ -127,6 +131,27 @@ test "undeclared characters are named once each, as their headings would be" {
   expect guide_of("a o", lines: words).says("The character ‹x› is")
   expect guide_of("a", lines: words, choices: Convention { tone: :own_letter })
     .says("‹o›, ‹ó› and ‹x›")
+}
+
+test "the reader is told how affixes are filed, as far as it's true of this book" {
+  by_letters = Convention { affixes: :by_letters }
+  guide = guide_of("a", lines: "-a\n-x\n-", choices: by_letters)
+  expect guide.opening[4..6] == [
+    "A word is filed from its first letter to its last, even if it is a prefix or a suffix. A space "
+      + "or a hyphen before the first or after the last is passed over, and only counts when "
+      + "nothing else tells two words apart. Here a glottal stop or a character that is not in the "
+      + "alphabet is taken for a letter. Nothing is passed over in a word that has no letter.",
+    "Anywhere else, a space or a hyphen comes before every letter.",
+  ]
+
+  expect guide.tie_breaks.last()?.rule
+    == "Affixes go by what was passed over. The bare word comes first, then one with something "
+      + "passed over at its end, then at its start, and then at both."
+
+  expect guide_of("a", lines: "-a", choices: by_letters).says("Here a glottal stop is taken for")
+  for words in ["hyphen", "Here", "no letter"] {
+    expect not guide_of("a ' -", lines: "-a\n-", choices: by_letters).says(words)
+  }
 }
 
 type Few = List<Text> where it.size <= 6
