@@ -1,5 +1,7 @@
 // The choices that a committee can try, and what the page calls them.
-import ../rules/convention { Accents, Capitals, Convention, Direction, Glottal, MarkOrder, Spaces }
+import ../rules/convention {
+  Accents, Affixes, Capitals, Convention, Direction, Glottal, MarkOrder, Spaces,
+}
 import ./walk { Walk }
 
 pub type Choice =
@@ -10,6 +12,7 @@ pub type Choice =
   | direction(Direction)
   | capitals(Capitals)
   | spaces(Spaces)
+  | affixes(Affixes)
 
 pub table Topic | title: Str {
   glottal       | "Glottal stop"
@@ -19,6 +22,7 @@ pub table Topic | title: Str {
   direction     | "Read marks"
   capitals      | "Capitals"
   spaces        | "Spaces and hyphens"
+  affixes       | "Affixes"
 }
 
 pub fn Topic.choices(self) -> List<Choice> {
@@ -30,6 +34,7 @@ pub fn Topic.choices(self) -> List<Choice> {
     :direction => Direction.all.map(it => Choice.direction(it))
     :capitals => Capitals.all.map(it => Choice.capitals(it))
     :spaces => Spaces.all.map(it => Choice.spaces(it))
+    :affixes => Affixes.all.map(it => Choice.affixes(it))
   }
 }
 
@@ -48,6 +53,8 @@ pub fn Choice.label(self) -> Text {
     :capitals(:small_first) => "after small letters"
     :capitals(:capital_first) => "before small letters"
     :spaces(:before_letters) => "before every letter"
+    :affixes(:as_written) => "as written"
+    :affixes(:by_letters) => "by their letters"
   }
 }
 
@@ -60,6 +67,7 @@ pub fn Choice.applied_to(self, take convention: Convention) -> Convention {
     :direction(direction) => Convention { ..convention, direction }
     :capitals(capitals) => Convention { ..convention, capitals }
     :spaces(spaces) => Convention { ..convention, spaces }
+    :affixes(affixes) => Convention { ..convention, affixes }
   }
 }
 

@@ -30,7 +30,8 @@ test "each choice is made separately, and is still there after a reload" {
     "from the end",
     "before small letters",
     "ignored",
+    "by their letters",
   ]
-  expect tab.count(css(".topics .badge")) == 7
+  expect tab.count(css(".topics .badge")) == 8
   expect first_words(tab, 10) == "ai, akari, a'i, a'u, chɨri, heti, hẽta, iwa, Ɨa, ɨa"
 }
