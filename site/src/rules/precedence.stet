@@ -7,7 +7,7 @@ import ./splitting { Piece }
 import ./weighing { Pass }
 import ./weighing_spec {
   due_positions, due_weight, due_weights, is_own_mark, added_marks, glyph_numbers, mark_numbers,
-  is_skipped, comes_off, remaining_codes, remaining_marks,
+  is_passed_over, is_skipped, is_weighed, comes_off, remaining_codes, remaining_marks,
 }
 
 part proofs/precedence
@@ -57,16 +57,12 @@ pub proof fn same_letters_tie(a: [Piece], b: [Piece], alphabet: Alphabet) {
   require every at in 0..a.size { is_same_letter(a[at], b[at], alphabet) }
   claim due_weights(a, :letters, alphabet) == due_weights(b, :letters, alphabet)
 
-  prove every at in 0..a.size {
-    due_weight(a[at], :letters, alphabet) == due_weight(b[at], :letters, alphabet)
-  } by {
-    same_letter_ties(a[at], b[at], alphabet)
-  }
-
-  // Each word's first pass is made piece by piece, and the pieces tie.
-  first_pass_by_piece(a, alphabet)
-  first_pass_by_piece(b, alphabet)
-  flat_map_same(a, piece => first_share(piece, alphabet), b, piece => first_share(piece, alphabet))
+  // Each word's first pass is made piece by piece, over the same span, and the pieces tie.
+  spec span = filed_span(a, alphabet.convention)
+  prove filed_span(b, alphabet.convention) == span
+  pass_by_piece(a, :letters, alphabet)
+  pass_by_piece(b, :letters, alphabet)
+  same_shares(a[span.0..span.1], b[span.0..span.1], alphabet)
 }
 
 // Where two words first have different letters, those decide, whatever else they have. So a mark
@@ -77,10 +73,13 @@ pub proof fn earlier_letter_wins(a: [Piece], b: [Piece], at: Size, alphabet: Alp
   require is_earlier_letter(a[at], b[at], alphabet)
   claim due_weights(a, :letters, alphabet) < due_weights(b, :letters, alphabet)
 
-  same_letters_tie(a[..at], b[..at], alphabet)
   earlier_letter_is_lighter(a[at], b[at], alphabet)
   first_pass_around(a, at, alphabet)
   first_pass_around(b, at, alphabet)
+
+  spec from = filed_span(a, alphabet.convention).0
+  prove filed_span(b, alphabet.convention).0 == from
+  same_shares(a[from..at], b[from..at], alphabet)
 }
 
 // Spaces go first, what isn't declared goes last, and the glottal stop goes where it was put.

@@ -79,38 +79,108 @@ proof fn other_marks_add_nothing(
     )
 }
 
-spec fn first_share(piece: Piece, alphabet: Alphabet) -> [List<Int>] {
-  if is_skipped(piece.kind, :letters, alphabet.convention) {
+// Where the pieces that a word is filed by begin, and where they end.
+spec fn filed_span(pieces: [Piece], convention: Convention) -> (Int, Int) {
+  claim 0 <= result.0 <= result.1 <= pieces.size
+  claim every at in 0..pieces.size {
+    is_passed_over(pieces, at, convention) == (at < result.0 or at >= result.1)
+  }
+
+  if convention.affixes == :as_written { return (0, pieces.size) }
+  first = pieces.find_where(piece => piece.kind != :space) else return (0, pieces.size)
+  last = pieces.find_last_where(piece => piece.kind != :space) else return (0, pieces.size)
+  (first, last + 1)
+}
+
+spec fn share(piece: Piece, pass: Pass, alphabet: Alphabet) -> [List<Int>] {
+  if is_skipped(piece.kind, pass, alphabet.convention) {
     []
   } else {
-    [due_weight(piece, :letters, alphabet)]
+    [due_weight(piece, pass, alphabet)]
   }
 }
 
-proof fn first_pass_by_piece(pieces: [Piece], alphabet: Alphabet) {
-  claim due_weights(pieces, :letters, alphabet)
-    == pieces.flat_map(piece => first_share(piece, alphabet))
-
-  first_pass_up_to(pieces, pieces.size, alphabet)
+spec fn shares(pieces: [Piece], pass: Pass, alphabet: Alphabet) -> [List<Int>] {
+  pieces.flat_map(piece => share(piece, pass, alphabet))
 }
 
-proof fn first_pass_up_to(pieces: [Piece], end: Int, alphabet: Alphabet) {
-  require 0 <= end <= pieces.size
-  claim range_list(0, end)
-      .filter(at => not is_skipped(pieces[at].kind, :letters, alphabet.convention))
-      .map(at => due_weight(pieces[at], :letters, alphabet))
-    == pieces[..end].flat_map(piece => first_share(piece, alphabet))
+// What a pass weighs from `from` up to `to`, in the order that it's written.
+spec fn weighed_in(
+  pieces: [Piece],
+  from: Int,
+  to: Int,
+  pass: Pass,
+  alphabet: Alphabet,
+) -> [List<Int>] {
+  range_list(from, to)
+    .filter(at => is_weighed(pieces, at, pass, alphabet.convention))
+    .map(at => due_weight(pieces[at], pass, alphabet))
+}
 
-  if end > 0 { first_pass_up_to(pieces, end - 1, alphabet) }
+proof fn inside_by_piece(pieces: [Piece], from: Int, to: Int, pass: Pass, alphabet: Alphabet) {
+  require 0 <= from <= to <= pieces.size
+  require every at in from..to { not is_passed_over(pieces, at, alphabet.convention) }
+  claim weighed_in(pieces, from, to, pass, alphabet) == shares(pieces[from..to], pass, alphabet)
+
+  if to > from { inside_by_piece(pieces, from, to - 1, pass, alphabet) }
+}
+
+proof fn pass_in_three(pieces: [Piece], from: Int, to: Int, pass: Pass, alphabet: Alphabet) {
+  require 0 <= from <= to <= pieces.size
+  claim weighed_in(pieces, 0, pieces.size, pass, alphabet)
+    == weighed_in(pieces, 0, from, pass, alphabet)
+      + weighed_in(pieces, from, to, pass, alphabet)
+      + weighed_in(pieces, to, pieces.size, pass, alphabet)
+
+  prove range_list(0, pieces.size)
+    == range_list(0, from) + range_list(from, to) + range_list(to, pieces.size)
+}
+
+proof fn pass_by_piece(pieces: [Piece], pass: Pass, alphabet: Alphabet) {
+  require pass != :affixes
+
+  spec span = filed_span(pieces, alphabet.convention)
+  spec filed = shares(pieces[span.0..span.1], pass, alphabet)
+  spec is_backward = pass is :nasal | :tone and alphabet.convention.direction == :from_end
+  claim due_weights(pieces, pass, alphabet) == if is_backward { filed.reversed() } else { filed }
+
+  pass_in_three(pieces, span.0, span.1, pass, alphabet)
+  inside_by_piece(pieces, span.0, span.1, pass, alphabet)
+  prove weighed_in(pieces, 0, span.0, pass, alphabet).size == 0
+  prove weighed_in(pieces, span.1, pieces.size, pass, alphabet).size == 0
+  prove weighed_in(pieces, 0, pieces.size, pass, alphabet) == filed
+}
+
+proof fn same_shares(a: [Piece], b: [Piece], alphabet: Alphabet) {
+  require a.size == b.size
+  require every at in 0..a.size { is_same_letter(a[at], b[at], alphabet) }
+  claim shares(a, :letters, alphabet) == shares(b, :letters, alphabet)
+
+  prove every at in 0..a.size {
+    due_weight(a[at], :letters, alphabet) == due_weight(b[at], :letters, alphabet)
+  } by {
+    same_letter_ties(a[at], b[at], alphabet)
+  }
+
+  flat_map_same(
+    a,
+    piece => share(piece, :letters, alphabet),
+    b,
+    piece => share(piece, :letters, alphabet),
+  )
 }
 
 proof fn first_pass_around(pieces: [Piece], at: Size, alphabet: Alphabet) {
   require at < pieces.size and pieces[at].kind is :letter(_) | :undeclared
-  claim due_weights(pieces, :letters, alphabet)
-    == due_weights(pieces[..at], :letters, alphabet)
-      + [due_weight(pieces[at], :letters, alphabet)]
-      + due_weights(pieces[at + 1..], :letters, alphabet)
 
-  first_pass_by_piece(pieces, alphabet)
-  prove pieces == pieces[..at] + [pieces[at]] + pieces[at + 1..]
+  spec span = filed_span(pieces, alphabet.convention)
+  claim span.0 <= at < span.1
+    and due_weights(pieces, :letters, alphabet)
+      == shares(pieces[span.0..at], :letters, alphabet)
+        + [due_weight(pieces[at], :letters, alphabet)]
+        + shares(pieces[at + 1..span.1], :letters, alphabet)
+
+  pass_by_piece(pieces, :letters, alphabet)
+  prove span.0 <= at < span.1
+  prove pieces[span.0..span.1] == pieces[span.0..at] + [pieces[at]] + pieces[at + 1..span.1]
 }
