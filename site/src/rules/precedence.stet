@@ -3,7 +3,7 @@
 import ./alphabet { Alphabet }
 import ./convention { Convention, Direction }
 import ./glyphs { Glyph }
-import ./splitting { Piece }
+import ./splitting { Piece, Word, split }
 import ./weighing { Pass }
 import ./weighing_spec {
   due_positions, due_weight, due_weights, is_own_mark, added_marks, glyph_numbers, mark_numbers,
@@ -157,4 +157,92 @@ pub proof fn capitals_go_as_chosen(small: Piece, capital: Piece, alphabet: Alpha
     :small_first => small_weight < capital_weight
     :capital_first => capital_weight < small_weight
   }
+}
+
+// As written, nothing is passed over. Nor is anything inside a word, or in one that has no letter.
+pub proof fn other_signs_count_as_chosen(
+  pieces: [Piece],
+  at: Size,
+  pass: Pass,
+  convention: Convention,
+) {
+  require at < pieces.size
+
+  spec is_inside =
+    pieces[..at].any(it => it.kind != :space) and pieces[at + 1..].any(it => it.kind != :space)
+  claim if convention.affixes == :as_written
+      or pieces[at].kind != :space
+      or is_inside
+      or pieces.all(it => it.kind == :space) {
+    due_positions(pieces, pass, convention).has(at)
+      == not is_skipped(pieces[at].kind, pass, convention)
+  }
+}
+
+// `affix` is `bare` with `lead` spaces or hyphens before it, and any number after it.
+pub spec fn is_affix_of(affix: [Piece], lead: Size, bare: [Piece]) -> Bool {
+  bare.size > 0
+    and bare[0].kind != :space
+    and bare[bare.size - 1].kind != :space
+    and lead + bare.size <= affix.size
+    and every at, piece in affix {
+      if lead <= at < lead + bare.size {
+        piece.kind == bare[at - lead].kind and piece.glyphs == bare[at - lead].glyphs
+      } else {
+        piece.kind == :space
+      }
+    }
+}
+
+// Every pass but the last sees an affix as its bare word. So what's passed over only decides
+// between words that tie in every other way.
+pub proof fn affix_weighs_as_bare_word(
+  affix: [Piece],
+  lead: Size,
+  bare: [Piece],
+  pass: Pass,
+  alphabet: Alphabet,
+) {
+  require alphabet.convention.affixes == :by_letters and pass != :affixes
+  require is_affix_of(affix, lead, bare)
+  claim due_weights(affix, pass, alphabet) == due_weights(bare, pass, alphabet)
+
+  prove filed_span(affix, alphabet.convention) == (lead, lead + bare.size)
+  prove filed_span(bare, alphabet.convention) == (0, bare.size)
+
+  pass_by_piece(affix, pass, alphabet)
+  pass_by_piece(bare, pass, alphabet)
+  spec filed = affix[lead..lead + bare.size]
+  prove every at in 0..bare.size {
+    due_weight(filed[at], pass, alphabet) == due_weight(bare[at], pass, alphabet)
+  } by {
+    place_adds_no_weight(filed[at], bare[at], pass, alphabet)
+  }
+
+  flat_map_same(filed, it => share(it, pass, alphabet), bare, it => share(it, pass, alphabet))
+}
+
+// The places of ma, ma-, -ma and -ma-, from 0 to 3.
+pub spec fn affix_place(pieces: [Piece]) -> Int {
+  if pieces.all(it => it.kind == :space) { return 0 }
+  (if pieces[0].kind == :space { 2 } else { 0 })
+    + (if pieces[pieces.size - 1].kind == :space { 1 } else { 0 })
+}
+
+// Words whose letters tie go by those places in the last pass, whatever else was chosen, and tie
+// there if they have the same place.
+pub proof fn affixes_go_bare_first(first: Word, second: Word, alphabet: Alphabet) {
+  require alphabet.convention.affixes == :by_letters
+
+  spec a = split(first, alphabet)
+  spec b = split(second, alphabet)
+  claim if due_weights(a, :letters, alphabet) == due_weights(b, :letters, alphabet) {
+    (due_weights(a, :affixes, alphabet) < due_weights(b, :affixes, alphabet))
+      == (affix_place(a) < affix_place(b))
+  }
+
+  last_pass_by_place(a, alphabet)
+  last_pass_by_place(b, alphabet)
+  spec size = due_weights(a, :letters, alphabet).count(weight => weight != [0])
+  places_go_in_order(affix_place(a), affix_place(b), size)
 }

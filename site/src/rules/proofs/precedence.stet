@@ -184,3 +184,61 @@ proof fn first_pass_around(pieces: [Piece], at: Size, alphabet: Alphabet) {
   prove span.0 <= at < span.1
   prove pieces[span.0..span.1] == pieces[span.0..at] + [pieces[at]] + pieces[at + 1..span.1]
 }
+
+proof fn place_adds_no_weight(a: Piece, b: Piece, pass: Pass, alphabet: Alphabet) {
+  require a.kind == b.kind and a.glyphs == b.glyphs and pass != :affixes
+  claim due_weight(a, pass, alphabet) == due_weight(b, pass, alphabet)
+}
+
+spec fn zeros(size: Int) -> [List<Int>] { range_list(0, size).map(_ => [0]) }
+
+// The last pass of a word that has this place, and in which it weighs `size` pieces besides.
+spec fn last_pass(place: Int, size: Int) -> [List<Int>] {
+  (if place >= 2 { [[2]] } else { [] }) + zeros(size) + (if place is 1 | 3 { [[1]] } else { [] })
+}
+
+proof fn places_go_in_order(a: Int, b: Int, size: Int) {
+  require 0 <= a <= 3 and 0 <= b <= 3 and size >= 0
+  claim (last_pass(a, size) < last_pass(b, size)) == (a < b)
+}
+
+proof fn inside_weighs_zeros(pieces: [Piece], alphabet: Alphabet) {
+  claim shares(pieces, :affixes, alphabet)
+    == zeros(shares(pieces, :letters, alphabet).count(weight => weight != [0]))
+
+  if pieces.size > 0 { inside_weighs_zeros(pieces[..pieces.size - 1], alphabet) }
+}
+
+proof fn only_one_is_weighed(pieces: [Piece], from: Int, one: Int, to: Int, alphabet: Alphabet) {
+  require 0 <= from <= one < to <= pieces.size
+  require every at in from..to {
+    is_weighed(pieces, at, :affixes, alphabet.convention) == (at == one)
+  }
+
+  claim weighed_in(pieces, from, to, :affixes, alphabet)
+    == [due_weight(pieces[one], :affixes, alphabet)]
+
+  prove range_list(from, to) == range_list(from, one) + [one] + range_list(one + 1, to)
+  prove weighed_in(pieces, from, one, :affixes, alphabet).size == 0
+  prove weighed_in(pieces, one + 1, to, :affixes, alphabet).size == 0
+}
+
+proof fn last_pass_by_place(pieces: [Piece], alphabet: Alphabet) {
+  require alphabet.convention.affixes == :by_letters
+  require every at, piece in pieces { (piece.start == 0) == (at == 0) }
+
+  spec size = due_weights(pieces, :letters, alphabet).count(weight => weight != [0])
+  claim due_weights(pieces, :affixes, alphabet) == last_pass(affix_place(pieces), size)
+
+  spec span = filed_span(pieces, alphabet.convention)
+  pass_by_piece(pieces, :letters, alphabet)
+  pass_in_three(pieces, span.0, span.1, :affixes, alphabet)
+  inside_by_piece(pieces, span.0, span.1, :affixes, alphabet)
+  inside_weighs_zeros(pieces[span.0..span.1], alphabet)
+  prove (span.0 > 0) == (affix_place(pieces) >= 2)
+  prove (span.1 < pieces.size) == (affix_place(pieces) is 1 | 3)
+  if span.0 > 0 { only_one_is_weighed(pieces, 0, 0, span.0, alphabet) }
+  if span.1 < pieces.size {
+    only_one_is_weighed(pieces, span.1, pieces.size - 1, pieces.size, alphabet)
+  }
+}
