@@ -61,6 +61,8 @@ pub proof fn same_letters_tie(a: [Piece], b: [Piece], alphabet: Alphabet) {
   spec span = filed_span(a, alphabet.convention)
   prove filed_span(b, alphabet.convention) == span
   pass_by_piece(a, :letters, alphabet)
+
+  // The same goes for the other word.
   pass_by_piece(b, :letters, alphabet)
   same_shares(a[span.0..span.1], b[span.0..span.1], alphabet)
 }

@@ -148,7 +148,6 @@ proof fn pass_by_piece(pieces: [Piece], pass: Pass, alphabet: Alphabet) {
   inside_by_piece(pieces, span.0, span.1, pass, alphabet)
   prove weighed_in(pieces, 0, span.0, pass, alphabet).size == 0
   prove weighed_in(pieces, span.1, pieces.size, pass, alphabet).size == 0
-  prove weighed_in(pieces, 0, pieces.size, pass, alphabet) == filed
 }
 
 proof fn same_shares(a: [Piece], b: [Piece], alphabet: Alphabet) {
@@ -182,7 +181,6 @@ proof fn first_pass_around(pieces: [Piece], at: Size, alphabet: Alphabet) {
 
   pass_by_piece(pieces, :letters, alphabet)
   prove span.0 <= at < span.1
-  prove pieces[span.0..span.1] == pieces[span.0..at] + [pieces[at]] + pieces[at + 1..span.1]
 }
 
 proof fn place_adds_no_weight(a: Piece, b: Piece, pass: Pass, alphabet: Alphabet) {
