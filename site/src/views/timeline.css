@@ -1,6 +1,9 @@
 .timeline { display: flex; flex-wrap: wrap; gap: 0.25rem; margin: 0; padding: 0; list-style: none }
 .timeline li { display: flex; flex: 1 1 auto; min-width: 6.2rem; margin: 0 }
 
+/* With affixes there can be seven, which should still fit on one line. */
+.timeline:has(> :nth-child(7)) li { min-width: 5.4rem }
+
 .chapter {
   display: flex;
   flex: 1;

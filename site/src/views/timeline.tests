@@ -57,3 +57,12 @@ test "choosing another word stops the playing" {
   tab.type("First word", "a")
   expect place(tab) == "Letters: Step 6 of 6" and tab.is_visible("Play from the start")
 }
+
+test "the pass for affixes is on one line with the others" {
+  set_time_limit(120s)
+  tab = open_tab("/")
+  tab.resize(1280, 900)
+  tab.click("Affixes: by their letters")
+  tops = tab.bounding_boxes(css(".timeline li")).map(box => box.y)
+  expect tops.size == 7 and tops.all(top => top == tops[0])
+}
