@@ -80,10 +80,20 @@ are checked at run time. To check it all, run `stet prove --thorough` and
   rules below.
 - Proved: spaces, undeclared characters, a glottal stop that's the first or last letter, a single
   accent and a leading capital each weigh as the committee chose. The pass for capitals skips only
-  the signs that the committee chose to ignore.
+  the signs that the committee chose to ignore or to pass over.
 - Only tested: that those weights give the intended order to stacked marks, marks inside a long letter,
   two marks that both make letters, and glottal stops that break ties; and that each button makes its
   own choice.
+
+**What's passed over only decides between words that tie in every other way** (rules/weighing.stet,
+rules/precedence.stet).
+- Proved: by their letters, affixes have the last pass, just after capitals. Every pass before it
+  weighs a word as it would without the spaces and hyphens around its letters.
+- Proved: in that last pass, words whose letters tie go as ma, ma-, -ma, -ma-, whatever else is chosen.
+- Proved: as written, there's no such pass and nothing is passed over. Nor is a letter, a glottal stop,
+  an undeclared character or a sign between two of those ever passed over, nor anything in a word that
+  has only spaces and hyphens.
+- Only tested: what the stepper and the book say of affixes, and that older work opens as written.
 
 **The list agrees with the stepped comparison** (rules/listing.stet, story/agreement.stet).
 - Proved: every entry is listed once. Stepping any two of them on trial gives the list's order, and
@@ -131,7 +141,7 @@ never refused if it can be decoded, since it may be the only one.
 
 Everything that's drawn or said, and the forms, undo, saving and files, are otherwise only tested.
 The tests compare splitting and order with plain models that share no code with the page
-(rules/plain_splitting.tests, rules/plain_order.tests), and try the order under all 576 combinations
+(rules/plain_splitting.tests, rules/plain_order.tests), and try the order under all 1,152 combinations
 of choices.
 
 ## Where the brief was silent
@@ -153,6 +163,8 @@ of choices.
   In the pass for glottal stops, it and a letter such as k' are shown as "counted as a letter".
 - A capital glottal sign, such as Ꞌ, counts as a capital unless the glottal stop is ignored.
 - Spaces and hyphens needn't be declared. They come before every letter, or are ignored.
+- The stepper shows what's passed over as "skipped" until the pass for affixes. There the outermost
+  sign at each end stands for all that's passed over at that end.
 - A break belongs to one entry, and is on trial until it's agreed, like any other change. Correcting
   the spelling doesn't settle that. The breaks in a new word, and a first alphabet, are agreed at once.
 - Adding a word again with the same spelling and meaning leaves it out, and the page says so. But it's
