@@ -55,91 +55,98 @@ that's printed, and a notice on the screen says that it's left out.
 
 ## The rules that it keeps
 
-The proofs hold for every call that returns. That the calls do return is only tested, and some indexes
-are checked at run time. To check it all, run `stet prove --thorough` and
-`stet test --thorough --scripts`. The files named here are in site/src.
+Each rule says what's proved for every input, and what's only tested. To check it all, run
+`stet prove --thorough` and `stet test --thorough --scripts`. The files named here are in site/src.
+
+A word is split into *pieces*, each of which is a letter, a glottal stop, a space, a hyphen or an
+undeclared character. Two words are then compared in *passes*: one for letters, and then one for each
+thing that breaks ties.
+
+These are only tested, and all of the rules rest on them:
+- Telling a character's base, marks and case from its text.
+- All that's drawn, said or printed, and that the list, the stepper and the book get the same work.
+- The buttons, forms, undo, saving and files.
+- That the page always gets to an answer, and doesn't hang or stop with an error.
 
 **Splitting takes the longest declared letter, unless a break is marked** (rules/splitting.stet).
-- Proved: no piece crosses a break, and no declared letter is missed under its accents or under
-  another glottal sign. Of the letters that are written at a place, the longest is taken.
-- Only tested: reading a character's base, marks and case from its text, where the proofs start, and
-  telling apart two letters that stack the same marks in different orders.
+- Proved: of the letters that are written at a place, the longest that crosses no break is taken.
+  A letter is still found if it has accents, or is written with another sign for the glottal stop.
+- Only tested: telling apart two letters that stack the same marks in different orders.
 
 **The pieces rejoin into exactly the original spelling** (rules/splitting.stet, rules/notation.stet).
-- Proved: they do, byte for byte. Once its ends are trimmed, a typed word loses only one bar for
+- Proved: they do, byte for byte. A typed word loses only the blanks at its ends, and one bar for
   each break.
-- Only tested: that a break lands where its bar was, and cutting a pasted list into words and meanings.
+- Only tested: that a break lands where its bar was.
 
 **Marks and capitals only count when the letters tie** (rules/weighing.stet, rules/precedence.stet).
-- Proved: for every combination of choices, which passes there are, and which pieces each one weighs,
-  in what order and how heavily. A pass is only reached if all before it tied.
-- Proved: the first pass sees no capital, and sees an accent only if that very kind of mark makes new
-  letters, whether or not the character under it is declared. Where two words first differ by two
-  letters or undeclared characters, those decide. So an accent that only breaks ties never outweighs
-  a later letter. An accent is a declared tone or nasal mark that isn't part of its character, by the
-  rules below.
-- Proved: spaces, undeclared characters, a glottal stop that's the first or last letter, a single
-  accent and a leading capital each weigh as the committee chose. The pass for capitals skips only
-  the signs that the committee chose to ignore or to pass over.
-- Only tested: that those weights give the intended order to stacked marks, marks inside a long letter,
-  two marks that both make letters, and glottal stops that break ties; and that each button makes its
-  own choice.
+Here an accent is a declared tone or nasal mark that the alphabet doesn't write as part of the letter.
+- Proved: the passes are those that the committee chose, in its order, and each reads the word from
+  the chosen end. A pass is only reached if all before it tied.
+- Proved: the pass for letters sees no capital, and no accent unless its kind makes new letters. So an
+  accent that only breaks ties never outweighs a later letter, even on an undeclared character.
+- Proved: letters go in the alphabet's order, with spaces before them and undeclared characters after.
+  A glottal stop that's the first or last letter, a single accent, and a capital that begins a letter
+  each go where the committee chose.
+- Proved: the pass for capitals skips only the signs that are ignored or passed over.
+- Only tested: the order of stacked marks, of marks inside a long letter, of two marks that both make
+  letters, and of glottal stops that break ties.
 
 **What's passed over only decides between words that tie in every other way** (rules/weighing.stet,
 rules/precedence.stet).
 - Proved: by their letters, affixes have the last pass, just after capitals. Every pass before it
   weighs a word as it would without the spaces and hyphens around its letters.
 - Proved: in that last pass, words whose letters tie go as ma, ma-, -ma, -ma-, whatever else is chosen.
-- Proved: as written, there's no such pass and nothing is passed over. Nor is a letter, a glottal stop,
-  an undeclared character or a sign between two of those ever passed over, nor anything in a word that
-  has only spaces and hyphens.
-- Only tested: what the stepper and the book say of affixes, and that older work opens as written.
+- Proved: only the spaces and hyphens at a word's ends are passed over, and only if it has something
+  else too. As written, nothing is passed over, and there's no such pass.
+- Only tested: that older work opens as written.
 
 **The list agrees with the stepped comparison** (rules/listing.stet, story/agreement.stet).
 - Proved: every entry is listed once. Stepping any two of them on trial gives the list's order, and
   stepping them as agreed gives the order of their former places. Those that tie stay in the order
   of entry.
-- Proved: a word that's typed just as it's listed on trial is matched to an entry with those breaks.
-- Only tested: matching any other typed word, that the page hands the same dictionary to the list
-  and the stepper, and the columns, ruler and sentences that are made from the steps.
+- Proved: if you type a word to compare just as the list has it, bars included, it's stepped with
+  those breaks.
+- Only tested: finding the entry for any other typed word.
 
 **Every entry that moved links to its explanation** (story/agreement.stet).
-- Proved: an entry counts as moved just when the trial turns it round with some other entry. The
+- Proved: an entry counts as moved if, and only if, the trial makes it change sides with another. The
   pair that its link names is stepped one way as agreed, and the other way on trial.
-- Only tested: drawing the move, and following the link.
 
 **Undeclared characters are flagged and never dropped** (rules/splitting.stet, story/flags.stet).
 - Proved: a base or a mark that wasn't declared makes its piece undeclared, and no pass skips such a
-  piece. Its row counts as flagged, and it has a flag.
-- Only tested: that the flag names the character without its accents, what its buttons declare,
-  counting the words for each flag, drawing the flags, and naming invisible characters.
+  piece. The word counts as flagged, and there's a flag for the piece.
+- Only tested: that the flag names the right character, what its buttons declare, and its count of
+  words. The first eight flags are shown, and the others are only marked in the word list.
 
 **The book agrees with the stepper, as agreed** (rules/book.stet, story/agreement.stet).
-- Proved: it has every entry once, and stepping any two of them as agreed gives its order. No
-  convention or break on trial changes its entries, their groups or its examples.
-- Proved: two words are in one group just if the pass for letters begins alike in them, and no group
-  is empty. Entries with the same spelling are numbered from 1 in the book's order, and no others.
-- Proved: an example's entries are neighbours, and stepping them as agreed puts the first one first,
-  in that very pass.
-- Only tested: how each group's heading is written, and so that no two read alike; that a pass has
-  an example if it can, and that it's the first; which words show their letters; the sentences of
-  "How to find a word"; following an example; and what's drawn and printed. The tests see the print
-  styles on one long sheet, so the breaks between sheets were only looked at, in Chromium's PDF.
+- Proved: it has every entry once, and stepping any two of them as agreed gives its order. Nothing
+  that's on trial changes its entries, their groups or its examples.
+- Proved: two words are grouped under one heading if, and only if, they begin alike in the pass for
+  letters. No group is empty.
+- Proved: entries with the same spelling are numbered from 1 in the book's order, and no others are.
+- Proved: an example's entries are neighbours, and the pass that it's given for puts the first one first.
+- Only tested: that each heading is written rightly and no two read alike; that a pass has an example
+  if it can, and that it's the first; which words show their letters; and that "How to find a word" is
+  true. The breaks between printed sheets have no test, and were only looked at in Chromium's PDF.
 
 **Adding and editing lose no work** (rules/dictionary.stet, rules/archive.stet).
-- Proved: each added word is there afterwards, with its meaning and any breaks that it marks. An edit
-  changes no other entry, and never adds to the number of agreed breaks. Work that's opened or read
-  back differs from what was decoded only in its ids.
-- Only tested: that an agreed break follows a corrected spelling, and that a form only replaces what
-  it showed.
+- Proved: once a list has been read as words and meanings, each of them is in the dictionary, with
+  any breaks that it marks. The entries that were there before are unchanged.
+- Proved: an edit changes no other entry, and leaves the agreed breaks alone if the spelling is the
+  same. A new spelling never makes more of them, but the proof lets it move or drop them.
+- Proved: once a file or the browser's copy has been read, opening it changes no word, meaning,
+  break, choice or title.
+- Only tested: reading a typed or pasted list as words and meanings; that an agreed break follows a
+  corrected spelling; that a form only replaces what it showed; and that saved or downloaded work is
+  read back whole. REVIEWS.md has cases that the tests missed.
 
-The proofs about the list, the book and their links need the entries' ids to be in order. That's proved of a new
-dictionary, the sample, an opened file, work that's read back from the browser and each change in
-rules/dictionary.stet. That no handler goes around those is a `tested claim`. An alphabet that's typed
-and a file that's opened are checked at run time, and refused if they're wrong. The browser's copy is
-never refused if it can be decoded, since it may be the only one.
+The proofs about the list, the book and their links need each entry to have its own id, in the order
+of entry. That's proved of new, opened and saved work, the sample, and each change in
+rules/dictionary.stet. That the page changes entries in no other way is only tested.
 
-Everything that's drawn or said, and the forms, undo, saving and files, are otherwise only tested.
+A typed alphabet and an opened file are checked each time, and refused if they're wrong. The browser's
+copy is taken whenever it can be read at all, since it may be the only one.
+
 The tests compare splitting and order with plain models that share no code with the page
 (rules/plain_splitting.tests, rules/plain_order.tests), and try the order under all 1,152 combinations
 of choices.
