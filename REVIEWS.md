@@ -48,3 +48,65 @@ README.md names each of these gaps, and each was seen.
   `"ka` and `kama"`.
 - **An undeclared accent, or tone that's written as a number, outweighs later letters:** pera, puma,
   pêru, and with 1 and 2 as letters, ma1, ma1ka, ma2.
+
+## 2027-01-08, of 75b6c02
+
+A second look at the same code, where the review above didn't go. It found two more bugs, again in how
+words are edited and added. The two above are still open.
+
+**What was tried,** on the built page in Chromium. It all worked, apart from what's listed below.
+- Printing 1,200 entries to PDF, in light and dark mode and on two sizes of paper, with one meaning of
+  1,200 words. The PDF's text had every entry once, in the book's order.
+- A phone's screen, 360 pixels wide: the stepper, the list, the alphabet's form and the book.
+- Moving letters by mouse and by keyboard, searching for affixes, accents and glottal signs, typing
+  with dead keys, and Ctrl+Z in fields and forms.
+- An alphabet with İ, ǅ, Adlam, quotes and odd spaces, downloaded and opened in another browser.
+  Pasting the downloaded list back, opening an older file, and killing the browser after a change.
+- Correcting a spelling while one of its breaks is on trial.
+- 5,000 words pasted on one line with commas. They become one flagged word, and the page then takes
+  about 20 seconds to open.
+
+No real phone, printer or other browser was tried.
+
+### Bugs
+
+**3. Correcting a spelling while a break is on trial can move or drop the agreed break.** Unlike in
+bug 2, no bar is moved by hand. Both inputs have the alphabet `a g i k m n ng nk s t ts u`.
+- Input: add `tsat|sa = path`, `kutu` and `kutsa`. Remove the break in tsatsa with the scissors, which
+  starts a trial. Edit tsatsa to `kutsatsa`, save, and open the book.
+- Right answer: kutu, kutsa, kutsatsa (k·u·ts·a·t·s·a). The agreed break is in the last syllable, and
+  README.md says "that an agreed break follows a corrected spelling". With no trial under way, adding
+  ku to the word gives just this book.
+- What it did: the book has kutsatsa (k·u·t·s·a·ts·a) first. That's `kut|satsa`, a break that nobody
+  marked or agreed. "Go back to what was agreed" keeps it, and nothing says that it moved.
+- Second input: add `an|gatsa = path`, `anu` and `anka`. Mark a break in its ts with the scissors. The
+  word's form now shows `an|gat|sa`. Change only the g, to give `an|kat|sa`, and save.
+- Right answer: the book has ankatsa (a·n·k·a·ts·a), anu, anka, as it does with no trial under way.
+  The agreed bar wasn't touched, and "a trial changes nothing that's printed".
+- What it did: the book has anu, anka, ankatsa. After "Go back to what was agreed", the word has no
+  break at all.
+
+**4. A word is added twice if its accent is stored in the other way.**
+- Input: with the alphabet `a e i k m r s u w y`, add `má = hand`, with á as U+00E1. Then add
+  `má = hand`, with a and U+0301. Two members' keyboards or files can differ so, and it can't be seen.
+- Right answer: one entry, and the page says that it left out a repeat. README.md says that "adding a
+  word again with the same spelling and meaning leaves it out", and it takes spellings to be the same
+  "however their accents are stored".
+- What it did: it added the word again, and the book has "má₁ hand" and "má₂ hand". So a list that's
+  pasted again from such a source doubles every word that has an á.
+
+### For the owner to decide
+
+Each of these was seen, and may be meant.
+
+- **A first alphabet also agrees to whatever else is on trial.** Start your own, cancel the alphabet's
+  form, add -re, ka and re, and try "Affixes: by their letters". Press "It's a letter" for k, and the
+  choice about affixes is agreed too.
+- **The book doesn't say which of two overlapping letters wins.** With ts and sh, as in the sample,
+  tsha is filed under ts, and its letters aren't shown. Yet if the book has `pat|sa`, it tells the
+  reader that "where such characters are separate letters, the word's letters follow it".
+- **A choice that's offered under "As agreed" is added to the trial,** where it may change nothing. In
+  the sample, compare máru and marú, try "Tone marks: make new letters", and press "As agreed". It
+  offers "Read marks: from the end", but after pressing that, marú is still first both ways.
+- **A comma or a non-breaking space in a word is flagged, and can't be declared.** Its flag has no
+  button, and the alphabet's form takes either for a gap between letters.
