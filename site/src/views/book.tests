@@ -1,6 +1,6 @@
 import test_tabs { BrowserTab, becomes_true, css, open_tab }
 
-import ../looking { first_words, narration, question }
+import ../looking { first_words, narration, open_own, question }
 import ../rules/archive { file_without_affixes, untitled_file }
 
 with test_tabs
@@ -12,14 +12,7 @@ fn open_book() -> BrowserTab {
 }
 
 fn start_own(letters: Str, lines: Str) -> BrowserTab {
-  tab = open_tab("/")
-  tab.click("Start your own")
-  tab.click("Start empty")
-  tab.type(css("#letters"), letters)
-  tab.click("Use this alphabet")
-  tab.click("Add words")
-  tab.paste(css("#new-words"), lines)
-  tab.click("Add to the list")
+  tab = open_own(letters, lines)
   tab.click("Dictionary")
   tab
 }

@@ -1,6 +1,6 @@
-import test_tabs { css, open_tab }
+import test_tabs { BrowserTab, css, open_tab }
 
-import ../looking { first_words, question }
+import ../looking { first_words, open_own, question }
 
 with test_tabs
 
@@ -119,4 +119,74 @@ test "a form that was left open doesn't overwrite a word of another dictionary" 
   other.click("Add to the list")
   one.click("Save")
   expect first_words(other, 9) == "a, b, c, d, e"
+}
+
+const long_letters = "a g i k m n ng nk s t ts u"
+
+fn correct(tab: BrowserTab, spelling: Str, typed: Str) {
+  tab.click("Edit {spelling}")
+  tab.type(css("#spelling"), typed)
+  tab.click("Save")
+}
+
+fn use_scissors(tab: BrowserTab, spelling: Str, label: Str) {
+  tab.type("First word", spelling)
+  tab.press("escape")
+  tab.click("{label} in the first word")
+}
+
+fn on_trial(tab: BrowserTab) -> List<Text> { tab.texts(css(".trial strong, .trial li")) }
+
+fn printed(tab: BrowserTab) -> Text {
+  tab.click("Dictionary")
+  entries = tab.texts(css(".entries .entry")).join(", ")
+  tab.click("Back to our work")
+  entries
+}
+
+fn form_after_going_back(tab: BrowserTab, spelling: Str) -> Text {
+  tab.click("Go back to what was agreed")
+  tab.click("Edit {spelling}")
+  tab.value(css("#spelling"))
+}
+
+test "a bar that's moved along with a correction is on trial" {
+  set_time_limit(120s)
+  tab = open_own(long_letters, "an|gatsa = path\nanu\nangatu\nangati")
+  book = "angatsá (a·n·g·a·ts·á) path, anu, angati, angatu"
+  correct(tab, "angatsa", "an|gatsá")
+  expect on_trial(tab).is_empty() and printed(tab) == book
+
+  tab.click("Undo")
+  correct(tab, "angatsa", "angat|sá")
+  expect on_trial(tab) == ["3 words move", "Changed breaks in 1 word"]
+  expect first_words(tab, 9) == "anu, angati, angatsá, angatu"
+  expect printed(tab) == book
+  expect form_after_going_back(tab, "angatsá") == "an|gatsá"
+}
+
+test "an agreed break follows a correction while its removal is on trial" {
+  set_time_limit(120s)
+  tab = open_own(long_letters, "tsat|sa = path\nkutu\nkutsa")
+  use_scissors(tab, "tsatsa", "Remove the break before s")
+  correct(tab, "tsatsa", "kutsatsa")
+  expect on_trial(tab).has("Changed breaks in 1 word")
+  expect printed(tab) == "kutu, kutsa, kutsatsa (k·u·ts·a·t·s·a) path"
+  expect form_after_going_back(tab, "kutsatsa") == "kutsat|sa"
+}
+
+test "an agreed break stays when the character beside it is corrected" {
+  set_time_limit(120s)
+  tab = open_own(long_letters, "an|gatsa = path\nanu\nanka")
+  if each(true, false) {
+    use_scissors(tab, "angatsa", "Mark a break before s")
+    correct(tab, "angatsa", "an|kat|sa")
+  } else {
+    correct(tab, "angatsa", "ankatsa")
+    expect first_words(tab, 9) == "anu, anka, ankatsa"
+  }
+
+  expect on_trial(tab).has("Changed breaks in 1 word")
+  expect printed(tab) == "ankatsa (a·n·k·a·ts·a) path, anu, anka"
+  expect form_after_going_back(tab, "ankatsa") == "an|katsa"
 }
