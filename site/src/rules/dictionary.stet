@@ -3,7 +3,7 @@ import json { Json }
 import unicode
 
 import ./convention { Convention }
-import ./glyphs { glyphs_of }
+import ./glyphs { bases_of }
 import ./notation { Line }
 import ./splitting { Word }
 
@@ -191,10 +191,11 @@ pub fn Dictionary.rewrite(edit self, id: Int, line: Line) {
     }
   }
 
-  // An edit never adds to the breaks that are agreed, and only a new spelling can shift them.
+  // An edit never adds to the breaks that are agreed. Whatever bars are typed, it can only shift
+  // them if it changes more than accents and capitals.
   claim every at, entry in old @entries {
     @entries[at].agreed_breaks.size <= entry.agreed_breaks.size
-      and (@entries[at].spelling != entry.spelling
+      and (bases_of(@entries[at].spelling) != bases_of(entry.spelling)
         or @entries[at].agreed_breaks == entry.agreed_breaks)
   }
 
@@ -227,7 +228,7 @@ fn Entry.agreed_breaks_in(self, word: Word) -> List<Int> {
 
 // The bases on either side of each place where a break could fall.
 fn seams(spelling: Str) -> Map<Int, (Char, Char)> {
-  bases = glyphs_of(spelling).map(glyph => glyph.shape.base)
+  bases = bases_of(spelling)
   var found = Map<Int, (Char, Char)>()
   for at in 1..bases.size { found[at] = (bases[at - 1], bases[at]) }
 

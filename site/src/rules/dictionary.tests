@@ -72,6 +72,86 @@ test "however the rest of a word is corrected, its break stays agreed or not as 
   expect dictionary.entries == dictionary_of(with_ts(after.0, is_agreed, after.1)).entries
 }
 
+// Most of these repeat themselves, so that a break has more than one place that looks like its own.
+const stems: List<Text> = ["tsatsa", "angatsa", "anganga", "tsatsatsa", "ngatsanga", "tsa"]
+
+// Each bit of `bars` stands for a place in the stem, which has `shift` characters before it.
+fn breaks_in(stem: Str, bars: u8, shift: Int = 0) -> List<Int> {
+  var breaks = List<Int>()
+  for at in 1..stem.size {
+    if (bars >> (at - 1)) & 1 == 1 { breaks.push(shift + at) }
+  }
+
+  breaks
+}
+
+fn with_breaks(spelling: Str, agreed_breaks: [Int], trial_breaks: [Int]) -> Dictionary {
+  entry = Entry { id: 0, spelling, agreed_breaks, trial_breaks }
+  Dictionary { ..Dictionary(Convention {}), entries: [entry], next_id: 1 }
+}
+
+fn line_of(spelling: Str, breaks: [Int]) -> Line {
+  Line { word: Word { spelling, breaks }, meaning: "" }
+}
+
+type Slip = accent | capital | other_letter
+
+test "whatever is on trial and whatever bars are typed, agreed breaks stay where they were" (
+  bars: (u8, u8, u8),
+  slip: Slip?,
+  slip_at: u8,
+) {
+  set_time_limit(120s)
+  for stem in stems {
+    for (head, tail) in [("", ""), ("ku", ""), ("", "mi"), ("ku", "mi")] {
+      at = Int(slip_at) % stem.size
+      character = stem[at..at + 1]
+      mended: Text = match slip {
+        none => character
+        some(:accent) => "{character}\u{301}"
+        some(:capital) => character.upper_ascii()
+        some(:other_letter) => "r"
+      }
+
+      spelling = "{head}{stem[..at]}{mended}{stem[at + 1..]}{tail}"
+      typed = breaks_in(stem, bars.2, shift: head.size)
+      for tried in [bars.0, bars.1] {
+        var dictionary = with_breaks(stem, breaks_in(stem, bars.0), breaks_in(stem, tried))
+        dictionary.rewrite(0, line_of(spelling, typed))
+        expect dictionary == with_breaks(spelling, breaks_in(stem, bars.0, shift: head.size), typed)
+      }
+    }
+  }
+}
+
+// Where the bars end up if `size` characters are typed into the form after the first `at`.
+fn pushed_along(breaks: [Int], at: Int, size: Int) -> List<Int> {
+  breaks.map(place => if place > at { place + size } else { place })
+}
+
+// What's typed here may repeat its neighbours, so the spelling alone needn't show where it went.
+test "the same typing is agreed alike with or without a trial, unless it isn't saved" (
+  bars: (u8, u8),
+  typed_at: u8,
+) {
+  set_time_limit(120s)
+  for stem in stems {
+    for added in ["tsa", "nga", "an", "ts", "a", "ku"] {
+      at = Int(typed_at) % (stem.size + 1)
+      spelling = "{stem[..at]}{added}{stem[at..]}"
+      (agreed, tried) = (breaks_in(stem, bars.0), breaks_in(stem, bars.1))
+
+      var settled = with_breaks(stem, agreed, agreed), unsettled = with_breaks(stem, agreed, tried)
+      settled.rewrite(0, line_of(spelling, pushed_along(agreed, at, added.size)))
+      unsettled.rewrite(0, line_of(spelling, pushed_along(tried, at, added.size)))
+      expect settled.entries[0].spelling == spelling
+      if unsettled != with_breaks(stem, agreed, tried) {
+        expect unsettled.entries[0].word(:agreed) == settled.entries[0].word(:agreed)
+      }
+    }
+  }
+}
+
 test "a title is never on trial, and a blank one is Dictionary" {
   (title, shown) = each(("", "Dictionary"), (" \u{a0}", "Dictionary"), (" Wasi yura ", "Wasi yura"))
   dictionary = Dictionary { ..dictionary_of("pa"), title }

@@ -33,6 +33,9 @@ pub fn glyphs_of(spelling: Str) -> List<Glyph> {
   glyphs
 }
 
+// A spelling apart from its marks and capitals.
+pub fn bases_of(spelling: Str) -> List<Char> { glyphs_of(spelling).map(glyph => glyph.shape.base) }
+
 fn first_glyph_size(text: Str) -> Size {
   for (offset, character) in unicode.char_indices(text) {
     if offset > 0 and not is_mark(character) { return offset }
