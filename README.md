@@ -39,6 +39,21 @@ Chromium.
   are ignored: ma, ma-, -ma, -ma-. It doesn't matter how much there is, so --ma ties with -ma.
 - **A hyphen that's declared** as a letter or a glottal stop is one, and isn't passed over.
 
+## Correcting a spelling
+
+A correction is saved at once, but never agrees to a change of breaks. The bars that you type are on
+trial, and each agreed break is carried over by comparing the old spelling with the new, apart from
+accents and capitals.
+
+- **It goes where the least has changed** on its two sides, or where one whole side is as it was. So
+  `tsat|sa` becomes `kutsat|sa`, and `an|gatsa` becomes `an|katsa`.
+- **If both sides have changed,** and its two characters stand together just once in each spelling, it
+  stays between them.
+- **It's cut off** along with its end of the word, as when `pat|sa` becomes `pa`.
+- **The limit:** the spellings may allow several places, as from `t|sa` to tsatsa, or have neither of
+  the break's characters left. Then its own bar decides, if that's at such a place and the word has as
+  many bars as the form showed. Otherwise nothing is saved, and the form says what to do first.
+
 ## The book
 
 It has every entry once, in the order that stepping them as agreed gives. A trial changes nothing
@@ -132,13 +147,20 @@ rules/precedence.stet).
 **Adding and editing lose no work** (rules/dictionary.stet, rules/archive.stet).
 - Proved: once a list has been read as words and meanings, each of them is in the dictionary, with
   any breaks that it marks. The entries that were there before are unchanged.
-- Proved: an edit changes no other entry, and leaves the agreed breaks alone if the spelling is the
-  same. A new spelling never makes more of them, but the proof lets it move or drop them.
+- Proved: an edit changes no other entry, and one that's refused changes nothing. It's only refused if
+  the word has an agreed break, and more than its accents and capitals have changed.
 - Proved: once a file or the browser's copy has been read, opening it changes no word, meaning,
   break, choice or title.
-- Only tested: reading a typed or pasted list as words and meanings; that an agreed break follows a
-  corrected spelling; that a form only replaces what it showed; and that saved or downloaded work is
-  read back whole. REVIEWS.md has cases that the tests missed.
+- Only tested: reading a typed or pasted list as words and meanings; that a form only replaces what it
+  showed; and that saved or downloaded work is read back whole.
+
+**Correcting a spelling never agrees to a change of breaks** (rules/dictionary.stet,
+rules/correcting.stet).
+- Proved: an edit never makes more agreed breaks, and leaves them alone if it only changes accents,
+  capitals, bars or the meaning.
+- Proved: whatever bars are typed or on trial, each agreed break ends up at a place that was found for
+  it from the two spellings alone, unless it was found to be cut off. There are no others.
+- Only tested: finding those places, and that only the break's own bar chooses among several.
 
 The proofs about the list, the book and their links need each entry to have its own id, in the order
 of entry. That's proved of new, opened and saved work, the sample, and each change in

@@ -3,6 +3,7 @@ import json { Json }
 import unicode
 
 import ./convention { Convention }
+import ./correcting { are_carried, whereabouts }
 import ./glyphs { bases_of }
 import ./notation { Line }
 import ./splitting { Word }
@@ -183,12 +184,19 @@ fn repeats_of(entry: Entry) -> List<Line> {
   ]
 }
 
-pub fn Dictionary.rewrite(edit self, id: Int, line: Line) {
-  claim @has_only_changed(id, old self)
+// Returns false, and changes nothing, if `line` can't show where an agreed break belongs.
+pub fn Dictionary.rewrite(edit self, id: Int, line: Line) -> ignorable Bool {
+  claim @has_only_changed(id, old self) and (result or self == old self)
   claim every entry in @entries {
-    if (old self).is_numbered() and entry.id == id {
+    if result and (old self).is_numbered() and entry.id == id {
       entry.word(:trial) == line.word and entry.meaning == line.meaning
     }
+  }
+
+  claim result or any entry in @entries {
+    entry.id == id
+      and not entry.agreed_breaks.is_empty()
+      and bases_of(entry.spelling) != bases_of(line.word.spelling)
   }
 
   // An edit never adds to the breaks that are agreed. Whatever bars are typed, it can only shift
@@ -199,40 +207,50 @@ pub fn Dictionary.rewrite(edit self, id: Int, line: Line) {
         or @entries[at].agreed_breaks == entry.agreed_breaks)
   }
 
+  // Even then, no bar and no trial can take a break from where the two spellings put it.
+  claim every at, entry in old @entries {
+    (before, after) = (bases_of(entry.spelling), bases_of(@entries[at].spelling))
+    before == after or are_carried(entry.agreed_breaks, @entries[at].agreed_breaks, before, after)
+  }
+
   claim if (old self).is_numbered() { @is_numbered() }
 
-  edit entry = @entries.first_where(it => it.id == id) else return
-  entry = Entry { ..entry_of(id, line), agreed_breaks: entry.agreed_breaks_in(line.word) }
+  edit entry = @entries.first_where(it => it.id == id) else return true
+  agreed_breaks = entry.agreed_breaks_in(line.word) else return false
+  entry = Entry { ..entry_of(id, line), agreed_breaks }
+  true
 }
 
 // Where the agreed breaks fall once the entry is rewritten as `word`.
-fn Entry.agreed_breaks_in(self, word: Word) -> List<Int> {
-  if word.spelling == @spelling { return @agreed_breaks }
+fn Entry.agreed_breaks_in(self, word: Word) -> List<Int>? {
+  (before, after) = (bases_of(@spelling), bases_of(word.spelling))
+  if before == after { return @agreed_breaks }
 
-  // The form showed just the agreed bars, and they have moved with the text around them.
-  if @trial_breaks == @agreed_breaks and word.breaks.size == @agreed_breaks.size {
-    return word.breaks
-  }
-
-  // Otherwise each goes to the nearest place between the same two characters, if there is one.
-  (before, after) = (seams(@spelling), seams(word.spelling))
   var moved = List<Int>()
-  for at in @agreed_breaks {
-    alike = after.keys().filter(place => after.get(place) == before.get(at))
-    nearest = alike.min_by(place => (place - at).abs()) else continue
-    if not moved.has(nearest) { moved.push(nearest) }
+  for turn, at in @agreed_breaks {
+    invariant moved.size <= turn and are_carried(@agreed_breaks[..turn], moved, before, after)
+
+    place = match whereabouts(at, before, after) {
+      :at(place) => place
+      :cut_off => continue
+      :unclear(places) => {
+        bar = try @bar_for(at, word)
+        if not places.has(bar) { return none }
+        bar
+      }
+    }
+
+    if not moved.has(place) { moved.push(place) }
   }
 
   moved.sorted()
 }
 
-// The bases on either side of each place where a break could fall.
-fn seams(spelling: Str) -> Map<Int, (Char, Char)> {
-  bases = bases_of(spelling)
-  var found = Map<Int, (Char, Char)>()
-  for at in 1..bases.size { found[at] = (bases[at - 1], bases[at]) }
-
-  found
+// The form shows the breaks that are on trial. If this one was among them, and no bar has been
+// added or removed, then its bar is the one with the same turn in `word`.
+fn Entry.bar_for(self, at: Int, word: Word) -> Int? {
+  if word.breaks.size != @trial_breaks.size { return none }
+  word.breaks[try @trial_breaks.find(at)]
 }
 
 pub fn Dictionary.remove(edit self, id: Int) {

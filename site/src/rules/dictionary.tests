@@ -1,4 +1,4 @@
-import ./notation { parse_lines }
+import ./notation { parse_lines, write_word }
 
 fn dictionary_of(text: Str) -> Dictionary {
   var dictionary = Dictionary(Convention {})
@@ -144,12 +144,32 @@ test "the same typing is agreed alike with or without a trial, unless it isn't s
       var settled = with_breaks(stem, agreed, agreed), unsettled = with_breaks(stem, agreed, tried)
       settled.rewrite(0, line_of(spelling, pushed_along(agreed, at, added.size)))
       unsettled.rewrite(0, line_of(spelling, pushed_along(tried, at, added.size)))
-      expect settled.entries[0].spelling == spelling
+      expect settled.entries[0].spelling == spelling and not settled.is_on_trial()
       if unsettled != with_breaks(stem, agreed, tried) {
         expect unsettled.entries[0].word(:agreed) == settled.entries[0].word(:agreed)
       }
     }
   }
+}
+
+// Gives the word as it's agreed afterwards, or none if the correction isn't saved.
+fn agreed_after(agreed: Str, tried: Str, typed: Str) -> Text? {
+  var dictionary = dictionary_of(agreed)
+  dictionary.rewrite(0, parse_lines(tried)[0])
+  if not dictionary.rewrite(0, parse_lines(typed)[0]) { return none }
+  write_word(dictionary.entries[0].word(:agreed))
+}
+
+// In each of these the spellings leave a break unclear, and only its own bar may settle that.
+test agreed_after {
+  "t|sa", "t|sa", "t|satsa"            => "t|satsa"
+  "t|sa", "t|sa", "tsat|sa"            => "tsat|sa"
+  "t|sa", "t|sa", "ts|atsa"            => none
+  "t|sa", "t|sa", "t|sat|sa"           => none
+  "an|gatsa", "an|gat|sa", "am|kat|sa" => "am|katsa"
+  "an|gatsa", "an|gatsa", "amkat|sa"   => none
+  "an|gatsa", "an|gatsa", "kumi"       => none
+  "tsat|sa", "t|satsa", "tsat|satsa"   => none
 }
 
 test "a title is never on trial, and a blank one is Dictionary" {

@@ -12,6 +12,9 @@ import ../rules/notation { Line }
 import ../rules/sample { sample }
 import ../story/choices { Choice }
 
+// Why a word's form changed nothing.
+pub type Refusal = stale | unclear_break
+
 pub var history = undo.History<Dictionary>.new(max_steps: 100)
 
 // All that's typed on one visit to the title's field is undone together.
@@ -83,9 +86,14 @@ pub fn add_words(lines: [Line]) -> Int {
 }
 
 // While a form is open, another tab may change what it shows, or give its word's id to another. So
-// these three take what was shown, and do nothing but return false if that is no longer there.
-pub fn rewrite(shown: Entry, line: Line) -> Bool {
-  change_if(it => it.entries.has(shown), it => it.rewrite(shown.id, line))
+// these three take what was shown, and do nothing but say so if that is no longer there.
+pub fn rewrite(shown: Entry, line: Line) -> Refusal? {
+  var is_clear = true
+  if not change_if(it => it.entries.has(shown), it => is_clear = it.rewrite(shown.id, line)) {
+    return Refusal.stale
+  }
+
+  if is_clear { none } else { Refusal.unclear_break }
 }
 
 pub fn remove(shown: Entry) -> Bool {

@@ -68,17 +68,18 @@ pub view AddWordsForm(on.close) {
 pub view EntryForm(entry: Entry, on.close) {
   var typed = write_word(entry.word(:trial))
   var meaning = entry.meaning
-  var is_stale = false
+  var refusal: work.Refusal? = none
   live word = parse_word(@typed)
   live is_changed = @word != entry.word(:trial) or @meaning != entry.meaning
 
   fn submit() {
     line = Line { word: @word, meaning: unicode.trim(@meaning) }
-    if work.rewrite(entry, line) { on.close() } else { @is_stale = true }
+    @refusal = work.rewrite(entry, line)
+    if @refusal is none { on.close() }
   }
 
   fn remove() {
-    if work.remove(entry) { on.close() } else { @is_stale = true }
+    if work.remove(entry) { on.close() } else { @refusal = work.Refusal.stale }
   }
 
   <FormDialog label="Edit a word" is_changed={@is_changed} on.close={on.close()}>
@@ -96,9 +97,19 @@ pub view EntryForm(entry: Entry, on.close) {
         <small>"A bar marks a break, as in pat|sa."</small>
       </label>
       <label>"Meaning" <input value={edit @meaning}/></label>
-      if @is_stale {
+      if @refusal is some(:stale) {
         <p class="alert danger" role="alert">
           "This word has been changed or removed in another tab, so nothing was done. Cancel to see the list as it is now."
+        </p>
+      }
+      if @refusal is some(:unclear_break) {
+        <p class="alert danger" role="alert">
+          "This spelling doesn't show where the word's agreed break belongs, so nothing was saved. "
+          if entry.trial_breaks == entry.agreed_breaks {
+            "Keep each bar in its place for now, and change the bars afterwards. Or first remove the break, and agree to that."
+          } else {
+            "Its breaks are on trial, so first agree to that or go back to what was agreed."
+          }
         </p>
       }
       <footer>

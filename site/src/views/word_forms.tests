@@ -190,3 +190,20 @@ test "an agreed break stays when the character beside it is corrected" {
   expect printed(tab) == "ankatsa (a·n·k·a·ts·a) path, anu, anka"
   expect form_after_going_back(tab, "ankatsa") == "an|katsa"
 }
+
+test "a correction that can't show where an agreed break belongs says what to do first" {
+  set_time_limit(120s)
+  tab = open_own(long_letters, "t|sa\nanu")
+  use_scissors(tab, "tsa", "Remove the break before s")
+  correct(tab, "tsa", "tsatsa")
+  expect tab.has_text(css("dialog .alert"), "first agree to that or go back to what was agreed")
+  tab.click("Cancel")
+  expect first_words(tab, 9) == "anu, tsa" and form_after_going_back(tab, "tsa") == "t|sa"
+
+  tab.type(css("#spelling"), "tsatsa")
+  tab.click("Save")
+  expect tab.has_text(css("dialog .alert"), "Keep each bar in its place")
+  tab.type(css("#spelling"), "tsat|sa")
+  tab.click("Save")
+  expect on_trial(tab).is_empty() and printed(tab) == "anu, tsatsa (ts·a·t·s·a)"
+}
