@@ -1,6 +1,6 @@
 import test_tabs { BrowserTab, css, open_tab }
 
-import ../looking { first_words, open_own, question }
+import ../looking { add_words, first_words, open_own, question }
 
 with test_tabs
 
@@ -206,4 +206,22 @@ test "a correction that can't show where an agreed break belongs says what to do
   tab.type(css("#spelling"), "tsat|sa")
   tab.click("Save")
   expect on_trial(tab).is_empty() and printed(tab) == "anu, tsatsa (ts·a·t·s·a)"
+}
+
+const short_letters = "a e i k m r s u w y"
+
+test "a word or a meaning is a repeat however its accent is stored" {
+  set_time_limit(120s)
+  tab = open_own(short_letters, "m\u{e1} = hand")
+  add_words(tab, "ma\u{301} = hand\nma\u{301} = arm\nMa\u{301} = hand")
+  expect tab.texts(css(".word-count")) == ["3 words"]
+  expect tab.is_visible("Added 2 words. Left out 1 exact repeat.")
+  expect printed(tab) == "m\u{e1}1 hand, ma\u{301}2 arm, Ma\u{301} hand"
+
+  add_words(tab, "ka = caf\u{e9}\nka = cafe\u{301}")
+  expect tab.is_visible("Added 1 word. Left out 1 exact repeat.")
+  tab.click("Download")
+  tab.click("The sorted list, as text")
+  expect tab.downloads()[0].text()
+    == "ka\tcaf\u{e9}\nm\u{e1}\thand\nma\u{301}\tarm\nMa\u{301}\thand\n"
 }
