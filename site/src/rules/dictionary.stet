@@ -38,9 +38,17 @@ pub fn Entry.word(self, version: Version) -> Word {
 
 pub spec fn Entry.covers(self, line: Line) -> Bool {
   breaks = line.word.breaks
-  @spelling == line.word.spelling
-    and @meaning == line.meaning
+  unicode.nfc(@spelling) == unicode.nfc(line.word.spelling)
+    and unicode.nfc(@meaning) == unicode.nfc(line.meaning)
     and (breaks.is_empty() or @agreed_breaks == breaks or @trial_breaks == breaks)
+}
+
+// `line` repeats none of these, of which the first `old_size` were there before its list. One list
+// may have a word both with and without a break.
+pub spec fn is_new(line: Line, entries: [Entry], old_size: Int) -> Bool {
+  every at, entry in entries {
+    not entry.covers(line) or (at >= old_size and entry.agreed_breaks != line.word.breaks)
+  }
 }
 
 fn entry_of(id: Int, line: Line) -> Entry {
@@ -158,7 +166,15 @@ pub fn Dictionary.add(edit self, lines: [Line]) -> ignorable Int {
     any entry in @entries { entry.covers(line) }
   }
 
-  claim (old @entries).is_prefix_of(@entries) and result == @entries.size - (old @entries).size
+  // What's added is a line just as it was typed, and no repeat, however its accents are stored.
+  spec old_size = (old @entries).size
+  claim every at in old_size..@entries.size {
+    any line in lines {
+      @entries[at] == entry_of(@entries[at].id, line) and is_new(line, @entries[..at], old_size)
+    }
+  }
+
+  claim (old @entries).is_prefix_of(@entries) and result == @entries.size - old_size
   claim @agreed == old @agreed and @trial == old @trial and @title == old @title
   claim if (old self).is_numbered() { @is_numbered() }
 
