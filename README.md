@@ -146,7 +146,9 @@ rules/precedence.stet).
 
 **Adding and editing lose no work** (rules/dictionary.stet, rules/archive.stet).
 - Proved: once a list has been read as words and meanings, each of them is in the dictionary, with
-  any breaks that it marks. The entries that were there before are unchanged.
+  any breaks that it marks, though its accents may be stored the other way. The entries that were there
+  before are unchanged.
+- Proved: what's added is just as it was typed, and is never a repeat, however its accents are stored.
 - Proved: an edit changes no other entry, and one that's refused changes nothing. It's only refused if
   the word has an agreed break, and more than its accents and capitals have changed.
 - Proved: once a file or the browser's copy has been read, opening it changes no word, meaning,
@@ -196,8 +198,10 @@ of choices.
   sign at each end stands for all that's passed over at that end.
 - A break belongs to one entry, and is on trial until it's agreed, like any other change. Correcting
   the spelling doesn't settle that. The breaks in a new word, and a first alphabet, are agreed at once.
-- Adding a word again with the same spelling and meaning leaves it out, and the page says so. But it's
-  another entry if it marks other breaks, or if one list has it both with and without a break.
+- Adding a word again with the same spelling and meaning leaves it out, and the page says so. It doesn't
+  matter how the accents of either are stored, and the first entry stays as it was typed. But it's
+  another entry if it marks other breaks, or if one list has it both with and without a break. Entries
+  that are already there are never merged.
 - A line with a meaning but no word stays in the form. A spreadsheet's meaning that has several lines
   is put on one.
 - A spreadsheet's word cell that has several lines may be one word or two, so its row stays in the

@@ -180,9 +180,22 @@ pub fn Dictionary.add(edit self, lines: [Line]) -> ignorable Int {
 
   var known = Set.of(@entries.flat_map(repeats_of))
   var added = 0
-  for line in lines {
-    if known.has(line) { continue }
-    known.add(line)
+  for turn, line in lines {
+    invariant (old @entries).is_prefix_of(@entries)
+    invariant every it in lines[..turn] { not is_new(it, @entries, old_size) }
+    invariant every it in lines {
+      if composed(it) returns wanted { known.has(wanted) != is_new(it, @entries, old_size) }
+    }
+
+    invariant every at in old_size..@entries.size {
+      any it in lines {
+        @entries[at] == entry_of(@entries[at].id, it) and is_new(it, @entries[..at], old_size)
+      }
+    }
+
+    repeat_key = composed(line)
+    if known.has(repeat_key) { continue }
+    known.add(repeat_key)
     @entries.push(entry_of(@next_id, line))
     @next_id += 1
     added += 1
@@ -193,11 +206,24 @@ pub fn Dictionary.add(edit self, lines: [Line]) -> ignorable Int {
 
 // A line with no bars is a repeat too, so a list can be pasted again after breaks were marked here.
 fn repeats_of(entry: Entry) -> List<Line> {
+  claim every line: Line {
+    if composed(line) returns wanted { result.has(wanted) == entry.covers(line) }
+  }
+
+  bare = composed(Line { word: Word { spelling: entry.spelling }, meaning: entry.meaning })
   [
-    Line { word: entry.word(:agreed), meaning: entry.meaning },
-    Line { word: entry.word(:trial), meaning: entry.meaning },
-    Line { word: Word { spelling: entry.spelling }, meaning: entry.meaning },
+    Line { word: Word { ..bare.word, breaks: entry.agreed_breaks }, meaning: bare.meaning },
+    Line { word: Word { ..bare.word, breaks: entry.trial_breaks }, meaning: bare.meaning },
+    bare,
   ]
+}
+
+// Keyboards store an accent in different ways, which nobody can see. This is only for comparing.
+fn composed(line: Line) -> Line {
+  Line {
+    word: Word { spelling: unicode.nfc(line.word.spelling), breaks: line.word.breaks },
+    meaning: unicode.nfc(line.meaning),
+  }
 }
 
 // Returns false, and changes nothing, if `line` can't show where an agreed break belongs.
