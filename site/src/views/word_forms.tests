@@ -225,3 +225,13 @@ test "a word or a meaning is a repeat however its accent is stored" {
   expect tab.downloads()[0].text()
     == "ka\tcaf\u{e9}\nm\u{e1}\thand\nma\u{301}\tarm\nMa\u{301}\thand\n"
 }
+
+test "a meaning that begins with a line break is put on one line, and a ditto mark stays" {
+  set_time_limit(120s)
+  tab = open_own(short_letters, "ka\t\"\nsea\nwave\"\nma\thand\n")
+  expect printed(tab) == "ka sea wave, ma hand"
+  add_words(tab, "ri\t\"\nfish\"")
+  add_words(tab, "sa\twater\nse\t\"\nsi\t\"\nsu\tfire\n")
+  expect tab.is_visible("Added 4 words.")
+  expect printed(tab) == `ka sea wave, ma hand, ri fish, sa water, se ", si ", su fire`
+}
