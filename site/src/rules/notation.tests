@@ -63,6 +63,31 @@ test "whichever cells are blank, each word comes in as it was, with its own mean
   expect parse_lines(text).map(line => (write_word(line.word), line.meaning)) == wanted
 }
 
+const meaning_lines: List<Text> = ["", "sea", "b = c", `"big"`, `5" nail`, `"`]
+
+// A meaning's cell, of one to four lines.
+type Cell = List<u8> where 1 <= it.size <= 4
+
+// A spreadsheet gives each row as many columns, and only quotes a cell that has several lines.
+test "whatever lines a spreadsheet's meanings have, each is put on one, beside its word" (
+  rows: List<(u8, Cell)>,
+  has_notes: Bool,
+  ending: u8,
+) {
+  (note, line_end) = (if has_notes { "\tnoun" } else { "" }, ["\n", "\r\n", "\r"][ending % 3])
+  var text = "pa\tsun{note}{line_end}", wanted: List<(Text, Text)> = [("pa", "sun{note}")]
+  for (word_at, cell) in rows {
+    word = word_cells[1 + Int(word_at) % (word_cells.size - 1)]
+    lines = cell.map(at => meaning_lines[Int(at) % meaning_lines.size])
+    copied: Text = if lines is [only] { only } else { "\"{lines.join("\n").replace(`"`, `""`)}\"" }
+    text.add("{word}\t{copied}{note}{line_end}")
+    wanted.push((word, unicode.trim("{lines.filter(it => not it.is_empty()).join(" ")}{note}")))
+  }
+
+  expect parse_lines(text).map(line => (write_word(line.word), line.meaning)) == wanted
+  expect leftovers_of(text) == Leftovers {}
+}
+
 // These are words' cells of several lines, as a spreadsheet copies them.
 const tall_cells: List<Text> = [
   "\"acha\naha\"",
