@@ -203,7 +203,7 @@ of choices.
   another entry if it marks other breaks, or if one list has it both with and without a break. Entries
   that are already there are never merged.
 - A line with a meaning but no word stays in the form. A spreadsheet's meaning that has several lines
-  is put on one.
+  is put on one, even if it begins with a line break. A ditto mark that's a whole meaning stays as it is.
 - A spreadsheet's word cell that has several lines may be one word or two, so its row stays in the
   form as it was pasted, and the other rows are added. Such a cell begins a line with a double quote,
   has no tab or " = " in it, and closes its quote on a later line, just before a tab. A doubled quote
@@ -233,6 +233,11 @@ of choices.
 - A word's cell of several lines is only known by the rule above. If it's pasted with no column after
   it, or has a tab or " = " in it, its lines are read as rows, quotes and all. And two typed lines that
   happen to meet the rule are held back as one cell.
+- A quote that ends a line can be a ditto mark, or open a meaning that begins with a line break. It
+  opens one if a later line closes it before any tab, other than by ending in ` = "`. But it's a ditto
+  mark if no line has more tabs than its row, and the next line has a tab or begins a word's cell of
+  several lines. So a meaning that's a line break and one line is misread if a third column follows
+  it, and no line of the list has all three.
 - The page is in English. With 5,000 words, each change took about 0.7 seconds on the machine that it
   was built on. Opening their book takes about as long, and making its 63 sheets some 6 seconds.
 

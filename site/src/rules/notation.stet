@@ -87,10 +87,11 @@ pub fn leftovers_of(text: Str) -> Leftovers {
 
 fn rows_of(typed: Str) -> List<Row> {
   text = typed.replace("\r", "\n")
+  most_tabs = text.lines().map(line => line.bytes.count(byte => byte == '\t')).max() else 0
   var rows = List<Row>(), start = 0
   while start < text.size {
     word_size = tall_word_size(text[start..])
-    end = row_end(text, start + (word_size else 0))
+    end = row_end(text, start + (word_size else 0), most_tabs)
     if word_size is none {
       cells = text[start..end].split('\t').list().map(on_one_line)
       rows.push(:line(parse_line(cells.join("\t"))))
@@ -105,14 +106,27 @@ fn rows_of(typed: Str) -> List<Row> {
 }
 
 // A row ends with its line, unless that's in the middle of a tall meaning.
-fn row_end(text: Str, from: Size) -> Size {
-  var end = from
+fn row_end(text: Str, from: Size, most_tabs: Int) -> Size {
+  var end = from, tabs = 0
   while end < text.size and text[end] != '\n' {
     end += 1
-    if text[end - 1] == '\t' { end += tall_meaning_size(text[end..].cut('\t').0) else 0 }
+    if text[end - 1] != '\t' { continue }
+    tabs += 1
+
+    // A quote that ends a line may be a ditto mark, or open a meaning that begins with a line
+    // break. A spreadsheet's rows all have as many cells, so a full one can end here if another
+    // follows.
+    is_ditto =
+      tabs >= most_tabs and text[end..].strip_prefix("\"\n") is some(rest) and begins_with_row(rest)
+    if not is_ditto { end += tall_meaning_size(text[end..].cut('\t').0) else 0 }
   }
 
   end
+}
+
+fn begins_with_row(text: Str) -> Bool {
+  first = text.trim_start()
+  first.cut('\n').0.has('\t') or tall_word_size(first) is not none
 }
 
 // A spreadsheet puts quotes round a tall cell, and doubles those inside it. `text` may begin with
@@ -133,9 +147,12 @@ fn tall_word_size(text: Str) -> Size? {
 // `text` runs from one tab to the next.
 fn tall_meaning_size(text: Str) -> Size? {
   lines = text.split('\n').list()
-  if lines[0].bytes is not ['"', _, ..] or not has_unpaired_quote(lines[0]) { return none }
+  if not text.starts_with(`"`) or not has_unpaired_quote(lines[0]) { return none }
   cell = lines[..2 + (try lines[1..].find_where(has_unpaired_quote))].join("\n")
-  if cell.ends_with(`"`) { cell.size } else { none }
+
+  // One ditto mark isn't closed by another that's typed on a later line.
+  are_dittos = lines[0] == `"` and cell.ends_with(` = "`)
+  if cell.ends_with(`"`) and not are_dittos { cell.size } else { none }
 }
 
 fn on_one_line(cell: Str) -> Text {

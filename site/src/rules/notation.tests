@@ -76,9 +76,15 @@ test "whatever lines a spreadsheet's meanings have, each is put on one, beside i
 ) {
   (note, line_end) = (if has_notes { "\tnoun" } else { "" }, ["\n", "\r\n", "\r"][ending % 3])
   var text = "pa\tsun{note}{line_end}", wanted: List<(Text, Text)> = [("pa", "sun{note}")]
+  var was_wordless = false
   for (word_at, cell) in rows {
     word = word_cells[1 + Int(word_at) % (word_cells.size - 1)]
     lines = cell.map(at => meaning_lines[Int(at) % meaning_lines.size])
+
+    // This row could be the very text of another list, as the next test shows.
+    if was_wordless and word == `a"` { continue }
+    was_wordless = lines is ["", _, ..] and lines.all(it => it.is_empty() or it == `"`)
+
     copied: Text = if lines is [only] { only } else { "\"{lines.join("\n").replace(`"`, `""`)}\"" }
     text.add("{word}\t{copied}{note}{line_end}")
     wanted.push((word, unicode.trim("{lines.filter(it => not it.is_empty()).join(" ")}{note}")))
@@ -86,6 +92,11 @@ test "whatever lines a spreadsheet's meanings have, each is put on one, beside i
 
   expect parse_lines(text).map(line => (write_word(line.word), line.meaning)) == wanted
   expect leftovers_of(text) == Leftovers {}
+}
+
+test "a blank meaning of two lines, and then a\", can't be told from a ditto mark and a tall word" {
+  text = "ka\t\"\n\"\na\"\tone"
+  expect listed(text) == `ka: "` and leftovers_of(text).text == "\"\na\"\tone"
 }
 
 // These are words' cells of several lines, as a spreadsheet copies them.
@@ -148,4 +159,17 @@ test words_in {
   "\"a\nb\"\"\tone"     => `"a, b""`
   "\"a\nb\""            => `"a, b"`
   "\"a\nb\tone"         => `"a, b`
+}
+
+fn listed(text: Str) -> Text {
+  parse_lines(text).map(line => "{line.word.spelling}: {line.meaning}").join(", ")
+}
+
+// Each of these has a quote that ends a line, and a later one that might close it.
+test listed {
+  "ka\t\"\nsea\nwave\"\tnoun"      => "ka: sea wave\tnoun"
+  "ka\t\"\nsea\"\tnoun\nma\tarm\t" => "ka: sea\tnoun, ma: arm"
+  "ka\t\"\nuka\"\ttwo"             => `ka: ", uka": two`
+  "ka\tsea\t\"\nuka\"\ttwo\tnoun"  => "ka: sea\t\", uka\": two\tnoun"
+  "ka\t\"\nma = arm\nri = \""      => `ka: ", ma: arm, ri: "`
 }
