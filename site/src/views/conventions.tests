@@ -1,4 +1,4 @@
-import test_tabs { css, open_tab }
+import test_tabs { BrowserTab, css, open_tab }
 
 import ../looking { first_words, narration, question }
 
@@ -34,4 +34,20 @@ test "each choice is made separately, and is still there after a reload" {
   ]
   expect tab.count(css(".topics .badge")) == 8
   expect first_words(tab, 10) == "ai, akari, a'i, a'u, chɨri, heti, hẽta, iwa, Ɨa, ɨa"
+}
+
+fn offered(tab: BrowserTab) -> List<Text> { tab.texts(css(".turning button")) }
+
+test "during a trial, choices are only offered under On trial" {
+  set_time_limit(120s)
+  tab = open_tab("/")
+  tab.click("Why máru is after marú")
+  expect offered(tab) == ["Tone marks: ignored", "Read marks: from the end"]
+  tab.click("Tone marks: make new letters")
+  expect offered(tab) == ["Tone marks: ignored"]
+  tab.click(css("strong", text: "As agreed"))
+  expect offered(tab).is_empty() and not tab.has_text(css("#comparison"), "would change")
+  tab.click("Go back to what was agreed")
+  expect offered(tab) == ["Tone marks: ignored", "Read marks: from the end"]
+  expect tab.has_text(css("#comparison"), "would change")
 }
