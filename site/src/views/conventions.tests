@@ -51,3 +51,34 @@ test "during a trial, choices are only offered under On trial" {
   expect offered(tab) == ["Tone marks: ignored", "Read marks: from the end"]
   expect tab.has_text(css("#comparison"), "would change")
 }
+
+test "whatever is on trial and whichever way it's shown, each offer changes the pair's outcome" {
+  set_time_limit(5m)
+  (tried, pair) = each(
+    ("Tone marks: make new letters", "Why máru is after marú"),
+    ("Read marks: from the end", "Why máru is after marú"),
+    ("Glottal stop: first letter", "Why a'i is after ai"),
+    ("Capitals: before small letters", "Why Ɨa is after ɨa"),
+  )
+
+  tab = open_tab("/")
+  tab.click(pair)
+  tab.click(tried)
+  var pressed = 0
+  for version in ["As agreed", "On trial"] {
+    tab.click(css("strong", text: version))
+    outcome = question(tab)
+    for choice in offered(tab) {
+      tab.click("Try {choice}")
+      pressed += 1
+
+      // The trial ends if this was the agreed choice.
+      if tab.count(css(".version")) > 0 { tab.click(css("strong", text: version)) }
+      expect question(tab) != outcome
+      tab.click("Undo")
+      tab.click(css("strong", text: version))
+    }
+  }
+
+  expect pressed > 0
+}
