@@ -20,7 +20,8 @@ Chromium.
    scissors on a long letter mark a break, and so does a bar when you type: `pat|sa`.
 4. **Try something.** The choices that would change the pair's outcome are offered under the steps,
    and letters can be dragged. Each word that moves links to one that it changed sides with, and
-   you can step that pair both as agreed and on trial. Then agree to the trial, or go back.
+   you can step that pair both as agreed and on trial. No choices are offered under "As agreed". Then
+   agree to the trial, or go back.
 5. **Download** the list as it's now sorted, or all the work to open on another computer.
 6. **Dictionary** shows the finished book, as agreed. Give it a title there, and print it.
 

@@ -24,7 +24,8 @@ pub view Comparison() {
         {narrate(walk, frame)}
       </p>
       <StepButtons/>
-      <TurningChoices walk={walk}/>
+      // A choice joins the trial, so it can promise nothing about the pair as it's agreed.
+      if bench.version == :trial { <TurningChoices walk={walk}/> }
     } else {
       <p class="empty">"Type or choose a word on each side to see which comes first, and why."</p>
     }
