@@ -93,3 +93,12 @@ test "a glottal stop that's in the alphabet is said to be counted as a letter" {
   expect question(tab) == "Why a'i comes before A'i"
   expect narration(tab).ends_with("since small letters go first.")
 }
+
+test "a glottal sign with an accent is undeclared in the pass for glottal stops too" {
+  set_time_limit(120s)
+  tab = at_glottal_pass("a e i k m r s u w y", "a'\u{301}i", "a'\u{301}'i")
+  expect tab.texts(css(".is-first .caption")) == ["no stop", "undeclared", "no stop"]
+  expect tab.texts(css(".is-second .caption"))
+    == ["no stop", "undeclared", "glottal stop", "no stop"]
+  expect question(tab) == "Why a'\u{301}i comes before a'\u{301}'i"
+}
