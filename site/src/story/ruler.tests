@@ -47,10 +47,10 @@ test "the letters on the ruler are in the order that they're stepped in" {
   }
 }
 
-test "wherever a glottal sign is declared, neither its caption nor its rung denies it" {
+test "however a glottal sign is declared or marked, neither its caption nor its rung denies it" {
   letters =
     each("a k", "a ’ k", "a k k'", "a ʼk k", "a k a'a").words().list().map(letter => Text(letter))
-  sign = each(["'", "’", "ʼ", "Ꞌ"])
+  sign = "{each(["'", "’", "ʼ", "Ꞌ"])}{each(["", "\u{301}", "\u{303}", "\u{302}"])}"
   walk =
     walk_of("k{sign}a{sign}a{sign}k", "k{sign}a{sign}a{sign}k", convention: Convention { letters })
   for frame in walk.frames() {
@@ -60,6 +60,7 @@ test "wherever a glottal sign is declared, neither its caption nor its rung deni
     wanted = match (piece.text().contains(sign), piece.kind) {
       (false, _) => "no stop"
       (true, :letter(_)) => "counted as a letter"
+      (true, :undeclared) => caption(piece, :letters, walk.alphabet)
       (true, _) => "glottal stop"
     }
 
