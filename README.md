@@ -192,7 +192,8 @@ of choices.
   even under an undeclared accent. A mark inside a long letter, as in õi, only belongs to that letter,
   so any other õ is a nasal o, whether or not o is declared.
 - A glottal stop that's typed into the alphabet is a letter at that place, whatever else is chosen.
-  In the pass for glottal stops, it and a letter such as k' are shown as "counted as a letter".
+  In the pass for glottal stops, it and a letter such as k' are shown as "counted as a letter", and
+  a glottal sign that an accent makes undeclared is shown as "undeclared".
 - A capital glottal sign, such as Ꞌ, counts as a capital unless the glottal stop is ignored.
 - Spaces and hyphens needn't be declared. They come before every letter, or are ignored.
 - The stepper shows what's passed over as "skipped" until the pass for affixes. There the outermost

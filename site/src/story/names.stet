@@ -91,9 +91,11 @@ fn marks_caption(piece: Piece, declared: [Char], alphabet: Alphabet) -> Text? {
 }
 
 fn stop_caption(piece: Piece, signs: [Char]) -> Text {
+  has_sign = piece.glyphs.any(glyph => signs.has(glyph.shape.base))
   match piece.kind {
     :glottal => "glottal stop"
-    :letter(_) if piece.glyphs.any(glyph => signs.has(glyph.shape.base)) => "counted as a letter"
+    :letter(_) if has_sign => "counted as a letter"
+    :undeclared if has_sign => "undeclared"
     else => "no stop"
   }
 }
