@@ -1,6 +1,6 @@
 import test_tabs { css, open_tab }
 
-import ../looking { first_words, narration, question }
+import ../looking { first_words, narration, open_own, question }
 
 with test_tabs
 
@@ -29,4 +29,17 @@ test "an undeclared character is marked in its word" {
   tab = open_tab("/")
   tab.type("Find a word", "coffee")
   expect first_words(tab, 2) == "kafé" and tab.texts(css(".headword mark")) == ["f"]
+}
+
+test "a link to a long word can be read to its last letter" {
+  set_time_limit(120s)
+  long = "kamarisuwayekamarisuwayekamarisuway"
+  tab = open_own("a e i k m r s u w y", "{long}\n{long}a\nma")
+  expect tab.texts(css(".why")) == ["before {long}a", "after {long}", "after {long}a"]
+  for width in [1280, 390] {
+    tab.resize(width, 800)
+    list = tab.bounding_box(css(".words"))
+    expect tab.bounding_boxes(css(".why")).all(link => link.x + link.width <= list.x + list.width)
+    expect not tab.overflows_horizontally(css(".why"))
+  }
 }
