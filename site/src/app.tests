@@ -1,6 +1,6 @@
-import test_tabs { css, open_tab }
+import test_tabs { css, open_tab, role }
 
-import ./looking { question }
+import ./looking { open_own, question }
 import ./rules/archive { write_dictionary }
 import ./rules/sample { sample }
 
@@ -20,6 +20,31 @@ test "on a phone, the deciding letter of a long word is in sight" {
 
   tab.click("Why akari is now before a'i")
   expect 0.0 <= tab.bounding_box(css("#comparison h2")).y < 400.0
+}
+
+test "wherever a long word is written out, it stays inside its box" {
+  set_time_limit(120s)
+  long = "kamarisuwaye".repeat(6)
+  tab = open_own("a e i k m r s u w y", "{long}\n{long}a\n{long}á\n{long}'a")
+  tab.resize(each(1280, 390), 800)
+  tab.click("Glottal stop: first letter")
+  tab.click("Why {long} is before {long}'a")
+  for box in ["html", "#comparison h2", ".narration", ".version", ".words td"] {
+    expect not tab.overflows_horizontally(css(box))
+  }
+
+  tab.click("Dictionary")
+  for box in ["html", ".guide li", ".entries .entry"] {
+    expect not tab.overflows_horizontally(css(box))
+  }
+
+  tab.click("Back to our work")
+  tab.type("First word", "kama")
+  for option in tab.bounding_boxes(role(:option)) {
+    expect option.x >= 0.0 and option.x + option.width <= tab.bounding_box(css("html")).width
+  }
+
+  expect not tab.overflows_horizontally(role(:option))
 }
 
 test "moving a letter by the arrow keys doesn't step the comparison" {
