@@ -3,3 +3,6 @@
 label { color: var(--ink); font-weight: 600; flex: none }
 .meaning { overflow: hidden; text-overflow: ellipsis; font-style: italic }
 .field { width: 100%; color: var(--ink); font-size: 1.25rem }
+
+/* A long word wraps at the width of the screen, but is never squeezed by its meaning. */
+.suggestion { flex: none; max-width: calc(100vw - 4rem); white-space: normal; overflow-wrap: anywhere }
