@@ -21,6 +21,20 @@ pub fn narrate(walk: Walk, frame: Frame) -> Text {
   }
 }
 
+// Cuts a sentence at its spaces, apart from those inside a ‹quoted› word.
+pub fn phrases(sentence: Str) -> List<Text> {
+  var found = List<Text>()
+  for part in sentence.split(' ') {
+    if found.last() is some(last) and last.starts_with("‹") and not last.contains("›") {
+      found[found.size - 1].add(" {part}")
+    } else {
+      found.push(part)
+    }
+  }
+
+  found
+}
+
 pub fn summary(walk: Walk) -> Text {
   step = walk.last_step()
   if step.order == :tie { return "they tie" }

@@ -121,3 +121,10 @@ test "affixes are weighed after capitals, and told by what each word has passed 
     .ends_with("(bare) comes before ‹a-› (at the end).")
   expect ending("-a", "--a", convention: by_letters).starts_with("Every pass ties")
 }
+
+expect phrases("‹- ma› has ‹-›.") == ["‹- ma›", "has", "‹-›."]
+
+test "a sentence's phrases rejoin into it" (parts: List<Text>) {
+  sentence = parts.join(each(" ", " ‹", "› "))
+  expect phrases(sentence).join(" ") == sentence
+}

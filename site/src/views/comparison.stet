@@ -1,6 +1,6 @@
 import ../state/bench
 import ../state/work
-import ../story/narration { narrate }
+import ../story/narration { narrate, phrases }
 import ../story/walk { Side, Walk }
 import ./conventions { TurningChoices }
 import ./picker { Picker }
@@ -21,7 +21,7 @@ pub view Comparison() {
       <Timeline walk={walk}/>
       <Stage walk={walk} frame={frame}/>
       <p class="narration word" class.decided={bench.position == bench.last_position} role="status">
-        {narrate(walk, frame)}
+        <Sentence text={narrate(walk, frame)}/>
       </p>
       <StepButtons/>
       // A choice joins the trial, so it can promise nothing about the pair as it's agreed.
@@ -30,6 +30,15 @@ pub view Comparison() {
       <p class="empty">"Type or choose a word on each side to see which comes first, and why."</p>
     }
   </section>
+}
+
+view Sentence(text: Str) {
+  <span>
+    for at, phrase in phrases(text) key at {
+      if at > 0 { " " }
+      <span class.whole={phrase.starts_with("‹")}>{phrase}</span>
+    }
+  </span>
 }
 
 view Question(walk: Walk) {

@@ -1,6 +1,6 @@
 import test_tabs { BrowserTab, css, open_tab, role }
 
-import ../looking { narration, question, tiles }
+import ../looking { narration, open_own, question, tiles }
 
 with test_tabs
 
@@ -101,4 +101,17 @@ test "a glottal sign with an accent is undeclared in the pass for glottal stops 
   expect tab.texts(css(".is-second .caption"))
     == ["no stop", "undeclared", "glottal stop", "no stop"]
   expect question(tab) == "Why a'\u{301}i comes before a'\u{301}'i"
+}
+
+test "on a phone, the deciding sentence doesn't part a word at its hyphen" {
+  set_time_limit(120s)
+  tab = open_own("a e i k m r s u w y", "ma\n-ma\n-ma-")
+  tab.click("Affixes: by their letters")
+  tab.click("Agree to this")
+  tab.click("Why -ma- is after -ma")
+  tab.resize(390, 800)
+  expect tab.texts(css(".narration .whole")) == ["‹-ma›", "‹-ma-›"]
+
+  // A line is 23 pixels high.
+  expect tab.bounding_boxes(css(".narration .whole")).all(word => word.height < 30.0)
 }
