@@ -1,4 +1,4 @@
-import test_tabs { css, open_tab, role }
+import test_tabs { BrowserTab, css, open_tab, role }
 
 import ./looking { open_own, question }
 import ./rules/archive { write_dictionary }
@@ -45,6 +45,31 @@ test "wherever a long word is written out, it stays inside its box" {
   }
 
   expect not tab.overflows_horizontally(role(:option))
+}
+
+// `words` each have one line if they're lower than `limit`.
+fn expect_one_line(tab: BrowserTab, words: Str, limit: F64) {
+  expect tab.bounding_boxes(css(words)).all(word => word.height < limit)
+}
+
+test "however wide the screen, no word in a sentence is parted at its hyphens" {
+  set_time_limit(5m)
+  tab = open_own("a e i k m r s u w y", "-kamarisuwa\n-kamarisuwa-\nkamarisuwa-\n-marisu\n-ma")
+  tab.click("Affixes: by their letters")
+  tab.click("Agree to this")
+  tab.click("Why -kamarisuwa- is after -kamarisuwa")
+  expect_one_line(tab, ".why .whole", 25.0)
+  for width in 320..=480 by 20 {
+    tab.resize(width, 800)
+    expect_one_line(tab, "#comparison h2 bdi", 40.0)
+    expect_one_line(tab, ".narration .whole", 30.0)
+  }
+
+  tab.click("Dictionary")
+  for width in 320..=480 by 20 {
+    tab.resize(width, 800)
+    expect_one_line(tab, ".example .spelling", 35.0)
+  }
 }
 
 test "moving a letter by the arrow keys doesn't step the comparison" {

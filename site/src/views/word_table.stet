@@ -113,17 +113,17 @@ view Why(row: Row, at: Int) {
   other_at = row.partner(at)
   other = work.rows.get(other_at) else return
   side = if at < other_at { "before" } else { "after" }
-  relation = "{if row.has_moved() { "now " } else { "" }}{side} {other.entry.spelling}"
+  relation = "{if row.has_moved() { "now " } else { "" }}{side}"
 
   if row.has_moved() {
     <span class="shift" data-tip="Was number {row.former + 1}">{shift(row.former - at)}</span>
   }
   <button
     class="link why"
-    aria-label="Why {row.entry.spelling} is {relation}"
+    aria-label="Why {row.entry.spelling} is {relation} {other.entry.spelling}"
     on.click={bench.explain(row.entry.id, other.entry.id)}
   >
-    {relation}
+    <span>"{relation} " <span class="whole">{other.entry.spelling}</span></span>
   </button>
 }
 
