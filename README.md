@@ -214,6 +214,8 @@ of choices.
   alphabet's form says so too, and replaces the other tab's at a second press.
 - The page asks before Escape or a reload loses what's typed in a form, or work that couldn't be saved.
   Cancel doesn't ask.
+- In a sentence or a link, a word goes whole to the next line, so it isn't parted at a hyphen. It only
+  wraps if no line can hold it.
 - The title is saved at each key, and all that's typed on one visit to its field is undone together.
   A blank one is "Dictionary". "Start your own" closes the book, and so does a reload.
 - The book is one column on the screen, so that it can be scrolled through from a heading.

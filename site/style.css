@@ -25,6 +25,10 @@
 html, body { background: var(--paper) }
 
 .word { font-family: var(--font-word); font-variant-ligatures: none }
+
+/* A word that's parted at a hyphen reads as another affix, so it only wraps if no line can hold it. */
+.whole { display: inline-block; max-width: 100%; text-decoration: inherit }
+
 dialog .word { font-size: 1.25rem }
 .is-first { --ink: var(--first); --wash: var(--first-wash) }
 .is-second { --ink: var(--second); --wash: var(--second-wash) }

@@ -90,7 +90,9 @@ view HowToFind(book: Book, on.follow: Example) {
 }
 
 view Pair(example: Example) {
-  <Headword article={example.first}/> " comes before " <Headword article={example.second}/>
+  <span class="whole"><Headword article={example.first}/></span>
+  " comes before "
+  <span class="whole"><Headword article={example.second}/></span>
 }
 
 view Entries(book: Book, headings: [Heading]) {

@@ -51,7 +51,7 @@ view Question(walk: Walk) {
   is_tied = walk.order() == :tie
 
   "Why "
-  <bdi class="is-{early.name}">{walk.word(early).spelling}</bdi>
+  <bdi class="whole is-{early.name}">{walk.word(early).spelling}</bdi>
   if is_tied { " ties with " } else { " comes before " }
-  <bdi class="is-{late.name}">{walk.word(late).spelling}</bdi>
+  <bdi class="whole is-{late.name}">{walk.word(late).spelling}</bdi>
 }

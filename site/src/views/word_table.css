@@ -7,6 +7,7 @@
 .break { margin-inline: 1.5px; border-inline-start: 1.5px dotted var(--muted-foreground) }
 mark { padding: 0 2px; border-bottom: 2px dashed var(--gold); border-radius: 3px; background: var(--gold-wash); color: inherit }
 .why { color: var(--muted-foreground); font-size: 0.82rem; font-weight: 400; text-align: start; white-space: normal; overflow-wrap: anywhere }
+.why > span { text-decoration: inherit }
 .shift { margin-inline-end: 0.35rem; font-size: 0.85rem; font-weight: 700 }
 .shift + .why { color: var(--foreground) }
 .words :global(tr:has(.shift)) { --row-background: color-mix(in srgb, var(--gold-wash) 55%, var(--sheet)) }
