@@ -51,9 +51,10 @@ accents and capitals.
 - **If both sides have changed,** and its two characters stand together just once in each spelling, it
   stays between them.
 - **It's cut off** along with its end of the word, as when `pat|sa` becomes `pa`.
-- **The limit:** the spellings may allow several places, as from `t|sa` to tsatsa, or have neither of
-  the break's characters left. Then its own bar decides, if that's at such a place and the word has as
-  many bars as the form showed. Otherwise nothing is saved, and the form says what to do first.
+- **The limit:** the spellings may allow several places, as from `t|sa` to tsatsa. They may leave it
+  open whether it was cut off, as from `tsat|sa` to tsa, or have neither of the break's characters left.
+  Then its own bar decides, if that's at such a place and the word has as many bars as the form showed.
+  Otherwise nothing is saved, and the form says what to do first.
 
 ## The book
 

@@ -50,9 +50,11 @@ pub fn whereabouts(at: Int, before: [Char], after: [Char]) -> Whereabouts {
   places =
     places_in(after).filter(place => left[place] == 0 or right[place] == 0 or costs[place] == least)
 
-  if places is [only] and kept(pair, after, only) > 0 { return :at(only) }
-  is_only_one_side = before[..at].starts_with(after) or before[at..].ends_with(after)
-  if places.is_empty() or is_only_one_side { :cut_off } else { :unclear(places) }
+  has_own_character = places.any(place => kept(pair, after, place) > 0)
+  may_be_cut_off = before[..at].starts_with(after) or before[at..].ends_with(after)
+  if places.is_empty() or (may_be_cut_off and not has_own_character) { return :cut_off }
+  if places is [only] and has_own_character and not may_be_cut_off { return :at(only) }
+  :unclear(places)
 }
 
 fn places_in(bases: [Char]) -> List<Int> { List.filled_by(max(bases.size - 1, 0), at => at + 1) }

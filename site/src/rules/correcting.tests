@@ -24,6 +24,7 @@ test carried {
   "t|sapi", "kapi"         => "k?api"
   "at|sa", "katsasa"       => "kat?sa?sa"
   "at|sa", "attsa"         => "at?t?sa"
+  "tsat|sa", "tsa"         => "t?sa"
   "t|sa", "tsatsa"         => "t?sat?sa"
   "an|gatsa", "anigatsa"   => "an?i?gatsa"
   "an|gatsa", "amkatsa"    => "am?katsa"

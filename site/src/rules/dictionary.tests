@@ -190,6 +190,17 @@ test "the same typing is agreed alike with or without a trial, unless it isn't s
   }
 }
 
+test "cutting off a word's end never puts its break in what's left" (bar: u8, size: u8) {
+  for stem in stems {
+    at = 1 + Int(bar) % (stem.size - 1)
+    for rest in [stem[..1 + Int(size) % at], stem[at + Int(size) % (stem.size - at)..]] {
+      var dictionary = with_breaks(stem, [at], [at])
+      is_saved = dictionary.rewrite(0, line_of(rest, []))
+      expect not is_saved or dictionary == with_breaks(rest, [], [])
+    }
+  }
+}
+
 // Gives the word as it's agreed afterwards, or none if the correction isn't saved.
 fn agreed_after(agreed: Str, tried: Str, typed: Str) -> Text? {
   var dictionary = dictionary_of(agreed)
