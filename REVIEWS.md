@@ -1,5 +1,8 @@
 # Reviews
 
+Bugs 1 to 4 below have been fixed, and so has the choice that was offered under "As agreed". The owner
+has decided that the other points stay as they are.
+
 ## 2027-01-08, of e3d478c
 
 Two bugs were found, both in how words get into the list. None was found in splitting or sorting.
