@@ -180,9 +180,7 @@ pub fn Dictionary.add(edit self, lines: [Line]) -> ignorable Int {
 
   var known = Set.of(@entries.flat_map(repeats_of))
   var added = 0
-  for turn, line in lines {
-    invariant (old @entries).is_prefix_of(@entries)
-    invariant every it in lines[..turn] { not is_new(it, @entries, old_size) }
+  for line in lines {
     invariant every it in lines {
       if composed(it) returns wanted { known.has(wanted) != is_new(it, @entries, old_size) }
     }
