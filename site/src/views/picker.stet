@@ -35,7 +35,8 @@ pub view Picker(side: Side) {
       on.pick={bench.choose(side, :listed(value.id))}
     >
       view row(entry) {
-        <span class="word suggestion">{entry.spelling}</span> " " <small class="muted">{entry.meaning}</small>
+        <span class="word suggestion">{entry.spelling}</span> " "
+        <small class="muted">{entry.meaning}</small>
       }
     </combobox.Combobox>
   </div>
