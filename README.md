@@ -243,6 +243,12 @@ of choices.
   mark if no line has more tabs than its row, and the next line has a tab or begins a word's cell of
   several lines. So a meaning that's a line break and one line is misread if a third column follows
   it, and no line of the list has all three.
+- The book doesn't say which of two overlapping letters wins. With ts and sh, tsha is filed under ts,
+  and its letters aren't shown.
+- A first alphabet also agrees to any choice that's on trial.
+- A comma or a no-break space can't be declared. It's flagged, and its flag has no button.
+- If a correction changes both sides of a break, and its two characters now stand together only
+  somewhere else, the agreed break follows them, as from `an|gatsa` to `kuan|katsanga`.
 - The page is in English. With 5,000 words, each change took about 0.7 seconds on the machine that it
   was built on. Opening their book takes about as long, and making its 63 sheets some 6 seconds.
 
