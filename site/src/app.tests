@@ -1,6 +1,6 @@
 import test_tabs { BrowserTab, css, open_tab, role }
 
-import ./looking { open_own, question }
+import ./looking { open_own, question, ten_letters }
 import ./rules/archive { write_dictionary }
 import ./rules/sample { sample }
 
@@ -25,7 +25,7 @@ test "on a phone, the deciding letter of a long word is in sight" {
 test "wherever a long word is written out, it stays inside its box" {
   set_time_limit(120s)
   long = "kamarisuwaye".repeat(6)
-  tab = open_own("a e i k m r s u w y", "{long}\n{long}a\n{long}á\n{long}'a")
+  tab = open_own(ten_letters, "{long}\n{long}a\n{long}á\n{long}'a")
   tab.resize(each(1280, 390), 800)
   tab.click("Glottal stop: first letter")
   tab.click("Why {long} is before {long}'a")
@@ -54,7 +54,7 @@ fn expect_one_line(tab: BrowserTab, words: Str, limit: F64) {
 
 test "however wide the screen, no word in a sentence is parted at its hyphens" {
   set_time_limit(5m)
-  tab = open_own("a e i k m r s u w y", "-kamarisuwa\n-kamarisuwa-\nkamarisuwa-\n-marisu\n-ma")
+  tab = open_own(ten_letters, "-kamarisuwa\n-kamarisuwa-\nkamarisuwa-\n-marisu\n-ma")
   tab.click("Affixes: by their letters")
   tab.click("Agree to this")
   tab.click("Why -kamarisuwa- is after -kamarisuwa")

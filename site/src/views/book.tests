@@ -1,7 +1,9 @@
 import test_tabs { BrowserTab, becomes_true, css, open_tab }
 
-import ../looking { first_words, narration, open_own, question }
-import ../rules/archive { file_without_affixes, untitled_file }
+import ../looking {
+  agree_to, first_words, headings, narration, open_file, open_own_book, question, ties,
+}
+import ../rules/archive { untitled_file }
 
 with test_tabs
 
@@ -11,28 +13,7 @@ fn open_book() -> BrowserTab {
   tab
 }
 
-fn start_own(letters: Str, lines: Str) -> BrowserTab {
-  tab = open_own(letters, lines)
-  tab.click("Dictionary")
-  tab
-}
-
-fn agree_to(tab: BrowserTab, choices: [Str]) {
-  tab.click("Back to our work")
-  for choice in choices { tab.click(choice) }
-
-  tab.click("Agree to this")
-  tab.click("Dictionary")
-}
-
 fn title(tab: BrowserTab) -> Text { tab.texts(css(".book h2")).join("") }
-
-fn headings(tab: BrowserTab) -> Text { tab.texts(css(".entries h3")).join(" / ") }
-
-// The first word of each thing that's said to break ties.
-fn ties(tab: BrowserTab) -> List<Text> {
-  tab.texts(css(".guide li")).map(rule => Text(rule.cut(' ').0))
-}
 
 fn under(tab: BrowserTab, heading: Str, part: Str = ".spelling") -> Text {
   at = tab.texts(css(".entries h3")).find(heading) else panic("there's no such heading")
@@ -118,7 +99,7 @@ test "an example is stepped as agreed, though the trial turns it round" {
 
 test "a glottal sign that's in the alphabet heads its words, and breaks no tie" {
   set_time_limit(120s)
-  tab = start_own("a i ’ k r u", "'aka\n’ira\nika\nkara")
+  tab = open_own_book("a i ’ k r u", "'aka\n’ira\nika\nkara")
   expect tab.texts(css(".entries section")) == ["i ika", "’ 'aka ’ira", "k kara"]
   expect ties(tab) == ["Nasal", "Tone", "Capitals"] and tab.count(css(".example")) == 0
 }
@@ -128,7 +109,7 @@ const few_letters = "a ch e i k m r s t ts u"
 test "a heading says if its character isn't in the alphabet" {
   set_time_limit(120s)
   words = "'aka ’ima Ãma ãka áma ama Chama cama ómi oka -re '"
-  tab = start_own(few_letters, words.replace(" ", "\n"))
+  tab = open_own_book(few_letters, words.replace(" ", "\n"))
   expect headings(tab)
     == "Signs only / - / a / ch / i / c, not in the alphabet / o, not in the alphabet"
   expect under(tab, "a") == "'aka, ãka, ama, áma, Ãma"
@@ -141,7 +122,7 @@ test "a heading says if its character isn't in the alphabet" {
 test "entries that are spelled alike are numbered, and a break that matters is shown" {
   set_time_limit(120s)
   lines = "ma = hand\nmá = mother\nma = water\ntsa = leaf\nt|sa = path\na|ta = egg"
-  tab = start_own(few_letters, lines)
+  tab = open_own_book(few_letters, lines)
   expect tab.texts(css(".entries section"))
     == ["a ata egg", "m ma1 hand ma2 water má mother", "t tsa1 (t·s·a) path", "ts tsa2 leaf"]
   expect tab.texts(css(".entries sub")) == ["1", "2", "1", "2"]
@@ -152,7 +133,7 @@ test "entries that are spelled alike are numbered, and a break that matters is s
 test "on a phone the book fits, and each heading can be jumped to" {
   set_time_limit(120s)
   words = List.filled_by(75, n => "{["a", "k", "u"][n % 3]}ma = {n}") + ["m".repeat(40)]
-  tab = start_own(few_letters, words.join("\n"))
+  tab = open_own_book(few_letters, words.join("\n"))
   tab.resize(360, 640)
   expect not tab.overflows_horizontally(css("html"))
   for name in ["u", "a", "k"] {
@@ -172,12 +153,6 @@ test "starting again gives a book with the usual title and no words" {
   tab.click("Dictionary")
   expect tab.is_visible("This dictionary has no words yet.") and tab.count(css(".jumps")) == 0
   expect title(tab) == "Dictionary"
-}
-
-fn open_file(tab: BrowserTab, contents: [u8]) {
-  tab.add_file("work.json", "application/json", contents)
-  tab.type(css("input[type=file]"), "work.json")
-  tab.click("Open the file")
 }
 
 test "the title is kept in the browser and in the file, and an older file has the usual one" {
@@ -233,115 +208,6 @@ test "a title that's typed while another tab works loses none of that work" {
   expect title(tab) == "Wasi" and tab.is_visible(css(".notice")) and tab.is_disabled("Undo")
 }
 
-const ten_letters = "a e i k m r s u w y"
-const by_letters = "Affixes: by their letters"
-
-fn spellings(tab: BrowserTab) -> Text { tab.texts(css(".entries .spelling")).join(", ") }
-
-test "affixes can be tried by their letters, and are filed so in the book once that's agreed" {
-  set_time_limit(120s)
-  tab = start_own(ten_letters, "-re\nre\nrema\nka-\nka\nkama\n-ka\nwasima\nwasi yura\nwasi")
-  tab.click("Back to our work")
-  as_written = "-ka, -re, ka, ka-, kama, re, rema, wasi, wasi yura, wasima"
-  expect first_words(tab, 10) == as_written
-  tab.type("First word", "-re")
-  tab.type("Second word", "ka")
-  tab.press("escape")
-  tab.click("Try {by_letters}")
-  expect first_words(tab, 10) == "ka, ka-, -ka, kama, re, -re, rema, wasi, wasi yura, wasima"
-  expect tab.is_visible("6 words move") and tab.texts(css(".trial li")) == [by_letters]
-  expect question(tab) == "Why ka comes before -re"
-  tab.click("Undo")
-  expect first_words(tab, 10) == as_written and tab.count(css(".trial")) == 0
-  tab.click("Redo")
-
-  tab.click("Dictionary")
-  expect headings(tab) == "- / k / r / w" and spellings(tab) == as_written
-  expect not tab.has_text(css(".guide"), "passed over")
-  agree_to(tab, [])
-  expect headings(tab) == "k / r / w" and tab.has_text(css(".guide"), "first letter to its last")
-  expect ties(tab) == ["Nasal", "Tone", "Glottal", "Capitals", "Affixes"]
-  expect tab.texts(css(".example")) == ["ka comes before ka-"]
-
-  tab.click(css(".guide li:last-child .example"))
-  expect narration(tab).ends_with("‹ka› (bare) comes before ‹ka-› (at the end).")
-  expect tab.texts(css(".chapter[aria-current=step] .title")) == ["Affixes"]
-  expect tab.texts(css(".is-second .caption")) == ["in the word", "in the word", "at the end"]
-  expect tab.texts(css(".ruler .has-first, .ruler .has-second")) == ["bare", "at the end"]
-}
-
-test "what's passed over counts after marks and capitals, even if hyphens are ignored" {
-  set_time_limit(120s)
-  tab = start_own(ten_letters, "-ma-\n-má\nMa\n-ma\nmá\nma-\nma")
-  for choice in [by_letters, "Spaces and hyphens: ignored"] {
-    agree_to(tab, [choice])
-    expect spellings(tab) == "ma, ma-, -ma, -ma-, Ma, má, -má"
-    expect ties(tab) == ["Nasal", "Tone", "Glottal", "Capitals", "Affixes"]
-    expect [2, 4, 5].flat_map(at => tab.texts(css(".guide li:nth-child({at}) .example")))
-      == ["Ma comes before má", "-ma- comes before Ma", "ma comes before ma-"]
-    expect tab.count(css(".example")) == 3
-  }
-}
-
-test "a hyphen inside an affix counts as was chosen" {
-  set_time_limit(120s)
-  tab = start_own(ten_letters, "-kari\nkari\n-ka-ri\nkaa\nka-ri")
-  tab.click("Back to our work")
-  tab.click(by_letters)
-  expect first_words(tab, 5) == "ka-ri, -ka-ri, kaa, kari, -kari"
-  tab.click("Spaces and hyphens: ignored")
-  expect first_words(tab, 5) == "kaa, kari, ka-ri, -kari, -ka-ri"
-}
-
-test "an affix's glottal stop counts as was chosen, and a lone hyphen keeps its heading" {
-  set_time_limit(120s)
-  tab = start_own(ten_letters, "-'a\n'a\n-a\na\n-")
-  agree_to(tab, [by_letters])
-  expect tab.texts(css(".entries section")) == ["- -", "a a -a 'a -'a"]
-  agree_to(tab, ["Glottal stop: first letter"])
-  expect tab.texts(css(".entries section")) == ["- -", "' 'a -'a", "a a -a"]
-}
-
-test "an affix is filed under its undeclared character" {
-  set_time_limit(120s)
-  tab = start_own(ten_letters, "-fa\n=ka\nfa\n-f\nka")
-  agree_to(tab, [by_letters])
-  expect tab.texts(css(".entries section"))
-    == ["k ka", "=, not in the alphabet =ka", "f, not in the alphabet -f fa -fa"]
-}
-
-fn has_agreed(tab: BrowserTab, affixes: Str) -> Bool {
-  tab.texts(css("[aria-label=Affixes] [aria-pressed=true]")) == [affixes]
-    and tab.count(css(".trial")) == 0
-}
-
-test "the choice about affixes is kept, and older work has them as written" {
-  set_time_limit(120s)
-  tab = open_tab("/")
-  expect has_agreed(tab, "as written")
-  tab.click(by_letters)
-  expect tab.is_visible("No word moves")
-  tab.click("Agree to this")
-  tab.reload()
-  expect has_agreed(tab, "by their letters")
-  tab.click("Download")
-  tab.click("All the work, to open later")
-
-  other = open_tab("/", browser: "laptop")
-  open_file(other, tab.downloads()[0].body)
-  expect has_agreed(other, "by their letters")
-  open_file(other, file_without_affixes.bytes)
-  expect has_agreed(other, "as written") and first_words(other, 2) == "-s, ts"
-
-  tab.click("Start your own")
-  tab.click("Start empty")
-  tab.click("Cancel")
-  expect has_agreed(tab, "as written")
-  tab.store(:unsent, "dictionary", file_without_affixes)
-  tab.reload()
-  expect has_agreed(tab, "as written") and first_words(tab, 2) == "-s, ts"
-}
-
 fn printout(tab: BrowserTab) -> List<Text> {
   tab.set_printing(true)
   expect tab.texts(css("body")) == tab.texts(css(".book")) and tab.texts(css("button")).is_empty()
@@ -371,7 +237,7 @@ test "the printed entries are in two columns, and no heading ends a column" {
   // Left alone, the heading u would just fit at the foot of the first column for some of these.
   count = each(4, 5, 6)
   words = List.filled_by(count, n => "a = {n}") + List.filled_by(8, n => "u = {n}")
-  tab = start_own(few_letters, words.join("\n"))
+  tab = open_own_book(few_letters, words.join("\n"))
   tab.set_printing(true)
   entries = tab.bounding_boxes(css(".book .entry"))
   expect Set.of(entries.map(box => box.x.to_int())).size == 2

@@ -1,6 +1,6 @@
 import test_tabs { BrowserTab, css, open_tab, role }
 
-import ../looking { narration, open_own, question, tiles }
+import ../looking { narration, open_own, question, ten_letters, tiles }
 
 with test_tabs
 
@@ -96,7 +96,7 @@ test "a glottal stop that's in the alphabet is said to be counted as a letter" {
 
 test "a glottal sign with an accent is undeclared in the pass for glottal stops too" {
   set_time_limit(120s)
-  tab = at_glottal_pass("a e i k m r s u w y", "a'\u{301}i", "a'\u{301}'i")
+  tab = at_glottal_pass(ten_letters, "a'\u{301}i", "a'\u{301}'i")
   expect tab.texts(css(".is-first .caption")) == ["no stop", "undeclared", "no stop"]
   expect tab.texts(css(".is-second .caption"))
     == ["no stop", "undeclared", "glottal stop", "no stop"]
@@ -105,7 +105,7 @@ test "a glottal sign with an accent is undeclared in the pass for glottal stops 
 
 test "on a phone, the deciding sentence doesn't part a word at its hyphen" {
   set_time_limit(120s)
-  tab = open_own("a e i k m r s u w y", "ma\n-ma\n-ma-")
+  tab = open_own(ten_letters, "ma\n-ma\n-ma-")
   tab.click("Affixes: by their letters")
   tab.click("Agree to this")
   tab.click("Why -ma- is after -ma")

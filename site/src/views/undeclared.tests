@@ -1,6 +1,6 @@
-import test_tabs { BrowserTab, css, open_tab }
+import test_tabs { css, open_tab }
 
-import ../looking { first_words, narration }
+import ../looking { first_words, narration, open_own }
 
 test "undeclared characters are listed until each is declared" with test_tabs {
   set_time_limit(120s)
@@ -18,23 +18,12 @@ test "undeclared characters are listed until each is declared" with test_tabs {
 }
 
 // A language that has no o, though its loanwords do.
-fn start_with(words: Str) -> BrowserTab {
-  tab = open_tab("/")
-  tab.click("Start your own")
-  tab.click("Start empty")
-  tab.type(css("#letters"), "a e i k m p r s t u")
-  tab.click("Use this alphabet")
-  tab.click("Add words")
-  tab.type(css("#new-words"), words.replace(", ", "\n"))
-  tab.click("Add to the list")
-  tab
-}
-
-const loanwords = "kóma, koma, kosa, kóka, máka, maku, kòta"
+const without_o = "a e i k m p r s t u"
+const loanwords = "kóma\nkoma\nkosa\nkóka\nmáka\nmaku\nkòta"
 
 test "tone on an undeclared letter only counts when the letters tie" with test_tabs {
   set_time_limit(120s)
-  tab = start_with(loanwords)
+  tab = open_own(without_o, loanwords)
   expect first_words(tab, 9) == "kóka, koma, kóma, kosa, kòta, máka, maku"
   expect tab.is_visible("Flagged 5")
   tab.click("Why koma is after kóka")
@@ -46,7 +35,7 @@ test "tone on an undeclared letter only counts when the letters tie" with test_t
 
 test "tone on an undeclared letter can make a new letter, or be ignored" with test_tabs {
   set_time_limit(120s)
-  tab = start_with(loanwords)
+  tab = open_own(without_o, loanwords)
   tab.click("Tone marks: make new letters")
   expect first_words(tab, 9) == "koma, kosa, kóka, kóma, kòta, maku, máka"
   tab.click("Tone marks: ignored")
@@ -57,7 +46,7 @@ test "tone on an undeclared letter can make a new letter, or be ignored" with te
 
 test "nasal and tone marks on an undeclared letter are weighed in turn" with test_tabs {
   set_time_limit(120s)
-  tab = start_with("kõma, kóma, koma, kõka")
+  tab = open_own(without_o, "kõma\nkóma\nkoma\nkõka")
   expect first_words(tab, 9) == "kõka, koma, kóma, kõma"
   tab.click("Weigh first: tone marks")
   expect first_words(tab, 9) == "kõka, koma, kõma, kóma"
@@ -65,7 +54,7 @@ test "nasal and tone marks on an undeclared letter are weighed in turn" with tes
 
 test "an undeclared accent goes after every letter, and a tone on it breaks ties" with test_tabs {
   set_time_limit(120s)
-  tab = start_with("pêru, pera, puma, pếka, pêka, pêma")
+  tab = open_own(without_o, "pêru\npera\npuma\npếka\npêka\npêma")
   expect first_words(tab, 9) == "pera, puma, pêka, pếka, pêma, pêru"
   expect tab.texts(css(".character, .uses")) == ["ê", "in 4 words"]
   expect tab.texts(css(".flags button"))
@@ -74,7 +63,7 @@ test "an undeclared accent goes after every letter, and a tone on it breaks ties
 
 test "a letter is flagged once, and declared without its tones" with test_tabs {
   set_time_limit(120s)
-  tab = start_with(loanwords)
+  tab = open_own(without_o, loanwords)
   expect tab.texts(css(".character, .uses")) == ["o", "in 5 words"]
   expect tab.texts(css(".headword mark")) == ["ó", "o", "ó", "o", "ò"]
   tab.click("Declare o as a letter")

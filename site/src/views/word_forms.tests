@@ -1,6 +1,6 @@
 import test_tabs { BrowserTab, css, open_tab }
 
-import ../looking { add_words, first_words, open_own, question }
+import ../looking { add_words, first_words, open_own, question, ten_letters }
 
 with test_tabs
 
@@ -23,9 +23,7 @@ test "new words are sorted in, repeats are reported, and it can be undone" {
 test "a meaning with no word stays in the form, to be given one" {
   set_time_limit(120s)
   tab = open_tab("/")
-  tab.click("Add words")
-  tab.paste(css("#new-words"), "\tpaddle\nacha\taxe\n\t\n")
-  tab.click("Add to the list")
+  add_words(tab, "\tpaddle\nacha\taxe\n\t\n")
   expect tab.is_visible("Added 1 word.") and tab.has_text(css("dialog .alert"), "no word")
   expect tab.value(css("#new-words")) == "\tpaddle\n"
   tab.type(css("#new-words"), "aha\tpaddle")
@@ -36,9 +34,7 @@ test "a meaning with no word stays in the form, to be given one" {
 test "a row whose word's cell has several lines stays in the form" {
   set_time_limit(120s)
   tab = open_tab("/")
-  tab.click("Add words")
-  tab.paste(css("#new-words"), "\"acha\naha\"\taxe\nahi\tone\n")
-  tab.click("Add to the list")
+  add_words(tab, "\"acha\naha\"\taxe\nahi\tone\n")
   expect tab.is_visible("Added 1 word.") and first_words(tab, 2) == "ahi, ai"
   expect tab.texts(css(".gloss"))[0] == "one"
   expect tab.value(css("#new-words")) == "\"acha\naha\"\taxe"
@@ -53,9 +49,7 @@ test "a row whose word's cell has several lines stays in the form" {
 test "quotes in the words of two rows are kept and flagged" {
   set_time_limit(120s)
   tab = open_tab("/")
-  tab.click("Add words")
-  tab.paste(css("#new-words"), "\"aki\tone\nuka\"\ttwo\n")
-  tab.click("Add to the list")
+  add_words(tab, "\"aki\tone\nuka\"\ttwo\n")
   expect tab.is_visible("Added 2 words.") and tab.count(css("#new-words")) == 0
   tab.click("Flagged 4")
   expect first_words(tab, 9) == `kafé, pêru, uka", "aki`
@@ -114,9 +108,7 @@ test "a form that was left open doesn't overwrite a word of another dictionary" 
   other.click("Start your own")
   other.click("Start empty")
   other.click("Cancel")
-  other.click("Add words")
-  other.type(css("#new-words"), "a\nb\nc\nd\ne")
-  other.click("Add to the list")
+  add_words(other, "a\nb\nc\nd\ne")
   one.click("Save")
   expect first_words(other, 9) == "a, b, c, d, e"
 }
@@ -208,11 +200,9 @@ test "a correction that can't show where an agreed break belongs says what to do
   expect on_trial(tab).is_empty() and printed(tab) == "anu, tsatsa (ts·a·t·s·a)"
 }
 
-const short_letters = "a e i k m r s u w y"
-
 test "a word or a meaning is a repeat however its accent is stored" {
   set_time_limit(120s)
-  tab = open_own(short_letters, "m\u{e1} = hand")
+  tab = open_own(ten_letters, "m\u{e1} = hand")
   add_words(tab, "ma\u{301} = hand\nma\u{301} = arm\nMa\u{301} = hand")
   expect tab.texts(css(".word-count")) == ["3 words"]
   expect tab.is_visible("Added 2 words. Left out 1 exact repeat.")
@@ -228,7 +218,7 @@ test "a word or a meaning is a repeat however its accent is stored" {
 
 test "a meaning that begins with a line break is put on one line, and a ditto mark stays" {
   set_time_limit(120s)
-  tab = open_own(short_letters, "ka\t\"\nsea\nwave\"\nma\thand\n")
+  tab = open_own(ten_letters, "ka\t\"\nsea\nwave\"\nma\thand\n")
   expect printed(tab) == "ka sea wave, ma hand"
   add_words(tab, "ri\t\"\nfish\"")
   add_words(tab, "sa\twater\nse\t\"\nsi\t\"\nsu\tfire\n")

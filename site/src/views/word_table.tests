@@ -1,6 +1,6 @@
 import test_tabs { css, open_tab }
 
-import ../looking { first_words, narration, open_own, question }
+import ../looking { first_words, narration, open_own, question, ten_letters }
 
 with test_tabs
 
@@ -34,7 +34,7 @@ test "an undeclared character is marked in its word" {
 test "a link to a long word can be read to its last letter" {
   set_time_limit(120s)
   long = "kamarisuwayekamarisuwayekamarisuway"
-  tab = open_own("a e i k m r s u w y", "{long}\n{long}a\nma")
+  tab = open_own(ten_letters, "{long}\n{long}a\nma")
   expect tab.texts(css(".why")) == ["before {long}a", "after {long}", "after {long}a"]
   for width in [1280, 390] {
     tab.resize(width, 800)
