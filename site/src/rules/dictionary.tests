@@ -1,10 +1,5 @@
+import ../fixtures { dictionary_of }
 import ./notation { parse_lines, write_word }
-
-fn dictionary_of(text: Str) -> Dictionary {
-  var dictionary = Dictionary(Convention {})
-  dictionary.add(parse_lines(text))
-  dictionary
-}
 
 test "a list that's added twice isn't doubled, but a word can have two meanings" {
   var dictionary = dictionary_of("pa = sun\npa = sun")

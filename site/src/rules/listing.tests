@@ -1,3 +1,4 @@
+import ../fixtures { with_letters, with_usual_marks }
 import ./comparing { steps, verdict }
 import ./convention { Convention }
 import ./notation { parse_lines }
@@ -14,14 +15,7 @@ test "the sample is in the order that was worked out by hand" {
 const parts: List<Text> = ["a", "A", "t", "s", "|", "'", "\u{301}", "\u{303}", "x", "-"]
 
 fn with_few_letters(choices: Convention) -> Convention {
-  usual = Convention {}
-  Convention {
-    ..choices,
-    letters: ["ts", "a", "t", "aa", "s"],
-    nasal_marks: usual.nasal_marks,
-    tone_marks: usual.tone_marks,
-    glottal_signs: usual.glottal_signs,
-  }
+  with_letters("ts a t aa s", choices: with_usual_marks(choices))
 }
 
 fn comes_first(a: Entry, b: Entry, dictionary: Dictionary, version: Version) -> Bool {

@@ -68,8 +68,9 @@ test "any word splits by any alphabet without a panic" (word: Word, convention: 
   expect split(word, Alphabet(convention)).map(piece => piece.text()).join("") == word.spelling
 }
 
-// A plain way to split unmarked words, which shares nothing with the real one.
-fn plain_split(stretch: Str, letters: [Text]) -> List<Text> {
+// A plain way to split unmarked words, which shares nothing with the real one, nor with the fuller
+// model in plain_splitting.tests.
+fn split_unmarked(stretch: Str, letters: [Text]) -> List<Text> {
   var pieces = List<Text>(), at = 0
   while at < stretch.size {
     sizes = letters.filter(letter => stretch[at..].starts_with(letter)).map(letter => letter.size)
@@ -94,5 +95,5 @@ test "splitting matches a plain model" (
     declared.map(letter => spell(letter[..min(letter.size, 3)])).filter(letter => letter != "")
   word = Word { spelling: spell(head + tail), breaks: [head.size] }
   expect split(word, Alphabet(Convention { letters })).map(piece => piece.text())
-    == plain_split(spell(head), letters) + plain_split(spell(tail), letters)
+    == split_unmarked(spell(head), letters) + split_unmarked(spell(tail), letters)
 }

@@ -1,5 +1,6 @@
 import test_tabs { css, open_tab }
 
+import ../fixtures { dictionary_of, with_letters }
 import ../rules/archive { write_dictionary }
 import ../rules/notation { parse_lines }
 
@@ -26,10 +27,7 @@ fn Meanwhile.dictionary(self) -> Dictionary {
     :new_meaning => made.rewrite(ai_id, parse_lines("ai = alas")[0])
     :removed => made.remove(ai_id)
     :new_letter => made.trial.letters.push("f")
-    :replaced => {
-      made = Dictionary(Convention { letters: ["b", "a"] })
-      made.add(parse_lines("a\nb\nab\nba\nbb"))
-    }
+    :replaced => made = dictionary_of("a\nb\nab\nba\nbb", convention: with_letters("b a"))
   }
 
   made

@@ -1,10 +1,9 @@
+import ../fixtures { dictionary_of, usual }
 import ../rules/notation { parse_lines, write_word }
-import ./examples { usual }
 
 // The break in tát|sa is agreed, and the trial moves it. The other spelling is listed twice.
 fn stepped(typed: Str, version: Version) -> Text? {
-  var dictionary = Dictionary(usual)
-  dictionary.add(parse_lines("tát|sa\ntsi = one\nt|si = two"))
+  var dictionary = dictionary_of("tát|sa\ntsi = one\nt|si = two", convention: usual)
   dictionary.rewrite(0, parse_lines("tá|tsa")[0])
   write_word(try Pick.typed(typed).word(dictionary.entries, version))
 }
@@ -20,8 +19,7 @@ test "typed breaks are never swapped for an entry's" {
 }
 
 test "a word that's listed just as it's typed isn't swapped for one with a break" {
-  var dictionary = Dictionary(usual)
-  dictionary.add(parse_lines("t|si = one\ntsi = two"))
+  dictionary = dictionary_of("t|si = one\ntsi = two", convention: usual)
   expect Pick.typed("tsi").entry(dictionary.entries)?.meaning == "two"
 }
 

@@ -1,18 +1,14 @@
-import ../rules/dictionary { Dictionary }
+import ../fixtures { dictionary_of, usual }
 import ../rules/listing { listing }
-import ../rules/notation { parse_lines }
-import ./examples { usual }
 
 test "a character is counted once for each word, however it's written" {
-  var dictionary = Dictionary(usual)
-  dictionary.add(parse_lines("aââ\nsA\u{302}\ntx\ntá"))
+  dictionary = dictionary_of("aââ\nsA\u{302}\ntx\ntá", convention: usual)
   expect flags(listing(dictionary), Alphabet(usual))
     == [Flag { character: "â", words: 2 }, Flag { character: "x", words: 1 }]
 }
 
 fn flags_of(words: [Text], convention: Convention) -> List<Flag> {
-  var dictionary = Dictionary(convention)
-  dictionary.add(parse_lines(words.join("\n")))
+  dictionary = dictionary_of(words.join("\n"), convention: convention)
   flags(listing(dictionary), Alphabet(convention)).sorted_by(flag => flag.character)
 }
 

@@ -1,5 +1,6 @@
 import unicode
 
+import ../fixtures { dictionary_of, with_letters, with_usual_marks }
 import ../rules/book { book_of }
 import ../rules/convention { Glottal }
 import ../rules/declaring { Declaration }
@@ -7,11 +8,10 @@ import ../rules/dictionary { Dictionary }
 import ../rules/notation { parse_lines }
 import ../rules/plain_order { with_plain_letters }
 import ../rules/sample { sample }
-import ./examples { dictionary_of }
 import ./headings { heading_of }
 
 fn guide_of(letters: Str, lines: Str = "", choices: Convention = Convention {}) -> Guide {
-  guide_to(book_of(dictionary_of(letters, lines, choices: choices)))
+  guide_to(book_of(dictionary_of(lines, convention: with_letters(letters, choices: choices))))
 }
 
 fn Guide.says(self, words: Str) -> Bool {
@@ -53,14 +53,7 @@ test "the sample's guide" {
 }
 
 test "each choice is said just when it's made" (drawn: Convention) {
-  usual = Convention {}
-  choices = Convention {
-    ..drawn,
-    nasal_marks: usual.nasal_marks,
-    tone_marks: usual.tone_marks,
-    glottal_signs: usual.glottal_signs,
-  }
-
+  choices = with_usual_marks(drawn)
   guide = guide_of("a", choices: choices)
   expect guide.passes() == passes(choices)[1..]
   expect guide.says("before every letter of the alphabet") == (choices.glottal == :first_letter)

@@ -1,3 +1,4 @@
+import ../fixtures { dictionary_of, with_letters }
 import ../rules/book { book_of }
 import ../rules/convention { Convention }
 import ../rules/dictionary { Dictionary }
@@ -5,10 +6,10 @@ import ../rules/notation { parse_lines }
 import ../rules/plain_order { Sketch, plain_order, trimmed, with_plain_letters }
 import ../rules/plain_splitting { PlainPiece, plain_split }
 import ../rules/weighing { Pass }
-import ./examples { dictionary_of }
 
 fn outline(letters: Str, words: Str, choices: Convention = Convention {}) -> List<Text> {
-  book = book_of(dictionary_of(letters, words.replace(", ", "\n"), choices: choices))
+  convention = with_letters(letters, choices: choices)
+  book = book_of(dictionary_of(words.replace(", ", "\n"), convention: convention))
   book.sections.map(section => {
     spellings = section.articles.map(article => article.entry.spelling)
     "{heading_of(section, book.alphabet).text()}: {spellings.join(" ")}"

@@ -1,6 +1,6 @@
+import ../fixtures { usual, walk_of }
 import ../rules/convention { Convention }
 import ../rules/splitting { Kind }
-import ./examples { usual, walk_of }
 
 fn story(walk: Walk) -> List<Text> { walk.frames().map(frame => narrate(walk, frame)) }
 

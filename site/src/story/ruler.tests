@@ -1,5 +1,5 @@
+import ../fixtures { usual, walk_of, with_letters }
 import ../rules/convention { Convention, Glottal }
-import ./examples { usual, walk_of }
 
 fn ruled(first: Str, second: Str, convention: Convention = usual) -> Text {
   walk = walk_of(first, second, convention: convention)
@@ -39,8 +39,8 @@ test "a glottal stop that's in the alphabet is on the ruler just there" {
 }
 
 test "the letters on the ruler are in the order that they're stepped in" {
-  letters = each("a i", "' a", "a ’", "i ꞌ a", "k k' a").words().list().map(letter => Text(letter))
-  convention = Convention { letters, glottal: each(Glottal.all) }
+  letters = each("a i", "' a", "a ’", "i ꞌ a", "k k' a")
+  convention = with_letters(letters, choices: Convention { glottal: each(Glottal.all) })
   shown = rungs(walk_of("a", "a", convention: convention), :cut(0))
   for at in 1..shown.size {
     expect walk_of(shown[at - 1].label, shown[at].label, convention: convention).order() == :first
@@ -48,11 +48,9 @@ test "the letters on the ruler are in the order that they're stepped in" {
 }
 
 test "however a glottal sign is declared or marked, neither its caption nor its rung denies it" {
-  letters =
-    each("a k", "a ’ k", "a k k'", "a ʼk k", "a k a'a").words().list().map(letter => Text(letter))
+  convention = with_letters(each("a k", "a ’ k", "a k k'", "a ʼk k", "a k a'a"))
   sign = "{each(["'", "’", "ʼ", "Ꞌ"])}{each(["", "\u{301}", "\u{303}", "\u{302}"])}"
-  walk =
-    walk_of("k{sign}a{sign}a{sign}k", "k{sign}a{sign}a{sign}k", convention: Convention { letters })
+  walk = walk_of("k{sign}a{sign}a{sign}k", "k{sign}a{sign}a{sign}k", convention: convention)
   for frame in walk.frames() {
     :weigh(step) = frame else continue
     if walk.passes[step.pass] != :glottal { continue }

@@ -1,5 +1,5 @@
+import ../fixtures { usual, walk_of, with_usual_marks }
 import ../rules/convention { Convention }
-import ./examples { usual, walk_of }
 import ./narration { narrate }
 
 fn tile_text(tile: Tile) -> Text {
@@ -52,14 +52,8 @@ test "every frame shows both words whole, and lights the pieces that its step we
   start = each("", "-")
   first = "{start}t{parts[a.0 % 9]}{parts[a.1 % 9]}{parts[a.2 % 9]}"
   second = "t{parts[b.0 % 9]}{parts[b.1 % 9]}"
-  walk = walk_of(first, second, convention: Convention {
-    ..choices,
-    letters: usual.letters,
-    nasal_marks: usual.nasal_marks,
-    tone_marks: usual.tone_marks,
-    glottal_signs: usual.glottal_signs,
-  })
-
+  convention = Convention { ..with_usual_marks(choices), letters: usual.letters }
+  walk = walk_of(first, second, convention: convention)
   for frame in walk.frames() {
     shown = columns(walk, frame)
     expect shown.filter_map(column => piece_of(column.first)?.text()).join("") == first

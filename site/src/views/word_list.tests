@@ -1,17 +1,14 @@
 import test_tabs { BrowserTab, css, open_tab }
 
+import ../fixtures { dictionary_of, with_letters }
 import ../looking { first_words, question, tiles }
 import ../rules/archive { write_dictionary }
-import ../rules/convention { Convention }
-import ../rules/dictionary { Dictionary }
-import ../rules/notation { parse_lines }
 
 with test_tabs
 
 // These lists are short, so that every row is drawn.
 fn open_with(words: Str) -> BrowserTab {
-  var dictionary = Dictionary(Convention { letters: ["a", "n", "aa"] })
-  dictionary.add(parse_lines(words.replace(", ", "\n")))
+  dictionary = dictionary_of(words.replace(", ", "\n"), convention: with_letters("a n aa"))
   tab = open_tab("/")
   tab.store(:unsent, "dictionary", write_dictionary(dictionary))
   tab.reload()
