@@ -13,21 +13,22 @@ fn carried(typed: Str, spelling: Str) -> Text {
 }
 
 test carried {
-  "tsat|sa", "kutsatsani"  => "kutsat|sani"
-  "an|ganga", "ankanga"    => "an|kanga"
-  "an|ganga", "kuankangai" => "kuan|kangai"
-  "an|gatsa", "ankatsanga" => "an|katsanga"
-  "pat|sa", "pasa"         => "pa|sa"
-  "kumit|sa", "tsakumi"    => "t|sakumi"
-  "an|gatsa", "gatsa"      => "gatsa"
-  "pat|sa", "pa"           => "pa"
-  "t|sapi", "kapi"         => "k?api"
-  "at|sa", "katsasa"       => "kat?sa?sa"
-  "at|sa", "attsa"         => "at?t?sa"
-  "tsat|sa", "tsa"         => "t?sa"
-  "t|sa", "tsatsa"         => "t?sat?sa"
-  "an|gatsa", "anigatsa"   => "an?i?gatsa"
-  "an|gatsa", "amkatsa"    => "am?katsa"
+  "tsat|sa", "kutsatsani"    => "kutsat|sani"
+  "an|ganga", "ankanga"      => "an|kanga"
+  "an|ganga", "kuankangai"   => "kuan|kangai"
+  "an|gatsa", "ankatsanga"   => "an|katsanga"
+  "an|gatsa", "kuankatsanga" => "kuankatsan|ga"
+  "pat|sa", "pasa"           => "pa|sa"
+  "kumit|sa", "tsakumi"      => "t|sakumi"
+  "an|gatsa", "gatsa"        => "gatsa"
+  "pat|sa", "pa"             => "pa"
+  "t|sapi", "kapi"           => "k?api"
+  "at|sa", "katsasa"         => "kat?sa?sa"
+  "at|sa", "attsa"           => "at?t?sa"
+  "tsat|sa", "tsa"           => "t?sa"
+  "t|sa", "tsatsa"           => "t?sat?sa"
+  "an|gatsa", "anigatsa"     => "an?i?gatsa"
+  "an|gatsa", "amkatsa"      => "am?katsa"
 }
 
 // The browser's copy is taken as it is, so it may have a break that's outside its word.

@@ -2,8 +2,8 @@
 import test_tabs { BrowserTab, css, open_tab }
 
 import ../looking {
-  agree_to, first_words, headings, narration, open_file, open_own, open_own_book, question,
-  ten_letters, ties,
+  add_words, agree_to, first_words, headings, narration, open_file, open_own, open_own_book,
+  question, ten_letters, ties,
 }
 import ../rules/archive { file_without_affixes }
 
@@ -113,4 +113,32 @@ test "the choice about affixes is kept, and older work has them as written" {
   tab.store(:unsent, "dictionary", file_without_affixes)
   tab.reload()
   expect has_agreed(tab, "as written") and first_words(tab, 2) == "-s, ts"
+}
+
+test "a choice is on trial even with no alphabet, and the first alphabet agrees to it" {
+  set_time_limit(120s)
+  tab = open_tab("/")
+  tab.click("Start your own")
+  tab.click("Start empty")
+  tab.click("Cancel")
+  add_words(tab, "-re\nka\nre")
+  expect first_words(tab, 9) == "-re, ka, re"
+  tab.click(by_letters)
+  expect tab.texts(css(".trial strong, .trial li")) == ["3 words move", by_letters]
+  expect first_words(tab, 9) == "ka, re, -re"
+  tab.click("Declare k as a letter")
+  expect has_agreed(tab, "by their letters") and first_words(tab, 9) == "ka, re, -re"
+}
+
+test "an affix that has a space in it is kept whole in the deciding sentence" {
+  set_time_limit(120s)
+  tab = open_own(ten_letters, "- ma\nma -\nma")
+  tab.click(by_letters)
+  expect first_words(tab, 9) == "ma, ma -, - ma"
+  tab.type("First word", "ma -")
+  tab.type("Second word", "- ma")
+  expect narration(tab)
+    == "Only what was passed over tells these words apart, so ‹ma -› (at the end) comes before "
+      + "‹- ma› (at the start)."
+  expect tab.texts(css(".narration .whole")) == ["‹ma -›", "‹- ma›"]
 }

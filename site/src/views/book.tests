@@ -1,7 +1,8 @@
 import test_tabs { BrowserTab, becomes_true, css, open_tab }
 
 import ../looking {
-  agree_to, first_words, headings, narration, open_file, open_own_book, question, ties,
+  add_words, agree_to, first_words, headings, narration, open_file, open_own_book, question,
+  ten_letters, ties,
 }
 import ../rules/archive { untitled_file }
 
@@ -128,6 +129,31 @@ test "entries that are spelled alike are numbered, and a break that matters is s
   expect tab.texts(css(".entries sub")) == ["1", "2", "1", "2"]
   agree_to(tab, ["Tone marks: ignored"])
   expect under(tab, "m", part: ".entry") == "ma1 hand, má mother, ma2 water"
+}
+
+test "of two letters that overlap, the book only shows the one that a break chose" {
+  set_time_limit(120s)
+  tab = open_tab("/")
+  add_words(tab, "tsha = reed\nt|sha = ash")
+  tab.click("Dictionary")
+  expect under(tab, "t", part: ".entry") == "tsha1 (t·sh·a) ash, tuki toucan"
+  expect under(tab, "ts", part: ".entry")
+    == "tsãngá'i kingfisher, tsãngài to paddle upstream, tsha2 reed"
+}
+
+test "where both kinds of mark make letters, the book and its guide weigh the same kind first" {
+  set_time_limit(120s)
+  tab = open_own_book(ten_letters, "mã\nmá\nma\nme\nmã\u{301}")
+  agree_to(tab, [
+    "Nasal marks: make new letters",
+    "Tone marks: make new letters",
+    "Weigh first: tone marks",
+  ])
+  expect under(tab, "m") == "ma, mã, má, mã\u{301}, me"
+  paragraphs = tab.texts(css(".guide p"))
+  expect paragraphs[2].starts_with("The tone marks") and paragraphs[3].starts_with("The nasal mark")
+  expect paragraphs[4]
+    == "Among these new letters, tone marks count before nasal marks, so ‹ã› comes before ‹á›."
 }
 
 test "on a phone the book fits, and each heading can be jumped to" {

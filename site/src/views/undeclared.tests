@@ -1,6 +1,6 @@
 import test_tabs { css, open_tab }
 
-import ../looking { first_words, narration, open_own }
+import ../looking { first_words, narration, open_own, ten_letters }
 
 test "undeclared characters are listed until each is declared" with test_tabs {
   set_time_limit(120s)
@@ -69,4 +69,12 @@ test "a letter is flagged once, and declared without its tones" with test_tabs {
   tab.click("Declare o as a letter")
   expect tab.texts(css(".letter")).join(" ") == "a e i k m p r s t u o"
   expect tab.is_visible("Flagged 0") and tab.is_visible("Moved 0")
+}
+
+test "a comma and a no-break space are flagged, and can't be declared" with test_tabs {
+  set_time_limit(120s)
+  tab = open_own(ten_letters, "ka,ma\nka\u{a0}ma\nka ma\nkaya")
+  expect first_words(tab, 9) == "ka ma, kaya, ka,ma, kaU+00A0ma"
+  expect tab.texts(css(".character, .uses")) == [",", "in 1 word", "U+00A0", "in 1 word"]
+  expect tab.count(css(".flags button")) == 0
 }

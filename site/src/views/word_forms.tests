@@ -46,6 +46,16 @@ test "a row whose word's cell has several lines stays in the form" {
   expect first_words(tab, 3) == "acha, aha, ahi" and tab.count(css("#new-words")) == 0
 }
 
+test "rows of both kinds stay in the form, in their order, however often it's sent" {
+  set_time_limit(120s)
+  tab = open_own(ten_letters, "\tpaddle\n\"ka\nki\"\taxe\nma\thand\n\toar\n\"su\nsi\"\tfire")
+  left = "\tpaddle\n\"ka\nki\"\taxe\n\toar\n\"su\nsi\"\tfire"
+  expect tab.is_visible("Added 1 word.") and first_words(tab, 9) == "ma"
+  expect tab.value(css("#new-words")) == left and tab.count(css("dialog .alert")) == 2
+  tab.click("Add to the list")
+  expect tab.is_visible("Added 0 words.") and tab.value(css("#new-words")) == left
+}
+
 test "quotes in the words of two rows are kept and flagged" {
   set_time_limit(120s)
   tab = open_tab("/")
@@ -198,6 +208,37 @@ test "a correction that can't show where an agreed break belongs says what to do
   tab.type(css("#spelling"), "tsat|sa")
   tab.click("Save")
   expect on_trial(tab).is_empty() and printed(tab) == "anu, tsatsa (ts·a·t·s·a)"
+}
+
+test "a break that's cut off goes with its end of the word, and the other stays" {
+  set_time_limit(120s)
+  tab = open_own(long_letters, "an|gat|sa = path")
+  correct(tab, "angatsa", "an|ga")
+  expect on_trial(tab).is_empty() and printed(tab) == "anga (a·n·g·a) path"
+}
+
+test "two agreed breaks both follow a correction that has no bars" {
+  set_time_limit(120s)
+  tab = open_own(long_letters, "an|gat|sa = path")
+  correct(tab, "angatsa", "kuangatsa")
+  expect on_trial(tab).has("Changed breaks in 1 word")
+  expect printed(tab) == "kuangatsa (k·u·a·n·g·a·t·s·a) path"
+  expect form_after_going_back(tab, "kuangatsa") == "kuan|gat|sa"
+}
+
+test "a correction that's refused keeps what was typed, and is no step to undo" {
+  set_time_limit(120s)
+  tab = open_own(long_letters, "an|gatsa = path")
+  tab.click("Edit angatsa")
+  tab.type(css("#spelling"), "kumi")
+  tab.type("Meaning", "road")
+  tab.click("Save")
+  expect tab.has_text(css("dialog .alert"), "nothing was saved")
+  expect tab.value(css("#spelling")) == "kumi" and tab.value("Meaning") == "road"
+  tab.click("Cancel")
+  expect tab.texts(css(".headword, .gloss")) == ["angatsa", "path"]
+  tab.click("Undo")
+  expect tab.is_visible("There are no words yet.")
 }
 
 test "a word or a meaning is a repeat however its accent is stored" {
