@@ -1,7 +1,8 @@
 // Makes the conventions, dictionaries and comparisons that tests start from.
 import ./rules/convention { Convention }
 import ./rules/dictionary { Dictionary }
-import ./rules/notation { parse_lines, parse_word }
+import ./rules/lines { parse_lines }
+import ./rules/notation { parse_word }
 import ./story/walk { Walk }
 
 pub const usual = Convention { letters: ["a", "aa", "i", "s", "t", "ts"] }

@@ -5,8 +5,8 @@ import ./convention { Convention }
 import ./declaring { declaration_of }
 import ./dictionary { Dictionary, Entry }
 import ./glyphs { glyphs_of }
+import ./lines { Line, write_lines }
 import ./listing { Row }
-import ./notation { Line, write_lines }
 
 pub fn sorted_list_text(rows: [Row]) -> Text {
   write_lines(rows.map(row => Line { word: row.entry.word(:trial), meaning: row.entry.meaning }))

@@ -1,5 +1,5 @@
 import ./declaring { Declaration }
-import ./notation { parse_lines }
+import ./lines { parse_lines }
 import ./sample { sample }
 
 test "whatever the forms accept can be saved and opened again" (

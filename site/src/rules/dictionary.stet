@@ -5,7 +5,7 @@ import unicode
 import ./convention { Convention }
 import ./correcting { are_carried, whereabouts }
 import ./glyphs { bases_of }
-import ./notation { Line }
+import ./lines { Line }
 import ./splitting { Word }
 
 pub const usual_title = "Dictionary"

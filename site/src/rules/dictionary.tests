@@ -1,5 +1,6 @@
 import ../fixtures { dictionary_of }
-import ./notation { parse_lines, write_word }
+import ./lines { parse_lines }
+import ./notation { write_word }
 
 test "a list that's added twice isn't doubled, but a word can have two meanings" {
   var dictionary = dictionary_of("pa = sun\npa = sun")

@@ -1,7 +1,7 @@
 import ../fixtures { with_letters, with_usual_marks }
 import ./comparing { steps, verdict }
 import ./convention { Convention }
-import ./notation { parse_lines }
+import ./lines { parse_lines }
 import ./sample { sample }
 
 test "the sample is in the order that was worked out by hand" {

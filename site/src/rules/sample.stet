@@ -1,7 +1,7 @@
 // An invented language, made so that every choice moves some word. It is no community's own.
 import ./convention { Convention }
 import ./dictionary { Dictionary }
-import ./notation { parse_lines }
+import ./lines { parse_lines }
 
 const letters = "a ch e h i ɨ k m n ñ ng o p r s sh t ts u w y"
 

@@ -7,8 +7,8 @@ import ../rules/archive { read_saved }
 import ../rules/convention { Convention }
 import ../rules/declaring { Declaration, declaration_of }
 import ../rules/dictionary { Dictionary, Entry }
+import ../rules/lines { Line }
 import ../rules/listing { listing }
-import ../rules/notation { Line }
 import ../rules/sample { sample }
 import ../story/choices { Choice }
 

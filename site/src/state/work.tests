@@ -2,7 +2,7 @@ import test_tabs { css, open_tab }
 
 import ../fixtures { dictionary_of, with_letters }
 import ../rules/archive { write_dictionary }
-import ../rules/notation { parse_lines }
+import ../rules/lines { parse_lines }
 
 with test_tabs
 

@@ -1,7 +1,7 @@
 import ../rules/alphabet { Alphabet }
 import ../rules/book { book_of }
 import ../rules/convention { Convention }
-import ../rules/notation { parse_lines }
+import ../rules/lines { parse_lines }
 import ../rules/plain_order { Sketch, plain_order, with_plain_letters }
 import ../rules/plain_splitting { plain_split }
 import ../rules/weighing { Pass }

@@ -1,5 +1,6 @@
 import ../fixtures { dictionary_of, usual }
-import ../rules/notation { parse_lines, write_word }
+import ../rules/lines { parse_lines }
+import ../rules/notation { write_word }
 
 // The break in tát|sa is agreed, and the trial moves it. The other spelling is listed twice.
 fn stepped(typed: Str, version: Version) -> Text? {

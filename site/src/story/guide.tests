@@ -5,7 +5,7 @@ import ../rules/book { book_of }
 import ../rules/convention { Glottal }
 import ../rules/declaring { Declaration }
 import ../rules/dictionary { Dictionary }
-import ../rules/notation { parse_lines }
+import ../rules/lines { parse_lines }
 import ../rules/plain_order { with_plain_letters }
 import ../rules/sample { sample }
 import ./headings { heading_of }

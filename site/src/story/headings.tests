@@ -2,7 +2,7 @@ import ../fixtures { dictionary_of, with_letters }
 import ../rules/book { book_of }
 import ../rules/convention { Convention }
 import ../rules/dictionary { Dictionary }
-import ../rules/notation { parse_lines }
+import ../rules/lines { parse_lines }
 import ../rules/plain_order { Sketch, plain_order, trimmed, with_plain_letters }
 import ../rules/plain_splitting { PlainPiece, plain_split }
 import ../rules/weighing { Pass }

@@ -2,7 +2,8 @@ import unicode
 import widgets/toasts
 
 import ../rules/dictionary { Entry }
-import ../rules/notation { Leftovers, Line, leftovers_of, parse_lines, parse_word, write_word }
+import ../rules/lines { Leftovers, Line, read_paste }
+import ../rules/notation { parse_word, write_word }
 import ../state/bench
 import ../state/work
 import ./form_dialog { FormDialog }
@@ -12,9 +13,9 @@ pub view AddWordsForm(on.close) {
   var leftovers = Leftovers {}
 
   fn submit() {
-    lines = parse_lines(@typed)
-    added = work.add_words(lines)
-    repeats = lines.size - added
+    paste = read_paste(@typed)
+    added = work.add_words(paste.lines)
+    repeats = paste.lines.size - added
     left_out = if repeats == 0 {
       ""
     } else {
@@ -24,7 +25,7 @@ pub view AddWordsForm(on.close) {
     toasts.show("Added {added.with_noun("word", "words")}.{left_out}")
     if bench.current_walk is none { bench.suggest_pair() }
 
-    @leftovers = leftovers_of(@typed)
+    @leftovers = paste.leftovers
     @typed = @leftovers.text
     if @typed.is_empty() { on.close() }
   }
