@@ -1,4 +1,5 @@
 // Makes the conventions, dictionaries and comparisons that tests start from.
+import ./rules/adding { add_lines }
 import ./rules/convention { Convention }
 import ./rules/dictionary { Dictionary }
 import ./rules/lines { parse_lines }
@@ -24,7 +25,7 @@ pub fn with_usual_marks(drawn: Convention) -> Convention {
 
 pub fn dictionary_of(lines: Str, convention: Convention = Convention {}) -> Dictionary {
   var dictionary = Dictionary(convention)
-  dictionary.add(parse_lines(lines))
+  add_lines(edit dictionary, parse_lines(lines))
   dictionary
 }
 

@@ -1,3 +1,4 @@
+import ./adding { add_lines }
 import ./declaring { Declaration }
 import ./lines { parse_lines }
 import ./sample { sample }
@@ -11,7 +12,7 @@ test "whatever the forms accept can be saved and opened again" (
   var dictionary = Dictionary { ..sample(), title }
   typed = Declaration { letters, nasal: "ę", tone: "á ǎ", glottal: "{sign}" }
   dictionary.propose(typed.applied_to(dictionary.trial) catch _ { dictionary.trial })
-  dictionary.add(parse_lines(words.join("|")))
+  add_lines(edit dictionary, parse_lines(words.join("|")))
   expect read_dictionary(write_dictionary(dictionary)) == dictionary
 }
 

@@ -4,6 +4,7 @@ import unicode
 import ./alphabet { Alphabet }
 import ./comparing { steps }
 import ./dictionary { Dictionary, Entry }
+import ./glyphs { as_seen }
 import ./listing { Row, listing, may_precede, reading_of }
 import ./splitting { Word, split }
 import ./weighing { Pass, Reading, Weight, passes }
@@ -142,7 +143,7 @@ fn articles_of(rows: [Row], alphabet: Alphabet) -> List<Article> {
     result[at].entry == row.entry and result[at].reading == row.reading
   }
 
-  spellings = rows.map(row => unicode.nfc(row.entry.spelling))
+  spellings = rows.map(row => as_seen(row.entry.spelling))
   numbers = numbers_of(spellings)
   articles = List.filled_by(rows.size, at => Article {
     entry: rows[at].entry,

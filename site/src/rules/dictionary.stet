@@ -36,22 +36,8 @@ pub fn Entry.word(self, version: Version) -> Word {
   }
 }
 
-pub spec fn Entry.covers(self, line: Line) -> Bool {
-  breaks = line.word.breaks
-  unicode.nfc(@spelling) == unicode.nfc(line.word.spelling)
-    and unicode.nfc(@meaning) == unicode.nfc(line.meaning)
-    and (breaks.is_empty() or @agreed_breaks == breaks or @trial_breaks == breaks)
-}
-
-// `line` repeats none of these, of which the first `old_size` were there before its list. One list
-// may have a word both with and without a break.
-pub spec fn is_new(line: Line, entries: [Entry], old_size: Int) -> Bool {
-  every at, entry in entries {
-    not entry.covers(line) or (at >= old_size and entry.agreed_breaks != line.word.breaks)
-  }
-}
-
-fn entry_of(id: Int, line: Line) -> Entry {
+// Its breaks are agreed at once.
+pub fn entry_of(id: Int, line: Line) -> Entry {
   Entry {
     id,
     spelling: line.word.spelling,
@@ -156,72 +142,6 @@ pub fn Dictionary.abandon(edit self) {
 
   @trial = @agreed
   for edit entry in @entries { entry.trial_breaks = entry.agreed_breaks }
-}
-
-// Returns how many were added. A line that repeats an entry or an earlier line is left out.
-pub fn Dictionary.add(edit self, lines: [Line]) -> ignorable Int {
-  // Afterwards every line's word is there with its meaning and any breaks that it marks, and so is
-  // all that was there before.
-  claim every line in lines {
-    any entry in @entries { entry.covers(line) }
-  }
-
-  // What's added is a line just as it was typed, and no repeat, however its accents are stored.
-  spec old_size = (old @entries).size
-  claim every at in old_size..@entries.size {
-    any line in lines {
-      @entries[at] == entry_of(@entries[at].id, line) and is_new(line, @entries[..at], old_size)
-    }
-  }
-
-  claim (old @entries).is_prefix_of(@entries) and result == @entries.size - old_size
-  claim @agreed == old @agreed and @trial == old @trial and @title == old @title
-  claim if (old self).is_numbered() { @is_numbered() }
-
-  var known = Set.of(@entries.flat_map(repeats_of))
-  var added = 0
-  for line in lines {
-    invariant every it in lines {
-      if composed(it) returns wanted { known.has(wanted) != is_new(it, @entries, old_size) }
-    }
-
-    invariant every at in old_size..@entries.size {
-      any it in lines {
-        @entries[at] == entry_of(@entries[at].id, it) and is_new(it, @entries[..at], old_size)
-      }
-    }
-
-    repeat_key = composed(line)
-    if known.has(repeat_key) { continue }
-    known.add(repeat_key)
-    @entries.push(entry_of(@next_id, line))
-    @next_id += 1
-    added += 1
-  }
-
-  added
-}
-
-// A line with no bars is a repeat too, so a list can be pasted again after breaks were marked here.
-fn repeats_of(entry: Entry) -> List<Line> {
-  claim every line: Line {
-    if composed(line) returns wanted { result.has(wanted) == entry.covers(line) }
-  }
-
-  bare = composed(Line { word: Word { spelling: entry.spelling }, meaning: entry.meaning })
-  [
-    Line { word: Word { ..bare.word, breaks: entry.agreed_breaks }, meaning: bare.meaning },
-    Line { word: Word { ..bare.word, breaks: entry.trial_breaks }, meaning: bare.meaning },
-    bare,
-  ]
-}
-
-// Keyboards store an accent in different ways, which nobody can see. This is only for comparing.
-fn composed(line: Line) -> Line {
-  Line {
-    word: Word { spelling: unicode.nfc(line.word.spelling), breaks: line.word.breaks },
-    meaning: unicode.nfc(line.meaning),
-  }
 }
 
 // Returns false, and changes nothing, if `line` can't show where an agreed break belongs.

@@ -15,6 +15,10 @@ pub data Glyph { text: Text, shape: Shape, is_capital: Bool }
 
 pub fn is_mark(character: Char) -> Bool { unicode.mark_category(character) is not none }
 
+// Keyboards store an accent in different ways, which nobody can see. So two texts count as the same
+// if this is the same for both.
+pub fn as_seen(text: Str) -> Text { unicode.nfc(text) }
+
 // Marks are taken off before the case is changed, or İ would lose its dot.
 pub fn small_form(text: Str) -> Text { unicode.nfc(unicode.lower_simple(unicode.nfd(text))) }
 

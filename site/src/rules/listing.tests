@@ -1,4 +1,5 @@
 import ../fixtures { with_letters, with_usual_marks }
+import ./adding { add_lines }
 import ./comparing { steps, verdict }
 import ./convention { Convention }
 import ./lines { parse_lines }
@@ -33,7 +34,7 @@ test "each entry that moved names one that the two conventions step the other wa
   var dictionary = Dictionary(with_few_letters(agreed))
   dictionary.trial = with_few_letters(trial)
   for at, (a, b, c) in words {
-    dictionary.add(parse_lines("{parts[a % 3]}{parts[b % 10]}{parts[c % 10]} = {at}"))
+    add_lines(edit dictionary, parse_lines("{parts[a % 3]}{parts[b % 10]}{parts[c % 10]} = {at}"))
   }
 
   dictionary.toggle_break(0, 1)

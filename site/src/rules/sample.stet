@@ -1,4 +1,5 @@
 // An invented language, made so that every choice moves some word. It is no community's own.
+import ./adding { add_lines }
 import ./convention { Convention }
 import ./dictionary { Dictionary }
 import ./lines { parse_lines }
@@ -43,7 +44,7 @@ pub fn sample() -> Dictionary {
 
   var dictionary =
     Dictionary(Convention { letters: letters.words().list().map(letter => Text(letter)) })
-  dictionary.add(parse_lines(words))
+  add_lines(edit dictionary, parse_lines(words))
   dictionary
 }
 

@@ -3,6 +3,7 @@ import router
 import storage
 import extra/undo
 
+import ../rules/adding { add_lines }
 import ../rules/archive { read_saved }
 import ../rules/convention { Convention }
 import ../rules/declaring { Declaration, declaration_of }
@@ -81,7 +82,7 @@ pub fn redo_change() {
 // Returns how many of them were new.
 pub fn add_words(lines: [Line]) -> Int {
   var added = 0
-  change(it => added = it.add(lines))
+  change(it => added = add_lines(edit it, lines))
   added
 }
 

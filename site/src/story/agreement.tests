@@ -1,3 +1,4 @@
+import ../rules/adding { add_lines }
 import ../rules/alphabet { Alphabet }
 import ../rules/book { book_of }
 import ../rules/convention { Convention }
@@ -29,7 +30,9 @@ fn make_change(edit dictionary: Dictionary, change: Change) {
   // Some of these ids have been removed or never given out, as when another tab got there first.
   ids = dictionary.next_id + 1
   match change {
-    :add(word) => { dictionary.add(parse_lines("{word.typed()} = {ids}")) }
+    :add(word) => {
+      add_lines(edit dictionary, parse_lines("{word.typed()} = {ids}"))
+    }
     :respell(id, word) => dictionary.rewrite(Int(id) % ids, parse_lines(word.typed())[0])
     :remove(id) => dictionary.remove(Int(id) % ids)
     :toggle_break(id) => dictionary.toggle_break(Int(id) % ids, 1)
@@ -110,7 +113,7 @@ test "any words can be listed and stepped under any conventions" (
 ) {
   set_time_limit(120s)
   var dictionary = Dictionary { ..Dictionary(agreed), trial }
-  dictionary.add(parse_lines((typed + agreed.letters + trial.letters).join("\n")))
+  add_lines(edit dictionary, parse_lines((typed + agreed.letters + trial.letters).join("\n")))
   rows = listing(dictionary)
   expect flags(rows, Alphabet(trial)).is_empty() == rows.all(row => not row.is_flagged())
   for at, row in rows {

@@ -4,6 +4,7 @@ import unicode
 
 import ../rules/comparing { steps }
 import ../rules/dictionary { Dictionary, Entry, Version }
+import ../rules/glyphs { as_seen }
 import ../rules/listing { Row }
 import ../rules/notation { parse_word }
 import ../rules/splitting { Word }
@@ -29,8 +30,8 @@ pub fn Pick.entry(self, entries: [Entry]) -> Entry? {
     :listed(id) => entries.first_where(entry => entry.id == id)
     :typed(text) => {
       word = parse_word(text)
-      wanted = unicode.nfc(word.spelling)
-      alike = entries.filter(entry => unicode.nfc(entry.spelling) == wanted)
+      wanted = as_seen(word.spelling)
+      alike = entries.filter(entry => as_seen(entry.spelling) == wanted)
       if alike.first_where(entry => entry.trial_breaks == word.breaks) is some(same) { return same }
       if word.breaks.is_empty() { alike.first() } else { none }
     }

@@ -1,6 +1,7 @@
 import unicode
 
 import ../fixtures { dictionary_of, with_letters, with_usual_marks }
+import ../rules/adding { add_lines }
 import ../rules/book { book_of }
 import ../rules/convention { Glottal }
 import ../rules/declaring { Declaration }
@@ -162,10 +163,11 @@ test "any words under any alphabet that the form accepts make a book" (
   convention = declaration.applied_to(choices) catch _ { with_plain_letters(choices) }
   var dictionary = Dictionary(convention)
   for text in typed + letters + [glottal] {
-    dictionary.add(parse_lines("{text}\n{unicode.upper(text)}"))
+    add_lines(edit dictionary, parse_lines("{text}\n{unicode.upper(text)}"))
     for character in text.first_bytes(8).chars {
-      dictionary.add(
-        parse_lines("{character}\n{character}\u{301}\n{character}\u{303}\n{character}'")
+      add_lines(
+        edit dictionary,
+        parse_lines("{character}\n{character}\u{301}\n{character}\u{303}\n{character}'"),
       )
     }
   }

@@ -1,4 +1,5 @@
 import ../fixtures { dictionary_of, with_letters }
+import ../rules/adding { add_lines }
 import ../rules/book { book_of }
 import ../rules/convention { Convention }
 import ../rules/dictionary { Dictionary }
@@ -116,7 +117,7 @@ test "words share a heading just if they open alike, and a heading read as a wor
   convention = with_plain_letters(choices)
   var dictionary = Dictionary(convention)
   for (prefix, word) in words {
-    dictionary.add(parse_lines(prefixes[prefix % 10] + word.typed()))
+    add_lines(edit dictionary, parse_lines(prefixes[prefix % 10] + word.typed()))
   }
 
   book = book_of(dictionary)
