@@ -1,10 +1,9 @@
 // A committee's work: its words, the convention that it has agreed, and the one that it's trying.
+// Words are added by adding.stet, and corrected by correcting.stet.
 import json { Json }
 import unicode
 
 import ./convention { Convention }
-import ./correcting { are_carried, whereabouts }
-import ./glyphs { bases_of }
 import ./lines { Line }
 import ./splitting { Word }
 
@@ -142,75 +141,6 @@ pub fn Dictionary.abandon(edit self) {
 
   @trial = @agreed
   for edit entry in @entries { entry.trial_breaks = entry.agreed_breaks }
-}
-
-// Returns false, and changes nothing, if `line` can't show where an agreed break belongs.
-pub fn Dictionary.rewrite(edit self, id: Int, line: Line) -> ignorable Bool {
-  claim @has_only_changed(id, old self) and (result or self == old self)
-  claim every entry in @entries {
-    if result and (old self).is_numbered() and entry.id == id {
-      entry.word(:trial) == line.word and entry.meaning == line.meaning
-    }
-  }
-
-  claim result or any entry in @entries {
-    entry.id == id
-      and not entry.agreed_breaks.is_empty()
-      and bases_of(entry.spelling) != bases_of(line.word.spelling)
-  }
-
-  // An edit never adds to the breaks that are agreed. Whatever bars are typed, it can only shift
-  // them if it changes more than accents and capitals.
-  claim every at, entry in old @entries {
-    @entries[at].agreed_breaks.size <= entry.agreed_breaks.size
-      and (bases_of(@entries[at].spelling) != bases_of(entry.spelling)
-        or @entries[at].agreed_breaks == entry.agreed_breaks)
-  }
-
-  // Even then, no bar and no trial can take a break from where the two spellings put it.
-  claim every at, entry in old @entries {
-    (before, after) = (bases_of(entry.spelling), bases_of(@entries[at].spelling))
-    before == after or are_carried(entry.agreed_breaks, @entries[at].agreed_breaks, before, after)
-  }
-
-  claim if (old self).is_numbered() { @is_numbered() }
-
-  edit entry = @entries.first_where(it => it.id == id) else return true
-  agreed_breaks = entry.agreed_breaks_in(line.word) else return false
-  entry = Entry { ..entry_of(id, line), agreed_breaks }
-  true
-}
-
-// Where the agreed breaks fall once the entry is rewritten as `word`.
-fn Entry.agreed_breaks_in(self, word: Word) -> List<Int>? {
-  (before, after) = (bases_of(@spelling), bases_of(word.spelling))
-  if before == after { return @agreed_breaks }
-
-  var moved = List<Int>()
-  for turn, at in @agreed_breaks {
-    invariant moved.size <= turn and are_carried(@agreed_breaks[..turn], moved, before, after)
-
-    place = match whereabouts(at, before, after) {
-      :at(place) => place
-      :cut_off => continue
-      :unclear(places) => {
-        bar = try @bar_for(at, word)
-        if not places.has(bar) { return none }
-        bar
-      }
-    }
-
-    if not moved.has(place) { moved.push(place) }
-  }
-
-  moved.sorted()
-}
-
-// The form shows the breaks that are on trial. If this one was among them, and no bar has been
-// added or removed, then its bar is the one with the same turn in `word`.
-fn Entry.bar_for(self, at: Int, word: Word) -> Int? {
-  if word.breaks.size != @trial_breaks.size { return none }
-  word.breaks[try @trial_breaks.find(at)]
 }
 
 pub fn Dictionary.remove(edit self, id: Int) {

@@ -6,15 +6,13 @@ import extra/undo
 import ../rules/adding { add_lines }
 import ../rules/archive { read_saved }
 import ../rules/convention { Convention }
+import ../rules/correcting { Outcome }
 import ../rules/declaring { Declaration, declaration_of }
 import ../rules/dictionary { Dictionary, Entry }
 import ../rules/lines { Line }
 import ../rules/listing { listing }
 import ../rules/sample { sample }
 import ../story/choices { Choice }
-
-// Why a word's form changed nothing.
-pub type Refusal = stale | unclear_break
 
 pub var history = undo.History<Dictionary>.new(max_steps: 100)
 
@@ -88,13 +86,10 @@ pub fn add_words(lines: [Line]) -> Int {
 
 // While a form is open, another tab may change what it shows, or give its word's id to another. So
 // these three take what was shown, and do nothing but say so if that is no longer there.
-pub fn rewrite(shown: Entry, line: Line) -> Refusal? {
-  var is_clear = true
-  if not change_if(it => it.entries.has(shown), it => is_clear = it.rewrite(shown.id, line)) {
-    return Refusal.stale
-  }
-
-  if is_clear { none } else { Refusal.unclear_break }
+pub fn rewrite(shown: Entry, line: Line) -> Outcome {
+  var outcome = Outcome.missing
+  change(it => if it.entries.has(shown) { outcome = correcting.rewrite(edit it, shown.id, line) })
+  outcome
 }
 
 pub fn remove(shown: Entry) -> Bool {

@@ -24,7 +24,7 @@ fn Meanwhile.dictionary(self) -> Dictionary {
       made.remove(0)
       made.trial.glottal = :last_letter
     }
-    :new_meaning => made.rewrite(ai_id, parse_lines("ai = alas")[0])
+    :new_meaning => correcting.rewrite(edit made, ai_id, parse_lines("ai = alas")[0])
     :removed => made.remove(ai_id)
     :new_letter => made.trial.letters.push("f")
     :replaced => made = dictionary_of("a\nb\nab\nba\nbb", convention: with_letters("b a"))
@@ -56,7 +56,7 @@ test "a form only replaces what it showed, and says so if another tab has change
 
   if not is_stale {
     match form {
-      :respell => wanted.rewrite(ai_id, parse_lines("ay = ouch!")[0])
+      :respell => correcting.rewrite(edit wanted, ai_id, parse_lines("ay = ouch!")[0])
       :remove => wanted.remove(ai_id)
       :declare => wanted.trial.tone_marks = ['\u{300}']
     }

@@ -2,6 +2,7 @@ import ../rules/adding { add_lines }
 import ../rules/alphabet { Alphabet }
 import ../rules/book { book_of }
 import ../rules/convention { Convention }
+import ../rules/correcting { rewrite }
 import ../rules/lines { parse_lines }
 import ../rules/plain_order { Sketch, plain_order, with_plain_letters }
 import ../rules/plain_splitting { plain_split }
@@ -33,7 +34,7 @@ fn make_change(edit dictionary: Dictionary, change: Change) {
     :add(word) => {
       add_lines(edit dictionary, parse_lines("{word.typed()} = {ids}"))
     }
-    :respell(id, word) => dictionary.rewrite(Int(id) % ids, parse_lines(word.typed())[0])
+    :respell(id, word) => rewrite(edit dictionary, Int(id) % ids, parse_lines(word.typed())[0])
     :remove(id) => dictionary.remove(Int(id) % ids)
     :toggle_break(id) => dictionary.toggle_break(Int(id) % ids, 1)
     :choose(choice) => dictionary.propose(choice.applied_to(dictionary.trial))

@@ -1,11 +1,12 @@
 import ../fixtures { dictionary_of, usual }
+import ../rules/correcting { rewrite }
 import ../rules/lines { parse_lines }
 import ../rules/notation { write_word }
 
 // The break in tát|sa is agreed, and the trial moves it. The other spelling is listed twice.
 fn stepped(typed: Str, version: Version) -> Text? {
   var dictionary = dictionary_of("tát|sa\ntsi = one\nt|si = two", convention: usual)
-  dictionary.rewrite(0, parse_lines("tá|tsa")[0])
+  rewrite(edit dictionary, 0, parse_lines("tá|tsa")[0])
   write_word(try Pick.typed(typed).word(dictionary.entries, version))
 }
 

@@ -1,6 +1,7 @@
 import unicode
 import widgets/toasts
 
+import ../rules/correcting { Outcome }
 import ../rules/dictionary { Entry }
 import ../rules/lines { Leftovers, Line, read_paste }
 import ../rules/notation { parse_word, write_word }
@@ -69,18 +70,18 @@ pub view AddWordsForm(on.close) {
 pub view EntryForm(entry: Entry, on.close) {
   var typed = write_word(entry.word(:trial))
   var meaning = entry.meaning
-  var refusal: work.Refusal? = none
+  var outcome: Outcome? = none
   live word = parse_word(@typed)
   live is_changed = @word != entry.word(:trial) or @meaning != entry.meaning
 
   fn submit() {
     line = Line { word: @word, meaning: unicode.trim(@meaning) }
-    @refusal = work.rewrite(entry, line)
-    if @refusal is none { on.close() }
+    @outcome = work.rewrite(entry, line)
+    if @outcome is some(:saved) { on.close() }
   }
 
   fn remove() {
-    if work.remove(entry) { on.close() } else { @refusal = work.Refusal.stale }
+    if work.remove(entry) { on.close() } else { @outcome = Outcome.missing }
   }
 
   <FormDialog label="Edit a word" is_changed={@is_changed} on.close={on.close()}>
@@ -98,12 +99,12 @@ pub view EntryForm(entry: Entry, on.close) {
         <small>"A bar marks a break, as in pat|sa."</small>
       </label>
       <label>"Meaning" <input value={edit @meaning}/></label>
-      if @refusal is some(:stale) {
+      if @outcome is some(:missing) {
         <p class="alert danger" role="alert">
           "This word has been changed or removed in another tab, so nothing was done. Cancel to see the list as it is now."
         </p>
       }
-      if @refusal is some(:unclear_break) {
+      if @outcome is some(:unclear_break) {
         <p class="alert danger" role="alert">
           "This spelling doesn't show where the word's agreed break belongs, so nothing was saved. "
           if entry.trial_breaks == entry.agreed_breaks {
