@@ -145,24 +145,41 @@ pub fn longest_letter(glyphs: [Glyph], start: Size, breaks: [Int], alphabet: Alp
   }
 
   var longest: Size? = none
-  for rank, letter in alphabet.letters {
+  for rank in 0..alphabet.letters.size {
     if not fits(rank, glyphs, start, breaks, alphabet) { continue }
-    if longest is some(best)
-        and merit(letter, glyphs, start) <= merit(alphabet.letters[best], glyphs, start) {
-      continue
+    longest = if longest is some(best) {
+      contest(best, rank, glyphs, start, alphabet).winner
+    } else {
+      rank
     }
-
-    longest = rank
   }
 
   longest
 }
 
-// Of two letters with as many glyphs, the one with more marks is the longer. A letter's marks may
-// be typed in any order, so their order only matters if both ways are declared.
-pub fn merit(letter: [Shape], glyphs: [Glyph], start: Size) -> (Int, Int, Bool) {
-  (letter.size, letter.sum(shape => shape.marks.size), is_stacked_alike(letter, glyphs, start))
+// Why one letter is taken and not another that also fits. A letter's marks may be typed in any
+// order, so how they're stacked only matters if both ways are declared.
+pub type Advantage = longer | more_marks | stacked_alike | earlier
+
+pub data Contest { winner: Size, advantage: Advantage }
+
+// `a` and `b` are the ranks of two letters that are written at `start`.
+pub fn contest(a: Size, b: Size, glyphs: [Glyph], start: Size, alphabet: Alphabet) -> Contest {
+  (one, other) = (alphabet.letters[a], alphabet.letters[b])
+  (has_a_won, advantage) = if one.size != other.size {
+    (one.size > other.size, Advantage.longer)
+  } else if mark_count(one) != mark_count(other) {
+    (mark_count(one) > mark_count(other), Advantage.more_marks)
+  } else if is_stacked_alike(one, glyphs, start) != is_stacked_alike(other, glyphs, start) {
+    (is_stacked_alike(one, glyphs, start), Advantage.stacked_alike)
+  } else {
+    (a < b, Advantage.earlier)
+  }
+
+  Contest { winner: if has_a_won { a } else { b }, advantage }
 }
+
+fn mark_count(letter: [Shape]) -> Int { letter.sum(part => part.marks.size) }
 
 pub fn fits(rank: Size, glyphs: [Glyph], start: Size, breaks: [Int], alphabet: Alphabet) -> Bool {
   claim result == could_be_taken(rank, glyphs, start, breaks, alphabet)

@@ -1,8 +1,9 @@
 // Says in plain sentences what happens in each frame.
 import ../rules/alphabet { Alphabet }
 import ../rules/comparing { Step }
+import ../rules/convention { Capitals, Convention }
 import ../rules/glyphs { glyphs_of }
-import ../rules/splitting { Piece, fits, longest_letter, merit }
+import ../rules/splitting { Piece, contest, fits, longest_letter }
 import ../rules/weighing { Pass, bare_codes, is_backward }
 import ./names { caption, outside_name, pass_name, visible }
 import ./walk { Frame, Side, Walk }
@@ -62,27 +63,19 @@ fn about_letter(walk: Walk, side: Side, piece: Piece, rank: Size) -> Text {
     return "‹{letters[longer]}› would fit, but a break is marked, so {quoted(piece)} is taken."
   }
 
-  (size, marks, is_alike) = merit(walk.alphabet.letters[rank], glyphs, piece.start)
   for rival, name in letters {
     if rival == rank or not fits(rival, glyphs, piece.start, word.breaks, walk.alphabet) {
       continue
     }
 
-    (rival_size, rival_marks, is_rival_alike) =
-      merit(walk.alphabet.letters[rival], glyphs, piece.start)
-    if size != rival_size {
-      return "‹{name}› would fit, but {quoted(piece)} is longer, so it is taken as one letter."
+    reason = match contest(rank, rival, glyphs, piece.start, walk.alphabet).advantage {
+      :longer => "{quoted(piece)} is longer, so it is taken as one letter."
+      :more_marks => "‹{letters[rank]}› has more of these marks, so it is taken."
+      :stacked_alike => "‹{letters[rank]}› stacks its marks this way, so it is taken."
+      :earlier => "‹{letters[rank]}› is earlier in the alphabet, so it is taken."
     }
 
-    advantage = if marks != rival_marks {
-      "has more of these marks"
-    } else if is_alike != is_rival_alike {
-      "stacks its marks this way"
-    } else {
-      "is earlier in the alphabet"
-    }
-
-    return "‹{name}› would fit, but ‹{letters[rank]}› {advantage}, so it is taken."
+    return "‹{name}› would fit, but {reason}"
   }
 
   if piece.text() != letters[rank] { return "{quoted(piece)} is a form of ‹{letters[rank]}›." }
@@ -108,37 +101,46 @@ fn about_end_of_pass(walk: Walk, step: Step) -> Text {
 }
 
 fn about_decision(walk: Walk, step: Step, winner: Side, loser: Side) -> Text {
-  pass = walk.passes[step.pass]
-  if pass == :affixes {
-    return "Only what was passed over tells these words apart, so "
-      + "{with_outside(walk, winner)} comes before {with_outside(walk, loser)}."
-  }
-
+  (pass, alphabet) = (walk.passes[step.pass], walk.alphabet)
   late = walk.piece(loser, step) else panic("a word that has ended never comes second")
-  early = walk.piece(winner, step)
-    else return "‹{walk.word(winner).spelling}› has ended, and ‹{walk.word(loser).spelling}› "
-      + "goes on with {quoted(late)}. The word that ends first comes first."
-
-  "{quoted(early)} ({caption(early, pass, walk.alphabet)}) comes before "
-    + "{quoted(late)} ({caption(late, pass, walk.alphabet)})"
-    + reason(pass, early, late, walk.alphabet)
-}
-
-fn with_outside(walk: Walk, side: Side) -> Text {
-  "‹{walk.word(side).spelling}› ({outside_name(walk.outside(side))})"
-}
-
-fn reason(pass: Pass, early: Piece, late: Piece, alphabet: Alphabet) -> Text {
-  convention = alphabet.convention
-  match pass {
-    :letters => letter_reason(early, late, alphabet)
-    :nasal | :tone if is_backward(pass, convention) => ", reading the {subject(pass)} from the end."
-    :nasal | :tone => " in the order of the {subject(pass)}."
-    :glottal => ", since the glottal stop breaks ties."
-    :capitals if convention.capitals == :small_first => ", since small letters go first."
-    :capitals => ", since capitals go first."
-    :affixes => panic("affixes are told word by word")
+  match (pass, walk.piece(winner, step)) {
+    (:affixes, _) => about_outsides(walk, winner, loser)
+    (_, none) => about_shorter_word(walk, winner, loser, late)
+    (:letters, some(early)) =>
+      about_pieces(early, late, pass, alphabet, letter_reason(early, late, alphabet))
+    (:nasal | :tone, some(early)) =>
+      about_pieces(early, late, pass, alphabet, mark_reason(pass, alphabet.convention))
+    (:glottal, some(early)) =>
+      about_pieces(early, late, pass, alphabet, ", since the glottal stop breaks ties.")
+    (:capitals, some(early)) =>
+      about_pieces(early, late, pass, alphabet, capital_reason(alphabet.convention.capitals))
   }
+}
+
+fn about_outsides(walk: Walk, winner: Side, loser: Side) -> Text {
+  "Only what was passed over tells these words apart, so "
+    + "‹{walk.word(winner).spelling}› ({outside_name(walk.outside(winner))}) comes before "
+    + "‹{walk.word(loser).spelling}› ({outside_name(walk.outside(loser))})."
+}
+
+fn about_shorter_word(walk: Walk, winner: Side, loser: Side, late: Piece) -> Text {
+  "‹{walk.word(winner).spelling}› has ended, and ‹{walk.word(loser).spelling}› "
+    + "goes on with {quoted(late)}. The word that ends first comes first."
+}
+
+fn about_pieces(early: Piece, late: Piece, pass: Pass, alphabet: Alphabet, reason: Str) -> Text {
+  "{quoted(early)} ({caption(early, pass, alphabet)}) comes before "
+    + "{quoted(late)} ({caption(late, pass, alphabet)}){reason}"
+}
+
+fn mark_reason(pass: Pass, convention: Convention) -> Text {
+  if is_backward(pass, convention) { return ", reading the {subject(pass)} from the end." }
+  " in the order of the {subject(pass)}."
+}
+
+table capital_reason(capitals: Capitals) -> Str {
+  :small_first   => ", since small letters go first."
+  :capital_first => ", since capitals go first."
 }
 
 fn letter_reason(early: Piece, late: Piece, alphabet: Alphabet) -> Text {

@@ -12,14 +12,21 @@ pub fn rungs(walk: Walk, frame: Frame) -> List<Rung> {
   match frame {
     :cut(at) =>
       letter_rungs(Side.all.map(side => walk.reading(side).pieces.get(at)?.kind), walk.alphabet)
-    :weigh(step) if walk.passes[step.pass] == :letters =>
-      letter_rungs(Side.all.map(side => walk.piece(side, step)?.kind), walk.alphabet)
-    :weigh(step) if walk.passes[step.pass] == :affixes => Outside.all.map(outside => Rung {
-      label: outside_name(outside),
-      has_first: walk.outside(:first) == outside,
-      has_second: walk.outside(:second) == outside,
-    })
-    :weigh(step) => tie_break_rungs(walk, step)
+    :weigh(step) => pass_rungs(walk, step)
+  }
+}
+
+fn pass_rungs(walk: Walk, step: Step) -> List<Rung> {
+  convention = walk.alphabet.convention
+  match walk.passes[step.pass] {
+    :letters => letter_rungs(Side.all.map(side => walk.piece(side, step)?.kind), walk.alphabet)
+    :nasal => weight_rungs(walk, step, mark_labels(convention.nasal_marks))
+    :tone => weight_rungs(walk, step, mark_labels(convention.tone_marks))
+    :glottal => weight_rungs(walk, step, [stopless_label(walk, step), "glottal stop"])
+    :capitals if convention.capitals == :small_first =>
+      weight_rungs(walk, step, ["small", "capital"])
+    :capitals => weight_rungs(walk, step, ["capital", "small"])
+    :affixes => outside_rungs(walk)
   }
 }
 
@@ -40,11 +47,19 @@ fn letter_rungs(found: [Kind?], alphabet: Alphabet) -> List<Rung> {
   })
 }
 
-// In these passes, each number of a weight is a position on the ruler.
-fn tie_break_rungs(walk: Walk, step: Step) -> List<Rung> {
+// These place each whole word, whichever of its pieces is being weighed.
+fn outside_rungs(walk: Walk) -> List<Rung> {
+  Outside.all.map(outside => Rung {
+    label: outside_name(outside),
+    has_first: walk.outside(:first) == outside,
+    has_second: walk.outside(:second) == outside,
+  })
+}
+
+// For a pass in which each number of a weight is a position among the labels.
+fn weight_rungs(walk: Walk, step: Step, labels: [Text]) -> List<Rung> {
   weights = Side.all.map(side => weight_at(walk, side, step))
   at = telling_position(weights[0], weights[1])
-  labels = tie_break_labels(walk, step)
   List.filled_by(labels.size, rank => Rung {
     label: labels[rank],
     has_first: weights[0].get(at) == rank,
@@ -65,18 +80,7 @@ fn telling_position(first: Weight, second: Weight) -> Int {
   first.find_where(number => number > 0) else 0
 }
 
-fn tie_break_labels(walk: Walk, step: Step) -> List<Text> {
-  convention = walk.alphabet.convention
-  unmarked: List<Text> = ["no mark"]
-  match walk.passes[step.pass] {
-    :letters | :affixes => panic("these have rulers of their own")
-    :nasal => unmarked + convention.nasal_marks.map(mark_name)
-    :tone => unmarked + convention.tone_marks.map(mark_name)
-    :glottal => [stopless_label(walk, step), "glottal stop"]
-    :capitals if convention.capitals == :small_first => ["small", "capital"]
-    :capitals => ["capital", "small"]
-  }
-}
+fn mark_labels(declared: [Char]) -> List<Text> { [Text("no mark")] + declared.map(mark_name) }
 
 // A letter such as k' weighs as no stop does, but its rung mustn't say that it has none.
 fn stopless_label(walk: Walk, step: Step) -> Text {
