@@ -9,7 +9,7 @@ import ../rules/plain_splitting { plain_split }
 import ../rules/weighing { Pass }
 import ./choices { Choice }
 import ./flags { flags }
-import ./narration { narrate }
+import ./narration { said_at }
 import ./ruler { rungs }
 import ./scene { columns }
 
@@ -122,7 +122,7 @@ test "any words can be listed and stepped under any conventions" (
     walk = walk_between(:listed(row.entry.id), :listed(other.entry.id), dictionary, version)
       else panic("a listed word wasn't found")
     for frame in walk.frames() {
-      expect not narrate(walk, frame).is_empty()
+      expect not said_at(walk, frame).is_empty()
       expect columns(walk, frame).count(column => column.is_current) == 1
       expect rungs(walk, frame).count(rung => rung.has_first) <= 1
     }

@@ -8,11 +8,15 @@ import ../rules/weighing { Pass, bare_codes, is_backward }
 import ./names { caption, outside_name, pass_name, visible }
 import ./walk { Frame, Side, Walk }
 
-pub fn narrate(walk: Walk, frame: Frame) -> Text {
+// What's said is a list of phrases, with a space between each two. A quote is a ‹word› or a part of
+// one, with any full stop after it, and the page keeps that on one line.
+pub type Phrase = prose(Text) | quote(Text)
+
+pub fn narrate(walk: Walk, frame: Frame) -> List<Phrase> {
   match frame {
     :cut(piece) => {
       sentences = Side.all.filter_map(side => about_cut(walk, side, piece))
-      if sentences.first() == sentences.last() { sentences[0] } else { sentences.join(" ") }
+      if sentences.first() == sentences.last() { sentences[0] } else { sentences[0] + sentences[1] }
     }
     :weigh(step) => match step.order {
       :tie => about_tie(walk, step)
@@ -22,20 +26,6 @@ pub fn narrate(walk: Walk, frame: Frame) -> Text {
   }
 }
 
-// Cuts a sentence at its spaces, apart from those inside a ‹quoted› word.
-pub fn phrases(sentence: Str) -> List<Text> {
-  var found = List<Text>()
-  for part in sentence.split(' ') {
-    if found.last() is some(last) and last.starts_with("‹") and not last.contains("›") {
-      found[found.size - 1].add(" {part}")
-    } else {
-      found.push(part)
-    }
-  }
-
-  found
-}
-
 pub fn summary(walk: Walk) -> Text {
   step = walk.last_step()
   if step.order == :tie { return "they tie" }
@@ -43,24 +33,34 @@ pub fn summary(walk: Walk) -> Text {
   "{winner.spelling} first, on {subject(walk.passes[step.pass])}"
 }
 
-fn quoted(piece: Piece) -> Text { "‹{visible(piece.text())}›" }
+fn quote(text: Str, stop: Str = "") -> Phrase { :quote("‹{text}›{stop}") }
 
-fn about_cut(walk: Walk, side: Side, position: Size) -> Text? {
+fn quote_piece(piece: Piece, stop: Str = "") -> Phrase { quote(visible(piece.text()), stop: stop) }
+
+fn about_cut(walk: Walk, side: Side, position: Size) -> List<Phrase>? {
   piece = try walk.reading(side).pieces.get(position)
-  match piece.kind {
-    :letter(rank) => about_letter(walk, side, piece, rank)
-    :glottal => "{quoted(piece)} is a glottal stop."
-    :space => "{quoted(piece)} is a {caption(piece, :letters, walk.alphabet)}."
-    :undeclared => "{quoted(piece)} isn't declared, so it is kept and flagged."
+  said: Text = match piece.kind {
+    :letter(rank) => return about_letter(walk, side, piece, rank)
+    :glottal => "is a glottal stop."
+    :space => "is a {caption(piece, :letters, walk.alphabet)}."
+    :undeclared => "isn't declared, so it is kept and flagged."
   }
+
+  [quote_piece(piece), :prose(said)]
 }
 
-fn about_letter(walk: Walk, side: Side, piece: Piece, rank: Size) -> Text {
+fn about_letter(walk: Walk, side: Side, piece: Piece, rank: Size) -> List<Phrase> {
   word = walk.word(side)
   glyphs = glyphs_of(word.spelling)
   letters = walk.alphabet.convention.letters
+  (written, declared) = (quote_piece(piece), quote(letters[rank]))
   if longest_letter(glyphs, piece.start, [], walk.alphabet) is some(longer) and longer != rank {
-    return "‹{letters[longer]}› would fit, but a break is marked, so {quoted(piece)} is taken."
+    return [
+      quote(letters[longer]),
+      :prose("would fit, but a break is marked, so"),
+      written,
+      :prose("is taken."),
+    ]
   }
 
   for rival, name in letters {
@@ -68,26 +68,34 @@ fn about_letter(walk: Walk, side: Side, piece: Piece, rank: Size) -> Text {
       continue
     }
 
-    reason = match contest(rank, rival, glyphs, piece.start, walk.alphabet).advantage {
-      :longer => "{quoted(piece)} is longer, so it is taken as one letter."
-      :more_marks => "‹{letters[rank]}› has more of these marks, so it is taken."
-      :stacked_alike => "‹{letters[rank]}› stacks its marks this way, so it is taken."
-      :earlier => "‹{letters[rank]}› is earlier in the alphabet, so it is taken."
+    (taken, reason) = match contest(rank, rival, glyphs, piece.start, walk.alphabet).advantage {
+      :longer => (written, "is longer, so it is taken as one letter.")
+      :more_marks => (declared, "has more of these marks, so it is taken.")
+      :stacked_alike => (declared, "stacks its marks this way, so it is taken.")
+      :earlier => (declared, "is earlier in the alphabet, so it is taken.")
     }
 
-    return "‹{name}› would fit, but {reason}"
+    return [quote(name), :prose("would fit, but"), taken, :prose(reason)]
   }
 
-  if piece.text() != letters[rank] { return "{quoted(piece)} is a form of ‹{letters[rank]}›." }
-  "{quoted(piece)} is one letter."
+  if piece.text() == letters[rank] { return [written, :prose("is one letter.")] }
+  [written, :prose("is a form of"), quote(letters[rank], stop: ".")]
 }
 
-fn about_tie(walk: Walk, step: Step) -> Text {
+fn about_tie(walk: Walk, step: Step) -> List<Phrase> {
   pass = walk.passes[step.pass]
-  first = walk.piece(:first, step) else return about_end_of_pass(walk, step)
+  first = walk.piece(:first, step) else return [:prose(about_end_of_pass(walk, step))]
   second = walk.piece(:second, step) else panic("a word that has ended only ties with another")
-  if first.text() == second.text() { return "Both words have {quoted(first)} here. Keep going." }
-  "{quoted(first)} and {quoted(second)} count the same when {subject(pass)} are compared. Keep going."
+  if first.text() == second.text() {
+    return [:prose("Both words have"), quote_piece(first), :prose("here. Keep going.")]
+  }
+
+  [
+    quote_piece(first),
+    :prose("and"),
+    quote_piece(second),
+    :prose("count the same when {subject(pass)} are compared. Keep going."),
+  ]
 }
 
 fn subject(pass: Pass) -> Text { pass_name(pass).lower_ascii() }
@@ -100,7 +108,7 @@ fn about_end_of_pass(walk: Walk, step: Step) -> Text {
   "The {subject(walk.passes[step.pass])} tie all the way, so now the {subject(next)} are weighed."
 }
 
-fn about_decision(walk: Walk, step: Step, winner: Side, loser: Side) -> Text {
+fn about_decision(walk: Walk, step: Step, winner: Side, loser: Side) -> List<Phrase> {
   (pass, alphabet) = (walk.passes[step.pass], walk.alphabet)
   late = walk.piece(loser, step) else panic("a word that has ended never comes second")
   match (pass, walk.piece(winner, step)) {
@@ -117,20 +125,40 @@ fn about_decision(walk: Walk, step: Step, winner: Side, loser: Side) -> Text {
   }
 }
 
-fn about_outsides(walk: Walk, winner: Side, loser: Side) -> Text {
-  "Only what was passed over tells these words apart, so "
-    + "‹{walk.word(winner).spelling}› ({outside_name(walk.outside(winner))}) comes before "
-    + "‹{walk.word(loser).spelling}› ({outside_name(walk.outside(loser))})."
+fn about_outsides(walk: Walk, winner: Side, loser: Side) -> List<Phrase> {
+  [
+    :prose("Only what was passed over tells these words apart, so"),
+    quote(walk.word(winner).spelling),
+    :prose("({outside_name(walk.outside(winner))}) comes before"),
+    quote(walk.word(loser).spelling),
+    :prose("({outside_name(walk.outside(loser))})."),
+  ]
 }
 
-fn about_shorter_word(walk: Walk, winner: Side, loser: Side, late: Piece) -> Text {
-  "‹{walk.word(winner).spelling}› has ended, and ‹{walk.word(loser).spelling}› "
-    + "goes on with {quoted(late)}. The word that ends first comes first."
+fn about_shorter_word(walk: Walk, winner: Side, loser: Side, late: Piece) -> List<Phrase> {
+  [
+    quote(walk.word(winner).spelling),
+    :prose("has ended, and"),
+    quote(walk.word(loser).spelling),
+    :prose("goes on with"),
+    quote_piece(late, stop: "."),
+    :prose("The word that ends first comes first."),
+  ]
 }
 
-fn about_pieces(early: Piece, late: Piece, pass: Pass, alphabet: Alphabet, reason: Str) -> Text {
-  "{quoted(early)} ({caption(early, pass, alphabet)}) comes before "
-    + "{quoted(late)} ({caption(late, pass, alphabet)}){reason}"
+fn about_pieces(
+  early: Piece,
+  late: Piece,
+  pass: Pass,
+  alphabet: Alphabet,
+  reason: Str,
+) -> List<Phrase> {
+  [
+    quote_piece(early),
+    :prose("({caption(early, pass, alphabet)}) comes before"),
+    quote_piece(late),
+    :prose("({caption(late, pass, alphabet)}){reason}"),
+  ]
 }
 
 fn mark_reason(pass: Pass, convention: Convention) -> Text {

@@ -1,8 +1,16 @@
 import ../fixtures { usual, walk_of }
 import ../rules/convention { Convention }
-import ../rules/splitting { Kind }
+import ../rules/splitting { Kind, Word }
 
-fn story(walk: Walk) -> List<Text> { walk.frames().map(frame => narrate(walk, frame)) }
+pub fn said_at(walk: Walk, frame: Frame) -> Text {
+  texts = narrate(walk, frame).map(phrase => match phrase {
+    :prose(text) | :quote(text) => text
+  })
+
+  texts.join(" ")
+}
+
+fn story(walk: Walk) -> List<Text> { walk.frames().map(frame => said_at(walk, frame)) }
 
 fn ending(first: Str, second: Str, convention: Convention = usual) -> Text {
   story(walk_of(first, second, convention: convention)).last() else ""
@@ -122,9 +130,21 @@ test "affixes are weighed after capitals, and told by what each word has passed 
   expect ending("-a", "--a", convention: by_letters).starts_with("Every pass ties")
 }
 
-expect phrases("‹- ma› has ‹-›.") == ["‹- ma›", "has", "‹-›."]
+fn quotes_at_end(walk: Walk) -> List<Phrase> {
+  narrate(walk, :weigh(walk.last_step())).filter(phrase => phrase is :quote(_))
+}
 
-test "a sentence's phrases rejoin into it" (parts: List<Text>) {
-  sentence = parts.join(each(" ", " ‹", "› "))
-  expect phrases(sentence).join(" ") == sentence
+expect quotes_at_end(walk_of("- a", "- a-"))
+  == [Phrase.quote("‹- a›"), :quote("‹- a-›"), :quote("‹-›.")]
+
+test "whatever a word has in it, it's quoted whole, and its sentence reads the same" (
+  parts: List<Text>,
+) {
+  set_time_limit(120s)
+  spelling = "x{parts.join(each(" ", " ‹", "› "))}x"
+  walk = Walk(Word { spelling }, Word { spelling: "{spelling}i" }, usual)
+  expect quotes_at_end(walk)
+    == [Phrase.quote("‹{spelling}›"), :quote("‹{spelling}i›"), :quote("‹i›.")]
+  expect said_at(walk, :weigh(walk.last_step()))
+    .starts_with("‹{spelling}› has ended, and ‹{spelling}i› goes on with ‹i›. The word")
 }

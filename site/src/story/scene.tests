@@ -1,6 +1,6 @@
 import ../fixtures { usual, walk_of, with_usual_marks }
 import ../rules/convention { Convention }
-import ./narration { narrate }
+import ./narration { said_at }
 
 fn tile_text(tile: Tile) -> Text {
   match tile {
@@ -58,7 +58,7 @@ test "every frame shows both words whole, and lights the pieces that its step we
     shown = columns(walk, frame)
     expect shown.filter_map(column => piece_of(column.first)?.text()).join("") == first
     expect shown.filter_map(column => piece_of(column.second)?.text()).join("") == second
-    expect not narrate(walk, frame).is_empty()
+    expect not said_at(walk, frame).is_empty()
     if frame is :weigh(step) {
       lit = shown.filter(column => column.is_current)
       expect lit.map(column => (piece_of(column.first), piece_of(column.second)))

@@ -1,6 +1,6 @@
 import ../state/bench
 import ../state/work
-import ../story/narration { narrate, phrases }
+import ../story/narration { Phrase, narrate }
 import ../story/walk { Side, Walk }
 import ./conventions { TurningChoices }
 import ./picker { Picker }
@@ -21,7 +21,7 @@ pub view Comparison() {
       <Timeline walk={walk}/>
       <Stage walk={walk} frame={frame}/>
       <p class="narration word" class.decided={bench.position == bench.last_position} role="status">
-        <Sentence text={narrate(walk, frame)}/>
+        <Sentence phrases={narrate(walk, frame)}/>
       </p>
       <StepButtons/>
       // A choice joins the trial, so it can promise nothing about the pair as it's agreed.
@@ -32,11 +32,14 @@ pub view Comparison() {
   </section>
 }
 
-view Sentence(text: Str) {
+view Sentence(phrases: [Phrase]) {
   <span>
-    for at, phrase in phrases(text) key at {
+    for at, phrase in phrases key at {
       if at > 0 { " " }
-      <span class.whole={phrase.starts_with("‹")}>{phrase}</span>
+      match phrase {
+        :prose(text) => "{text}"
+        :quote(text) => <span class="whole">{text}</span>
+      }
     }
   </span>
 }
