@@ -7,7 +7,7 @@ pub type Glottal = first_letter | last_letter | tie_break | ignored
 pub type MarkOrder = nasal_first | tone_first
 pub type Direction = from_start | from_end
 pub type Capitals = small_first | capital_first
-pub type Spaces = before_letters | ignored
+pub type Spaces = before_letters | ignored  // This is the choice for hyphens too.
 pub type Affixes = as_written | by_letters
 
 pub data Convention {
@@ -31,4 +31,22 @@ pub Convention is Json
 
 pub fn Convention.has_mark(self, mark: Char) -> Bool {
   @nasal_marks.has(mark) or @tone_marks.has(mark)
+}
+
+pub type MarkKind = nasal | tone
+
+// Both kinds, beginning with the one that's weighed first.
+pub fn Convention.mark_kinds(self) -> [MarkKind; 2] {
+  match @mark_order {
+    :nasal_first => [:nasal, :tone]
+    :tone_first => [:tone, :nasal]
+  }
+}
+
+pub fn Convention.marks(self, kind: MarkKind) -> [Char] {
+  if kind == :nasal { @nasal_marks } else { @tone_marks }
+}
+
+pub fn Convention.counts_as(self, kind: MarkKind) -> Accents {
+  if kind == :nasal { @nasal } else { @tone }
 }

@@ -6,7 +6,11 @@ import ./glyphs { Glyph, Shape, glyphs_of, spelled }
 // so marking one can't change how a word is spelled.
 pub data Word { spelling: Text, breaks: List<Int> = [] }
 
-pub type Kind = letter(rank: Size) | glottal | space | undeclared
+pub type Kind =
+  | letter(rank: Size)  // `rank` is its place in the alphabet, from 0.
+  | glottal             // A sign for the glottal stop that isn't in a letter.
+  | space               // A space or a hyphen, since every rule treats the two alike.
+  | undeclared
 
 // `start` is the number of glyphs that come before the piece.
 pub data Piece { start: Size, glyphs: List<Glyph>, kind: Kind }

@@ -1,6 +1,6 @@
 // Gives each piece of a word a weight in each pass. The lighter of two weights comes first.
 import ./alphabet { Alphabet }
-import ./convention { Convention, Direction }
+import ./convention { Convention, Direction, MarkKind }
 import ./weighing_spec {
   added_marks, due_passes, due_positions, due_weight, due_weights, first_weight, is_passed_over,
   is_weighed, mark_numbers, remaining_codes, remaining_marks,
@@ -9,7 +9,12 @@ import ./splitting { Piece, Word, split }
 
 pub type Pass = letters | nasal | tone | glottal | capitals | affixes
 
-// Where a word has something passed over.
+pub table pass_for(kind: MarkKind) -> Pass {
+  :nasal => :nasal
+  :tone  => :tone
+}
+
+// Where a word has something passed over. Words that tie in every other way go in this order.
 pub type Outside = nowhere | at_end | at_start | at_both
 
 // Weights are compared number by number, as lists are.
@@ -53,10 +58,10 @@ pub fn passes(convention: Convention) -> List<Pass> {
   claim result == due_passes(convention)
 
   var found: List<Pass> = [:letters]
-  has_tone = convention.tone == :tie_break
-  if has_tone and convention.mark_order == :tone_first { found.push(:tone) }
-  if convention.nasal == :tie_break { found.push(:nasal) }
-  if has_tone and convention.mark_order == :nasal_first { found.push(:tone) }
+  for kind in convention.mark_kinds() {
+    if convention.counts_as(kind) == :tie_break { found.push(pass_for(kind)) }
+  }
+
   if convention.glottal == :tie_break { found.push(:glottal) }
   found.push(:capitals)
   if convention.affixes == :by_letters { found.push(:affixes) }
@@ -178,8 +183,13 @@ fn weight_of(piece: Piece, pass: Pass, alphabet: Alphabet) -> Weight {
       piece.glyphs.map(glyph => if glyph.is_capital == capitals_lead { 0 } else { 1 })
     }
     // Words that get this far have the same letters, so only their ends can differ.
-    :affixes => [if piece.kind != :space { 0 } else if piece.start > 0 { 1 } else { 2 }]
+    :affixes => [Int(end_of(piece))]
   }
+}
+
+// The end that a piece stands for in the pass for affixes, which weighs no space inside a word.
+pub fn end_of(piece: Piece) -> Outside {
+  if piece.kind != :space { :nowhere } else if piece.start == 0 { :at_start } else { :at_end }
 }
 
 // The first number puts spaces before the alphabet, and whatever isn't declared after it.
@@ -215,9 +225,11 @@ fn own_letter_weight(piece: Piece, alphabet: Alphabet) -> Weight {
 // The kinds of mark that make a letter of their own, the weightier kind first.
 pub fn own_letter_marks(convention: Convention) -> List<List<Char>> {
   var kinds = List<List<Char>>()
-  if convention.nasal == :own_letter { kinds.push(convention.nasal_marks) }
-  if convention.tone == :own_letter { kinds.push(convention.tone_marks) }
-  if convention.mark_order == :tone_first { kinds.reversed() } else { kinds }
+  for kind in convention.mark_kinds() {
+    if convention.counts_as(kind) == :own_letter { kinds.push(convention.marks(kind)) }
+  }
+
+  kinds
 }
 
 // Each glyph's marks end with a 0, so no mark is lighter than any, and aá differs from áa.

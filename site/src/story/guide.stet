@@ -5,7 +5,7 @@ import ../rules/alphabet { Alphabet }
 import ../rules/book { Book }
 import ../rules/convention { Accents, Convention }
 import ../rules/glyphs { Shape }
-import ../rules/weighing { Pass, Weight, is_backward, passes, weigh }
+import ../rules/weighing { Pass, Weight, is_backward, pass_for, passes, weigh }
 import ./headings { is_hyphen_a_space, letter_name, signs_only }
 import ./names { mark_name, pass_name }
 
@@ -20,13 +20,13 @@ pub data TieBreak { key pass: Pass, rule: Text }
 // `opening` has the paragraphs that come before the ties, and `closing` follows them.
 pub data Guide { opening: List<Text>, tie_breaks: List<TieBreak>, closing: Text }
 
-// A kind of accent. `pass` is the one that weighs it if it breaks ties.
-data MarkKind { pass: Pass, noun: Text, marks: List<Char>, counts_as: Accents }
+// The marks of one kind. `pass` is the one that weighs them if they break ties.
+data DeclaredMarks { pass: Pass, noun: Text, marks: List<Char>, counts_as: Accents }
 
 pub fn guide_to(book: Book) -> Guide {
   alphabet = book.alphabet
   paragraphs = [about_alphabet(book), about_glottal(alphabet)]
-    + mark_kinds(alphabet.convention).map(kind => about_marks(kind, alphabet))
+    + declared_marks(alphabet.convention).map(kind => about_marks(kind, alphabet))
     + [about_two_marks(alphabet), about_affixes(book), about_spaces(book), about_undeclared(book)]
 
   Guide {
@@ -121,24 +121,16 @@ fn about_glottal(alphabet: Alphabet) -> List<Text> {
     + exception("sign", alphabet, part => declared.has(part.base))
 }
 
-// Those that have been declared, the weightier first.
-fn mark_kinds(convention: Convention) -> List<MarkKind> {
-  kinds = [
-    MarkKind {
-      pass: :nasal,
-      noun: "nasal mark",
-      marks: convention.nasal_marks,
-      counts_as: convention.nasal,
-    },
-    MarkKind {
-      pass: :tone,
-      noun: "tone mark",
-      marks: convention.tone_marks,
-      counts_as: convention.tone,
-    },
-  ].filter(kind => not kind.marks.is_empty())
+// The kinds that have any marks, the weightier first.
+fn declared_marks(convention: Convention) -> List<DeclaredMarks> {
+  kinds = convention.mark_kinds().map(kind => DeclaredMarks {
+    pass: pass_for(kind),
+    noun: "{kind.name} mark",
+    marks: convention.marks(kind),
+    counts_as: convention.counts_as(kind),
+  })
 
-  if convention.mark_order == :tone_first { kinds.reversed() } else { kinds }
+  kinds.filter(kind => not kind.marks.is_empty())
 }
 
 // A mark is shown on a vowel of the alphabet, unless that would look like another of its letters.
@@ -153,18 +145,18 @@ fn on_a_vowel(mark: Char, alphabet: Alphabet) -> Text {
   unicode.nfc("{base else '◌'}{mark}")
 }
 
-fn MarkKind.names(self, alphabet: Alphabet) -> List<Text> {
+fn DeclaredMarks.names(self, alphabet: Alphabet) -> List<Text> {
   @marks.map(mark => {
     name = mark_name(mark)
     "the {if name.starts_with("◌") { "mark" } else { name }} ({on_a_vowel(mark, alphabet)})"
   })
 }
 
-fn MarkKind.order(self, alphabet: Alphabet) -> Text {
+fn DeclaredMarks.order(self, alphabet: Alphabet) -> Text {
   "letter with no {@noun} comes first, then one with {@names(alphabet).join(", then one with ")}."
 }
 
-fn about_marks(kind: MarkKind, alphabet: Alphabet) -> List<Text> {
+fn about_marks(kind: DeclaredMarks, alphabet: Alphabet) -> List<Text> {
   names = in_prose(kind.names(alphabet), "and")
   naming = if kind.marks.size == 1 { "{kind.noun} is" } else { "{kind.noun}s are" }
   rule = match kind.counts_as {
@@ -180,7 +172,7 @@ fn about_marks(kind: MarkKind, alphabet: Alphabet) -> List<Text> {
 }
 
 fn about_two_marks(alphabet: Alphabet) -> List<Text> {
-  kinds = mark_kinds(alphabet.convention).filter(kind => kind.counts_as == :own_letter)
+  kinds = declared_marks(alphabet.convention).filter(kind => kind.counts_as == :own_letter)
   [heavy, light] = kinds else return []
   (early, late) = (on_a_vowel(light.marks[0], alphabet), on_a_vowel(heavy.marks[0], alphabet))
   [
@@ -271,7 +263,7 @@ fn tie_break(pass: Pass, alphabet: Alphabet) -> TieBreak? {
   first_difference = match pass {
     :letters => return none
     :nasal | :tone =>
-      (try mark_kinds(convention).first_where(it => it.pass == pass)).order(alphabet)
+      (try declared_marks(convention).first_where(it => it.pass == pass)).order(alphabet)
     :glottal if not has_glottal_stop(alphabet) => return none
     :glottal => "word with no glottal stop there comes first."
     :capitals if convention.capitals == :small_first => "small letter comes before a capital."

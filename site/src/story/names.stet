@@ -4,7 +4,7 @@ import unicode
 import ../rules/alphabet { Alphabet }
 import ../rules/glyphs { is_mark }
 import ../rules/splitting { Piece }
-import ../rules/weighing { Outside, Pass, accents, own_letter_marks }
+import ../rules/weighing { Outside, Pass, accents, end_of, own_letter_marks }
 
 pub table pass_name(pass: Pass) -> Str {
   :letters  => "Letters"
@@ -67,7 +67,7 @@ pub fn caption(piece: Piece, pass: Pass, alphabet: Alphabet) -> Text {
     :glottal => stop_caption(piece, alphabet.convention.glottal_signs)
     :capitals => case_caption(piece)
     :affixes if piece.kind != :space => "in the word"
-    :affixes => outside_name(if piece.start == 0 { :at_start } else { :at_end })
+    :affixes => outside_name(end_of(piece))
   }
 }
 
