@@ -108,7 +108,8 @@ pub fn Dictionary.is_on_trial(self) -> Bool {
   @agreed != @trial or @entries.any(entry => entry.agreed_breaks != entry.trial_breaks)
 }
 
-// The first alphabet has nothing to be tried against, so it's agreed at once.
+// The first alphabet has nothing to be tried against, so it's agreed at once, along with all else
+// that's on trial.
 pub fn Dictionary.propose(edit self, convention: Convention) {
   claim @trial == convention and @texts() == (old self).texts() and @title == old @title
   claim if (old @agreed).letters.is_empty() {

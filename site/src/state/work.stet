@@ -16,8 +16,8 @@ import ../story/choices { Choice }
 
 pub var history = undo.History<Dictionary>.new(max_steps: 100)
 
-// All that's typed on one visit to the title's field is undone together.
-var is_title_under_way = false
+// Whether more typing may still join the latest step of the history.
+var is_step_open = false
 
 // Once another tab has made a change, undoing this tab's would erase it.
 live saved = storage.slot(
@@ -45,16 +45,23 @@ task guard_unsaved_work {
   await router.ask_before_leaving("Your work couldn't be saved. Leave without downloading it?")
 }
 
-// Every change goes through here.
-fn change(make_change: fn(edit Dictionary), is_to_title: Bool = false) {
+// Every change is made by this, to the newest copy, which may be another tab's. Returns none if it
+// changes nothing.
+fn changed_by(make_change: fn(edit Dictionary)) -> Dictionary? {
   @saved.read_again()
   var changed = copy @dictionary
   make_change(edit changed)
-  if changed == @dictionary { return }
-  is_same_step = is_to_title and @is_title_under_way and @history.can_undo()
-  if not is_same_step { @history.record(@dictionary) }
-  @is_title_under_way = is_to_title
+  if changed == @dictionary { none } else { changed }
+}
+
+fn save_as_new_step(take changed: Dictionary) {
+  @history.record(@dictionary)
+  @is_step_open = false
   @saved.set(changed)
+}
+
+fn change(make_change: fn(edit Dictionary)) {
+  if changed_by(make_change) is some(changed) { save_as_new_step(changed) }
 }
 
 fn change_if(holds: fn(Dictionary) -> Bool, make_change: fn(edit Dictionary)) -> Bool {
@@ -100,18 +107,32 @@ pub fn declare(shown: Declaration, convention: Convention) -> Bool {
   change_if(it => declaration_of(it.trial) == shown, it => it.propose(convention))
 }
 
-pub fn begin_title() { @is_title_under_way = false }
+pub fn begin_title() { @is_step_open = false }
 
-pub fn retitle(title: Str) { change(it => it.title = title, is_to_title: true) }
+// All that's typed on one visit to the title's field is undone together. If another tab has emptied
+// the history meanwhile, there's no step left to join.
+pub fn retitle(title: Str) {
+  changed = changed_by(it => it.title = title) else return
+  if @is_step_open and @history.can_undo() {
+    @saved.set(changed)
+  } else {
+    save_as_new_step(changed)
+  }
+
+  @is_step_open = true
+}
 
 pub fn toggle_break(id: Int, at: Int) { change(it => it.toggle_break(id, at)) }
 
+// This doesn't call `propose`, which agrees at once while there's no alphabet. A choice can move
+// words even then, and the one that's agreed is there to be tried against.
 pub fn try_choice(choice: Choice) { change(it => it.trial = choice.applied_to(it.trial)) }
+
+// This is for a change of letters, marks or signs, which may be the first alphabet.
+pub fn try_convention(convention: Convention) { change(it => it.propose(convention)) }
 
 pub fn adopt() { change(it => it.adopt()) }
 
 pub fn abandon() { change(it => it.abandon()) }
-
-pub fn try_convention(convention: Convention) { change(it => it.propose(convention)) }
 
 pub fn replace_all(other: Dictionary) { change(it => it = other) }
