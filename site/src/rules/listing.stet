@@ -10,7 +10,8 @@ import ./weighing { Reading, read_word }
 pub data Row { entry: Entry, reading: Frozen<Reading>, former: Int, crossed: Int? }
 
 pub fn listing(dictionary: Dictionary) -> List<Row> {
-  // The rows are the entries in the order that `sorted_order` vouches for.
+  // The rows are the entries in the order that `sorted_order` vouches for. Only this claim says
+  // that ties stay in the order of entry even if the ids aren't in order.
   claim result.map(row => row.entry)
     == sorted_order(read_all(dictionary, :trial)).map(at => dictionary.entries[at])
 

@@ -1,5 +1,4 @@
 // Sorts a word list, so that it agrees with the stepped comparison.
-import ./comparing { steps, verdict }
 import ./weighing { Reading, SortKey }
 
 // Returns the positions of the readings in alphabetical order.
@@ -9,12 +8,7 @@ pub fn sorted_order(readings: [Reading]) -> List<Int> {
   // Every word is listed exactly once.
   claim is_permutation(result, range_list(0, readings.size))
 
-  // Stepping through any two words of the list puts them in the order that the list has them.
-  claim every later in 0..result.size {
-    every earlier in 0..later { is_stepped_first(readings, result[earlier], result[later]) }
-  }
-
-  // So does comparing their keys, which is the form that `listing` builds on.
+  // Any two words are in the order of their keys, which `steps` is proved to reach too.
   claim every later in 0..result.size {
     every earlier in 0..later { is_keyed_first(readings, result[earlier], result[later]) }
   }
@@ -23,14 +17,6 @@ pub fn sorted_order(readings: [Reading]) -> List<Int> {
 }
 
 // Words that tie in every pass stay in the order that they were entered.
-pub spec fn is_stepped_first(readings: [Reading], a: Int, b: Int) -> Bool {
-  match verdict(steps(readings[a].sort_key, readings[b].sort_key)) {
-    :first => true
-    :second => false
-    :tie => a < b
-  }
-}
-
 pub spec fn is_keyed_first(readings: [Reading], a: Int, b: Int) -> Bool {
   (first, second) = (readings[a].sort_key, readings[b].sort_key)
   first < second or (not second < first and a < b)

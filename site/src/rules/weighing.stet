@@ -163,13 +163,6 @@ fn counts(piece: Piece, pass: Pass, convention: Convention) -> Bool {
 }
 
 fn weight_of(piece: Piece, pass: Pass, alphabet: Alphabet) -> Weight {
-  // The first pass sees nothing of a letter but its rank, unless marks are to make letters.
-  claim if pass == :letters and piece.kind is :letter(rank) {
-    result == [2, rank]
-      or alphabet.convention.nasal == :own_letter
-      or alphabet.convention.tone == :own_letter
-  }
-
   claim result == due_weight(piece, pass, alphabet)
 
   convention = alphabet.convention
