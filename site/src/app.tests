@@ -1,10 +1,25 @@
 import test_tabs { BrowserTab, css, open_tab, role }
 
-import ./looking { open_own, question, ten_letters }
+import ./looking { first_words, narration, open_own, question, ten_letters }
 import ./rules/archive { write_dictionary }
 import ./rules/sample { sample }
 
 with test_tabs
+
+test "the example in README.md runs as it's shown" {
+  set_time_limit(120s)
+  lines = "tsama = leaf\ntuka = bird\nmaku = river\nmáka = fish\nmaka = hand"
+  tab = open_own("a i k m t ts u", lines)
+  expect first_words(tab, 9) == "maka, máka, maku, tuka, tsama"
+  tab.click("Tone marks: make new letters")
+  expect tab.is_visible("2 words move") and first_words(tab, 9) == "maka, maku, máka, tuka, tsama"
+  tab.click("Why máka is now after maku")
+  expect narration(tab)
+    == "‹a› (letter 1) comes before ‹á› (letter 1 + acute), "
+      + "since these marks make a letter of their own."
+  tab.click("Go back to what was agreed")
+  expect first_words(tab, 9) == "maka, máka, maku, tuka, tsama"
+}
 
 test "on a phone, the deciding letter of a long word is in sight" {
   set_time_limit(120s)
