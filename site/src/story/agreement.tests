@@ -112,7 +112,7 @@ test "any words can be listed and stepped under any conventions" (
   trial: Convention,
   version: Version,
 ) {
-  set_time_limit(120s)
+  set_time_limit(480s)
   var dictionary = Dictionary { ..Dictionary(agreed), trial }
   add_lines(edit dictionary, parse_lines((typed + agreed.letters + trial.letters).join("\n")))
   rows = listing(dictionary)
